@@ -1,0 +1,28 @@
+// Time in whole minutes, which is the unit of every clock and every charge.
+import time
+
+// Minutes since the start of 1970, in UTC. The range holds any Moment, with any target added to it.
+pub type Minute = Int where -(1 << 40) <= it <= 1 << 40
+
+const minutes_per_day = 24 * 60
+const days_per_400_years = 146_097
+
+// Returns the minute that a moment falls in. Rounding the moments, and not the spans between them,
+// is what lets the spans add up exactly.
+pub fn containing(moment: Moment) -> Minute {
+  claim result * 60_000_000 <= moment.micros() < (result + 1) * 60_000_000
+
+  moment.micros().floor_div(60_000_000)
+}
+
+// Formats a minute as RFC 3339 does, such as 2027-01-04T09:30:00Z.
+pub fn timestamp(minute: Minute) -> Text {
+  // A deadline can fall after the year 9999, where time.Date ends. The calendar repeats every 400
+  // years, so the date is looked up in the cycle that starts in 1970.
+  day = minute.floor_div(minutes_per_day)
+  date = time.Date.from_day_number(day.floor_mod(days_per_400_years))
+  year = date.year + 400 * day.floor_div(days_per_400_years)
+  of_day = minute.floor_mod(minutes_per_day)
+  calendar = "{year.zero_pad(4)}-{date.month.zero_pad(2)}-{date.day.zero_pad(2)}"
+  "{calendar}T{(of_day / 60).zero_pad(2)}:{(of_day % 60).zero_pad(2)}:00Z"
+}
