@@ -1,0 +1,58 @@
+// The clock of one promise. It only knows the minutes that it was made to run, so pausing a clock
+// is simply not running it.
+import ./minutes { Minute }
+import ./policy { Target }
+
+pub table Promise | title: Str {
+  first_reply     | "first reply"
+  update          | "update"
+  fix             | "fix"
+}
+
+// When a broken promise was due, and which team held the ticket as its time ran out.
+pub data Breach { due: Minute, team: Text }
+
+pub type PromiseClock {
+  pub readonly ticket: Text,  // The ticket that the promise was made on.
+  pub readonly started_at: Minute,
+  pub readonly target: Target,
+  pub readonly used: Size = 0,
+  // The team that used the target's last minute. It gets the blame even if it hands the ticket over
+  // exactly at the deadline, since the next team had no time at all.
+  pub readonly ran_out_with: Text? = none,
+  pub readonly missed_at: Minute? = none,
+}
+  claim (@ran_out_with is not none) == (@used >= @target)
+  claim (@missed_at is not none) == (@used > @target)
+
+pub fn PromiseClock.new(ticket: Str, started_at: Minute, target: Target) -> PromiseClock {
+  PromiseClock { ticket, started_at, target }
+}
+
+// Returns when the promise is due if the clock runs from `now` on, or else when it was missed.
+pub fn PromiseClock.deadline(self, now: Minute) -> Int { @missed_at else (now + @target - @used) }
+
+pub fn PromiseClock.breach(self) -> Breach? {
+  claim (result is not none) == (@used > @target)
+  claim if result is some(breach) { breach.due == @missed_at and breach.team == @ran_out_with }
+
+  Breach { due: try @missed_at, team: try @ran_out_with }
+}
+
+// Runs the clock from one minute to another, while `team` holds the ticket.
+pub fn PromiseClock.run(edit self, from: Minute, to: Minute, team: Str) {
+  require from <= to
+
+  spec due = (old self).deadline(from)
+  spec had_time = old @used < old @target
+
+  claim @used == old @used + (to - from) and @target == old @target
+  claim @deadline(to) == due
+  claim @ran_out_with == if had_time and due <= to { some(team) } else { old @ran_out_with }
+  claim if old @missed_at is not none { @missed_at == old @missed_at }
+
+  left = @target - @used
+  if 0 < left <= to - from { @ran_out_with = team }
+  if 0 <= left < to - from { @missed_at = from + left }
+  @used += to - from
+}

@@ -1,0 +1,26 @@
+fn half_hour_clock() -> PromiseClock { PromiseClock.new("T-1", 0, 30) }
+
+test "a promise is whole at its deadline, and broken a minute later" {
+  var clock = half_hour_clock()
+  clock.run(0, 30, "support")
+  expect clock.breach() is none and clock.deadline(30) == 30
+  clock.run(30, 31, "support")
+  expect clock.breach() == Breach { due: 30, team: "support" }
+}
+
+test "minutes that a clock doesn't run put off its deadline, unless that was missed" {
+  var clock = half_hour_clock()
+  clock.run(0, 10, "support")
+  expect clock.deadline(100) == 120
+  clock.run(100, 125, "support")
+  expect clock.deadline(500) == 120 and clock.used == 35
+}
+
+test "the team that used the last minute is blamed" {
+  handed_over_at = each(29, 30, 31)
+  var clock = half_hour_clock()
+  clock.run(0, handed_over_at, "support")
+  clock.run(handed_over_at, 60, "billing")
+  team = if handed_over_at == 29 { "billing" } else { "support" }
+  expect clock.breach() == Breach { due: 30, team }
+}
