@@ -1,0 +1,105 @@
+// One ticket: its clocks, who holds it, and what each change does to them.
+import ./clocks { Promise, PromiseClock }
+import ./ledger { Ledger }
+import ./minutes { Minute }
+import ./policy { Target, Targets }
+
+pub type Author = agent | customer | automation
+
+pub type Change = reply(Author) | transfer(team: Text) | assign(person: Text)
+
+// A clock that has stopped for good.
+pub data Finished { promise: Promise, clock: PromiseClock, at: Minute }
+
+pub type Ticket {
+  pub readonly id: Text,
+  pub readonly priority: Text,
+  pub readonly team: Text,
+  pub readonly assignee: Text? = none,
+  pub readonly now: Minute,  // How far the ticket has been replayed.
+  pub readonly ledger: Ledger,
+  pub readonly update_target: Target,
+  pub readonly clocks: [PromiseClock?; 3],  // The outstanding promises, in Promise's order.
+  pub readonly finished: List<Finished> = [],
+}
+  claim @ledger.until == @now
+
+pub fn Ticket.new(id: Str, priority: Str, targets: Targets, team: Str, now: Minute) -> Ticket {
+  claim result.now == now and result.ledger.opened_at == now
+  claim result.deadline(:first_reply) == now + targets.first_reply_minutes
+  claim result.deadline(:update) is none
+  claim result.deadline(:fix) == now + targets.fix_minutes
+
+  first_reply = PromiseClock.new(id, now, targets.first_reply_minutes)
+  fix = PromiseClock.new(id, now, targets.fix_minutes)
+  Ticket {
+    id,
+    priority,
+    team,
+    now,
+    ledger: Ledger.new(now),
+    update_target: targets.update_minutes,
+    clocks: [first_reply, none, fix],
+  }
+}
+
+pub fn Ticket.clock(self, promise: Promise) -> PromiseClock? { @clocks[Int(promise)] }
+
+// Returns when an outstanding promise is due, if its clock runs from now on.
+pub fn Ticket.deadline(self, promise: Promise) -> Int? { (try @clock(promise)).deadline(@now) }
+
+// Lets the time until `to` pass, with nothing happening to the ticket.
+pub fn Ticket.advance(edit self, to: Minute) {
+  require to >= @now
+
+  claim @now == to and identical(@finished, old @finished)
+  claim every promise: Promise { @deadline(promise) == (old self).deadline(promise) }
+  claim @ledger.charged_to(@team) == (old @ledger).charged_to(@team) + to - old @now
+
+  for promise in Promise.all {
+    if edit @clocks[Int(promise)] is some(clock) { clock.run(@now, to, @team) }
+  }
+
+  @ledger.charge(@team, to)
+  @now = to
+}
+
+// Makes a change at the ticket's current minute.
+pub fn Ticket.apply(edit self, change: Change) {
+  // Nothing but an agent's reply stops, restarts or winds back a clock.
+  claim if change is not :reply(:agent) {
+    identical(@clocks, old @clocks) and identical(@finished, old @finished)
+  }
+
+  claim if change is :reply(:automation) { identical(self, old self) }
+
+  // An agent's reply does keep both response promises, and leaves the fix as it was.
+  claim if change is :reply(:agent) {
+    @deadline(:first_reply) is none and @deadline(:update) == @now + @update_target
+  }
+
+  claim @clock(:fix) == (old self).clock(:fix)
+
+  match change {
+    :reply(:agent) => @answer()
+    :reply(:customer) | :reply(:automation) => {}
+    :transfer(team) => @transfer(team)
+    :assign(person) => @assignee = person
+  }
+}
+
+fn Ticket.answer(edit self) {
+  @finish(:first_reply)
+  @finish(:update)
+  @clocks[Int(Promise.update)] = PromiseClock.new(@id, @now, @update_target)
+}
+
+fn Ticket.finish(edit self, promise: Promise) {
+  clock = @clocks[Int(promise)].take() else return
+  @finished.push(Finished { promise, clock, at: @now })
+}
+
+fn Ticket.transfer(edit self, team: Str) {
+  if team != @team { @assignee = none }
+  @team = team
+}
