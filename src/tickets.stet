@@ -6,7 +6,26 @@ import ./policy { Target, Targets }
 
 pub type Author = agent | customer | automation
 
-pub type Change = reply(Author) | transfer(team: Text) | assign(person: Text)
+pub type Change =
+  | reply(Author)
+  | transfer(team: Text)
+  | assign(person: Text)
+  | pause
+  | resume
+  | resolve
+  | reopen
+
+// A resolved ticket keeps its clocks as they stood, in case it's reopened.
+pub type Status = running | paused | resolved
+
+// A customer's reply ends a pause. It doesn't reopen a ticket, since it may only say thanks.
+table status_after(status: Status, change: Change) -> Status {
+  _         | :resolve                     => :resolved
+  :running  | :pause                       => :paused
+  :paused   | :resume or :reply(:customer) => :running
+  :resolved | :reopen                      => :running
+  _         | _                            => status
+}
 
 // A clock that has stopped for good.
 pub data Finished { promise: Promise, clock: PromiseClock, at: Minute }
@@ -16,16 +35,18 @@ pub type Ticket {
   pub readonly priority: Text,
   pub readonly team: Text,
   pub readonly assignee: Text? = none,
+  pub readonly status: Status = :running,
   pub readonly now: Minute,  // How far the ticket has been replayed.
   pub readonly ledger: Ledger,
   pub readonly update_target: Target,
   pub readonly clocks: [PromiseClock?; 3],  // The outstanding promises, in Promise's order.
   pub readonly finished: List<Finished> = [],
 }
-  claim @ledger.until == @now
+  // A ticket stops aging when it's resolved.
+  claim if @is_open() { @ledger.until == @now } else { @ledger.until <= @now }
 
 pub fn Ticket.new(id: Str, priority: Str, targets: Targets, team: Str, now: Minute) -> Ticket {
-  claim result.now == now and result.ledger.opened_at == now
+  claim result.now == now and result.ledger.opened_at == now and result.status == :running
   claim result.deadline(:first_reply) == now + targets.first_reply_minutes
   claim result.deadline(:update) is none
   claim result.deadline(:fix) == now + targets.fix_minutes
@@ -43,6 +64,8 @@ pub fn Ticket.new(id: Str, priority: Str, targets: Targets, team: Str, now: Minu
   }
 }
 
+pub fn Ticket.is_open(self) -> Bool { @status is :running | :paused }
+
 pub fn Ticket.clock(self, promise: Promise) -> PromiseClock? { @clocks[Int(promise)] }
 
 // Returns when an outstanding promise is due, if its clock runs from now on.
@@ -52,15 +75,36 @@ pub fn Ticket.deadline(self, promise: Promise) -> Int? { (try @clock(promise)).d
 pub fn Ticket.advance(edit self, to: Minute) {
   require to >= @now
 
-  claim @now == to and identical(@finished, old @finished)
-  claim every promise: Promise { @deadline(promise) == (old self).deadline(promise) }
-  claim @ledger.charged_to(@team) == (old @ledger).charged_to(@team) + to - old @now
+  spec before = old self
 
-  for promise in Promise.all {
-    if edit @clocks[Int(promise)] is some(clock) { clock.run(@now, to, @team) }
+  claim @now == to and @status == before.status and identical(@finished, before.finished)
+
+  // Deadlines stand still while a ticket runs, and its clocks do while it doesn't.
+  claim if @status is :running {
+    every promise: Promise { @deadline(promise) == before.deadline(promise) }
+  } else {
+    identical(@clocks, before.clocks)
   }
 
-  @ledger.charge(@team, to)
+  // The minutes go to the team that holds the ticket, unless it's paused.
+  claim match @status {
+    :running => @ledger.charged_to(@team) == before.ledger.charged_to(@team) + to - before.now
+    :paused => @ledger.paused == before.ledger.paused + to - before.now
+    else => identical(@ledger, before.ledger)
+  }
+
+  match @status {
+    :running => {
+      for promise in Promise.all {
+        if edit @clocks[Int(promise)] is some(clock) { clock.run(@now, to, @team) }
+      }
+
+      @ledger.charge(@team, to)
+    }
+    :paused => @ledger.pause(to)
+    :resolved => {}
+  }
+
   @now = to
 }
 
@@ -80,12 +124,19 @@ pub fn Ticket.apply(edit self, change: Change) {
 
   claim @clock(:fix) == (old self).clock(:fix)
 
+  @set_status(status_after(@status, change))
   match change {
     :reply(:agent) => @answer()
-    :reply(:customer) | :reply(:automation) => {}
+    :reply(:customer) | :reply(:automation) | :pause | :resume | :resolve | :reopen => {}
     :transfer(team) => @transfer(team)
     :assign(person) => @assignee = person
   }
+}
+
+fn Ticket.set_status(edit self, status: Status) {
+  // The time that a reopened ticket lay resolved is part of its age, and no team's fault.
+  if status is :running | :paused { @ledger.pause(@now) }
+  @status = status
 }
 
 fn Ticket.answer(edit self) {

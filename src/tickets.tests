@@ -49,3 +49,37 @@ test "an assignment lasts until the ticket goes to another team" {
   ticket.at(3, :transfer("billing"))
   expect ticket.assignee is none
 }
+
+test "a pause puts off every deadline, and is charged to no team" {
+  var ticket = opened()
+  ticket.at(10, :pause)
+  ticket.at(20, :reply(:automation))
+  ticket.at(110, each(Change.resume, Change.reply(:customer)))
+  ticket.advance(115)
+  expect ticket.deadlines() == [130, none, 340]
+  expect ticket.ledger.charged["support"] == 15 and ticket.ledger.paused == 100
+}
+
+test "a resolved ticket stops aging, and only a reopening revives it" {
+  var ticket = opened()
+  ticket.at(10, :resolve)
+  ticket.at(20, each(Change.pause, Change.resume, Change.reply(:customer), Change.resolve))
+  ticket.advance(1000)
+  expect ticket.status == :resolved and ticket.ledger.age() == 10
+}
+
+test "a reopened ticket goes on with the time that it had left" {
+  var ticket = opened()
+  ticket.at(10, :reply(:agent))
+  ticket.at(50, :resolve)
+  ticket.at(1050, :reopen)
+  expect ticket.deadlines() == [none, 1070, 1240]
+  expect ticket.ledger.age() == 1050 and ticket.ledger.paused == 1000
+}
+
+test "resolving a ticket doesn't excuse its first reply" {
+  var ticket = opened()
+  ticket.at(10, :resolve)
+  ticket.at(20, :reopen)
+  expect ticket.deadline(:first_reply) == 40
+}
