@@ -1,7 +1,7 @@
 // The clock of one promise. It only knows the minutes that it was made to run, so pausing a clock
 // is simply not running it.
 import ./minutes { Minute }
-import ./policy { Target }
+import ./policy { Percent, Target }
 
 pub table Promise | title: Str {
   first_reply     | "first reply"
@@ -12,6 +12,9 @@ pub table Promise | title: Str {
 // When a broken promise was due, and which team held the ticket as its time ran out.
 pub data Breach { due: Minute, team: Text }
 
+// The minute at which a clock reached a rung of the ladder. The lowest rung is 1.
+pub data Climb { rung: Size, at: Minute }
+
 pub type PromiseClock {
   pub readonly ticket: Text,  // The ticket that the promise was made on.
   pub readonly started_at: Minute,
@@ -21,6 +24,7 @@ pub type PromiseClock {
   // exactly at the deadline, since the next team had no time at all.
   pub readonly ran_out_with: Text? = none,
   pub readonly missed_at: Minute? = none,
+  pub readonly rung: Size = 0,  // How many rungs of the ladder it has climbed.
 }
   claim (@ran_out_with is not none) == (@used >= @target)
   claim (@missed_at is not none) == (@used > @target)
@@ -55,4 +59,23 @@ pub fn PromiseClock.run(edit self, from: Minute, to: Minute, team: Str) {
   if 0 < left <= to - from { @ran_out_with = team }
   if 0 <= left < to - from { @missed_at = from + left }
   @used += to - from
+}
+
+// Climbs each rung that the clock has reached, having just run until `now`.
+pub fn PromiseClock.climb(edit self, ladder: [Percent], now: Minute) -> List<Climb> {
+  // It climbs no rung early, and leaves none that's due.
+  claim @rung >= old @rung and result.size == @rung - old @rung
+  claim every i in old @rung..@rung { @used * 100 >= @target * ladder[i] }
+  claim if @rung < ladder.size { @used * 100 < @target * ladder[@rung] }
+  claim identical(self, PromiseClock { ..old self, rung: @rung })
+
+  var climbs = List<Climb>()
+  while @rung < ladder.size {
+    needed = (@target * ladder[@rung]).ceil_div(100)
+    if @used < needed { break }
+    @rung += 1
+    climbs.push(Climb { rung: @rung, at: now - (@used - needed) })
+  }
+
+  climbs
 }

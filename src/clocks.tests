@@ -24,3 +24,13 @@ test "the team that used the last minute is blamed" {
   team = if handed_over_at == 29 { "billing" } else { "support" }
   expect clock.breach() == Breach { due: 30, team }
 }
+
+test "each rung is climbed once, at the first whole minute that reaches it" {
+  ladder: List<Percent> = [75, 100, 200]
+  var clock = half_hour_clock()
+  clock.run(0, 22, "support")
+  expect clock.climb(ladder, 22).is_empty()
+  clock.run(100, 110, "support")
+  expect clock.climb(ladder, 110) == [Climb { rung: 1, at: 101 }, Climb { rung: 2, at: 108 }]
+  expect clock.climb(ladder, 110).is_empty() and clock.rung == 2
+}

@@ -2,7 +2,7 @@
 import ./clocks { Promise, PromiseClock }
 import ./ledger { Ledger }
 import ./minutes { Minute }
-import ./policy { Target, Targets }
+import ./policy { Percent, Target, Targets, Team }
 
 pub type Author = agent | customer | automation
 
@@ -30,6 +30,9 @@ table status_after(status: Status, change: Change) -> Status {
 // A clock that has stopped for good.
 pub data Finished { promise: Promise, clock: PromiseClock, at: Minute }
 
+// A clock reached a rung of the ladder while `team` held the ticket.
+pub data Escalation { at: Minute, promise: Promise, rung: Size, team: Text }
+
 pub type Ticket {
   pub readonly id: Text,
   pub readonly priority: Text,
@@ -41,6 +44,7 @@ pub type Ticket {
   pub readonly update_target: Target,
   pub readonly clocks: [PromiseClock?; 3],  // The outstanding promises, in Promise's order.
   pub readonly finished: List<Finished> = [],
+  pub readonly escalations: List<Escalation> = [],
 }
   // A ticket stops aging when it's resolved.
   claim if @is_open() { @ledger.until == @now } else { @ledger.until <= @now }
@@ -71,8 +75,19 @@ pub fn Ticket.clock(self, promise: Promise) -> PromiseClock? { @clocks[Int(promi
 // Returns when an outstanding promise is due, if its clock runs from now on.
 pub fn Ticket.deadline(self, promise: Promise) -> Int? { (try @clock(promise)).deadline(@now) }
 
+// Returns the highest rung that an outstanding promise has reached, or 0 if none has escalated.
+pub fn Ticket.rung(self) -> Size {
+  Promise.all.map(promise => @clock(promise)?.rung else 0).max() else 0
+}
+
+// Returns who answers for the ticket, given the people of the team that holds it.
+pub fn Ticket.responsible(self, team: Team) -> Text {
+  rung = @rung()
+  if rung > 0 { team.escalates_to[rung - 1] } else { @assignee else team.owner }
+}
+
 // Lets the time until `to` pass, with nothing happening to the ticket.
-pub fn Ticket.advance(edit self, to: Minute) {
+pub fn Ticket.advance(edit self, to: Minute, ladder: [Percent]) {
   require to >= @now
 
   spec before = old self
@@ -96,7 +111,11 @@ pub fn Ticket.advance(edit self, to: Minute) {
   match @status {
     :running => {
       for promise in Promise.all {
-        if edit @clocks[Int(promise)] is some(clock) { clock.run(@now, to, @team) }
+        edit clock = @clocks[Int(promise)] else continue
+        clock.run(@now, to, @team)
+        for climb in clock.climb(ladder, to) {
+          @escalations.push(Escalation { at: climb.at, promise, rung: climb.rung, team: @team })
+        }
       }
 
       @ledger.charge(@team, to)

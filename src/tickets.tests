@@ -1,11 +1,12 @@
 import ./clocks { Breach }
 
 const high = Targets { first_reply_minutes: 30, update_minutes: 60, fix_minutes: 240 }
+const ladder: List<Percent> = [75, 100]
 
 fn opened() -> Ticket { Ticket.new("T-1", "high", high, "support", 0) }
 
 fn Ticket.at(edit self, minute: Minute, change: Change) {
-  @advance(minute)
+  @advance(minute, ladder)
   @apply(change)
 }
 
@@ -35,7 +36,7 @@ test "nobody else's reply is an answer" {
 test "a transfer keeps the deadlines, and starts charging the new team" {
   var ticket = opened()
   ticket.at(25, :transfer("billing"))
-  ticket.advance(40)
+  ticket.advance(40, ladder)
   expect ticket.deadlines() == [30, none, 240]
   expect ticket.clock(:first_reply)?.breach() == Breach { due: 30, team: "billing" }
   expect ticket.ledger.charged == Map.of_pairs([("support", 25), ("billing", 15)])
@@ -55,7 +56,7 @@ test "a pause puts off every deadline, and is charged to no team" {
   ticket.at(10, :pause)
   ticket.at(20, :reply(:automation))
   ticket.at(110, each(Change.resume, Change.reply(:customer)))
-  ticket.advance(115)
+  ticket.advance(115, ladder)
   expect ticket.deadlines() == [130, none, 340]
   expect ticket.ledger.charged["support"] == 15 and ticket.ledger.paused == 100
 }
@@ -64,7 +65,7 @@ test "a resolved ticket stops aging, and only a reopening revives it" {
   var ticket = opened()
   ticket.at(10, :resolve)
   ticket.at(20, each(Change.pause, Change.resume, Change.reply(:customer), Change.resolve))
-  ticket.advance(1000)
+  ticket.advance(1000, ladder)
   expect ticket.status == :resolved and ticket.ledger.age() == 10
 }
 
@@ -82,4 +83,30 @@ test "resolving a ticket doesn't excuse its first reply" {
   ticket.at(10, :resolve)
   ticket.at(20, :reopen)
   expect ticket.deadline(:first_reply) == 40
+}
+
+const support = Team { owner: "Sam", escalates_to: ["Lee", "Max"] }
+
+test "responsibility goes up the ladder, and comes back with a reply" {
+  var ticket = opened()
+  expect ticket.responsible(support) == "Sam"
+  ticket.at(22, :assign("Ann"))
+  expect ticket.responsible(support) == "Ann"
+  ticket.advance(23, ladder)
+  expect ticket.responsible(support) == "Lee"
+  ticket.advance(30, ladder)
+  expect ticket.responsible(support) == "Max"
+  ticket.at(31, :reply(:agent))
+  expect ticket.responsible(support) == "Ann"
+}
+
+test "a transferred ticket stays on its rung" {
+  var ticket = opened()
+  ticket.at(25, :transfer("billing"))
+  expect ticket.rung() == 1
+  ticket.advance(35, ladder)
+  expect ticket.escalations == [
+    Escalation { at: 23, promise: :first_reply, rung: 1, team: "support" },
+    Escalation { at: 30, promise: :first_reply, rung: 2, team: "billing" },
+  ]
 }
