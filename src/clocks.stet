@@ -79,3 +79,6 @@ pub fn PromiseClock.climb(edit self, ladder: [Percent], now: Minute) -> List<Cli
 
   climbs
 }
+
+// Lets a clock take over the escalation of one that it replaces.
+pub fn PromiseClock.raise_to(edit self, rung: Size) { @rung = max(@rung, rung) }

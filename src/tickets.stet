@@ -16,10 +16,12 @@ pub type Change =
   | reopen
 
 // A resolved ticket keeps its clocks as they stood, in case it's reopened.
-pub type Status = running | paused | resolved
+// A merged one has given them up.
+pub type Status = running | paused | resolved | merged
 
 // A customer's reply ends a pause. It doesn't reopen a ticket, since it may only say thanks.
 table status_after(status: Status, change: Change) -> Status {
+  :merged   | _                            => :merged
   _         | :resolve                     => :resolved
   :running  | :pause                       => :paused
   :paused   | :resume or :reply(:customer) => :running
@@ -27,8 +29,10 @@ table status_after(status: Status, change: Change) -> Status {
   _         | _                            => status
 }
 
-// A clock that has stopped for good.
-pub data Finished { promise: Promise, clock: PromiseClock, at: Minute }
+// A clock stops for good when an agent answers, or when a merge brings one that's due sooner.
+pub type Ending = answered | superseded
+
+pub data Finished { promise: Promise, clock: PromiseClock, ending: Ending, at: Minute }
 
 // A clock reached a rung of the ladder while `team` held the ticket.
 pub data Escalation { at: Minute, promise: Promise, rung: Size, team: Text }
@@ -39,6 +43,7 @@ pub type Ticket {
   pub readonly team: Text,
   pub readonly assignee: Text? = none,
   pub readonly status: Status = :running,
+  pub readonly merged_into: Text? = none,
   pub readonly now: Minute,  // How far the ticket has been replayed.
   pub readonly ledger: Ledger,
   pub readonly update_target: Target,
@@ -46,7 +51,7 @@ pub type Ticket {
   pub readonly finished: List<Finished> = [],
   pub readonly escalations: List<Escalation> = [],
 }
-  // A ticket stops aging when it's resolved.
+  // A ticket stops aging when it's resolved or merged.
   claim if @is_open() { @ledger.until == @now } else { @ledger.until <= @now }
 
 pub fn Ticket.new(id: Str, priority: Str, targets: Targets, team: Str, now: Minute) -> Ticket {
@@ -77,13 +82,32 @@ pub fn Ticket.deadline(self, promise: Promise) -> Int? { (try @clock(promise)).d
 
 // Returns the highest rung that an outstanding promise has reached, or 0 if none has escalated.
 pub fn Ticket.rung(self) -> Size {
-  Promise.all.map(promise => @clock(promise)?.rung else 0).max() else 0
+  claim every promise: Promise { @rung_of(promise) <= result }
+
+  max(@rung_of(:first_reply), max(@rung_of(:update), @rung_of(:fix)))
 }
+
+fn Ticket.rung_of(self, promise: Promise) -> Size { @clock(promise)?.rung else 0 }
 
 // Returns who answers for the ticket, given the people of the team that holds it.
 pub fn Ticket.responsible(self, team: Team) -> Text {
   rung = @rung()
   if rung > 0 { team.escalates_to[rung - 1] } else { @assignee else team.owner }
+}
+
+pub spec fn Ticket.broken_count(self) -> Int {
+  @finished.count(done => done.clock.used > done.clock.target)
+    + broken(@clocks[0])
+    + broken(@clocks[1])
+    + broken(@clocks[2])
+}
+
+spec fn broken(clock: PromiseClock?) -> Int {
+  if clock is some(it) and it.used > it.target { 1 } else { 0 }
+}
+
+spec fn earlier(a: Int?, b: Int?) -> Int? {
+  if a is some(x) and b is some(y) { some(min(x, y)) } else if a is none { b } else { a }
 }
 
 // Lets the time until `to` pass, with nothing happening to the ticket.
@@ -93,6 +117,8 @@ pub fn Ticket.advance(edit self, to: Minute, ladder: [Percent]) {
   spec before = old self
 
   claim @now == to and @status == before.status and identical(@finished, before.finished)
+
+  claim @broken_count() >= before.broken_count()
 
   // Deadlines stand still while a ticket runs, and its clocks do while it doesn't.
   claim if @status is :running {
@@ -121,7 +147,7 @@ pub fn Ticket.advance(edit self, to: Minute, ladder: [Percent]) {
       @ledger.charge(@team, to)
     }
     :paused => @ledger.pause(to)
-    :resolved => {}
+    :resolved | :merged => {}
   }
 
   @now = to
@@ -142,6 +168,7 @@ pub fn Ticket.apply(edit self, change: Change) {
   }
 
   claim @clock(:fix) == (old self).clock(:fix)
+  claim @broken_count() == (old self).broken_count()
 
   @set_status(status_after(@status, change))
   match change {
@@ -152,6 +179,65 @@ pub fn Ticket.apply(edit self, change: Change) {
   }
 }
 
+// Merges `other` into this ticket. Each keeps its own ledger, so no minute is charged twice.
+pub fn Ticket.absorb(edit self, edit other: Ticket) {
+  require @now == other.now and @merged_into is none and other.merged_into is none
+
+  spec ours = old self
+  spec theirs = old other
+
+  claim @now == ours.now and other.merged_into == @id and not other.is_open()
+  claim if theirs.is_open() {
+    every promise: Promise {
+      @deadline(promise) == earlier(ours.deadline(promise), theirs.deadline(promise))
+    }
+  } else {
+    identical(self, ours)
+  }
+
+  // Nobody can stop a clock, quiet an escalation or hide a broken promise by merging.
+  claim if ours.status is :running or theirs.status is :running { @status is :running }
+  claim if theirs.is_open() { @is_open() and @rung() == max(ours.rung(), theirs.rung()) }
+  claim @broken_count() + other.broken_count() == ours.broken_count() + theirs.broken_count()
+
+  other.merged_into = @id
+  if not other.is_open() { return }  // A resolved ticket has no deadlines to bring.
+
+  @set_status(if @status is :running { :running } else { other.status })
+  @update_target = min(@update_target, other.update_target)
+  @carry(:first_reply, edit other)
+  @carry(:update, edit other)
+  @carry(:fix, edit other)
+  other.status = :merged
+}
+
+// Keeps whichever ticket's clock is due first, and its own in a tie. The other clock stays on the
+// record of the ticket that it was on.
+fn Ticket.carry(edit self, promise: Promise, edit other: Ticket) {
+  proved require @now == other.now
+
+  claim @deadline(promise) == earlier((old self).deadline(promise), (old other).deadline(promise))
+  claim @rung_of(promise) == max((old self).rung_of(promise), (old other).rung_of(promise))
+  claim every rest: Promise {
+    rest == promise
+      or (@clock(rest) == (old self).clock(rest) and other.clock(rest) == (old other).clock(rest))
+  }
+
+  claim @broken_count() + other.broken_count()
+    == (old self).broken_count() + (old other).broken_count()
+
+  theirs = other.clock(promise) else return
+  rung = max(@rung_of(promise), theirs.rung)
+  if @deadline(promise) is some(due) and due <= theirs.deadline(@now) {
+    other.finish(promise, :superseded)
+  } else {
+    @finish(promise, :superseded)
+    @clocks[Int(promise)] = other.clocks[Int(promise)].take()
+  }
+
+  if edit @clocks[Int(promise)] is some(kept) { kept.raise_to(rung) }
+}
+
 fn Ticket.set_status(edit self, status: Status) {
   // The time that a reopened ticket lay resolved is part of its age, and no team's fault.
   if status is :running | :paused { @ledger.pause(@now) }
@@ -159,14 +245,14 @@ fn Ticket.set_status(edit self, status: Status) {
 }
 
 fn Ticket.answer(edit self) {
-  @finish(:first_reply)
-  @finish(:update)
+  @finish(:first_reply, :answered)
+  @finish(:update, :answered)
   @clocks[Int(Promise.update)] = PromiseClock.new(@id, @now, @update_target)
 }
 
-fn Ticket.finish(edit self, promise: Promise) {
+fn Ticket.finish(edit self, promise: Promise, ending: Ending) {
   clock = @clocks[Int(promise)].take() else return
-  @finished.push(Finished { promise, clock, at: @now })
+  @finished.push(Finished { promise, clock, ending, at: @now })
 }
 
 fn Ticket.transfer(edit self, team: Str) {

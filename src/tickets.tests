@@ -110,3 +110,60 @@ test "a transferred ticket stays on its rung" {
     Escalation { at: 30, promise: :first_reply, rung: 2, team: "billing" },
   ]
 }
+
+const low = Targets { first_reply_minutes: 120, update_minutes: 200, fix_minutes: 300 }
+
+// Returns a low-priority ticket that was opened 100 minutes before `opened`'s.
+fn older() -> Ticket { Ticket.new("T-0", "low", low, "billing", -100) }
+
+fn Ticket.merge_at(edit self, minute: Minute, edit other: Ticket) {
+  @advance(minute, ladder)
+  other.advance(minute, ladder)
+  @absorb(edit other)
+}
+
+test "a merge keeps the earlier deadlines and the more frequent updates, in either direction" {
+  var survivor = opened(), duplicate = older()
+  if each(false, true) { swap(edit survivor, edit duplicate) }
+  survivor.merge_at(5, edit duplicate)
+  expect survivor.deadlines() == [20, none, 200]
+  expect duplicate.deadlines() == [none, none, none] and duplicate.status == :merged
+  survivor.at(10, :reply(:agent))
+  expect survivor.deadlines() == [none, 70, 200]
+}
+
+test "an unanswered customer is still owed a first reply after a merge" {
+  var survivor = older(), duplicate = opened()
+  survivor.at(-50, :reply(:agent))
+  survivor.merge_at(5, edit duplicate)
+  expect survivor.deadlines() == [30, 150, 200]
+}
+
+test "a paused or resolved ticket runs again when a running one is merged into it" {
+  var survivor = older(), duplicate = opened()
+  survivor.at(-90, each(Change.pause, Change.resolve))
+  survivor.merge_at(5, edit duplicate)
+  expect survivor.status == :running and survivor.deadlines() == [30, none, 240]
+  expect survivor.ledger.paused == 95
+}
+
+test "a resolved ticket brings nothing to a merge" {
+  var survivor = opened(), duplicate = older()
+  duplicate.at(0, :resolve)
+  survivor.merge_at(5, edit duplicate)
+  expect survivor.deadlines() == [30, none, 240] and duplicate.merged_into == "T-1"
+}
+
+test "two broken promises both outlast a merge, each with its own team" {
+  var survivor = opened(), duplicate = older()
+  survivor.merge_at(50, edit duplicate)
+  expect survivor.clock(:first_reply)?.breach() == Breach { due: 20, team: "billing" }
+  expect survivor.finished[0].clock.breach() == Breach { due: 30, team: "support" }
+}
+
+test "a merge keeps the higher rung, even if its clock is due later" {
+  var survivor = Ticket.new("T-2", "high", Targets { ..high, first_reply_minutes: 10 }, "a", 0)
+  var duplicate = older()
+  survivor.merge_at(0, edit duplicate)
+  expect survivor.deadline(:first_reply) == 10 and survivor.rung() == 1
+}
