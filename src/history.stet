@@ -1,0 +1,55 @@
+// The events of a desk's tickets, and how they're written: one JSON object on each line.
+import format
+import json { Json }
+import ./policy { Name }
+import ./tickets { Author }
+
+pub data Event { at: Moment, ticket: Name, action: format.Flat<Action> }
+
+pub type Action =
+  | open(Opening)
+  | reply(Reply)
+  | transfer(Transfer)
+  | assign(Assignment)
+  | merge(Merge)
+  | pause
+  | resume
+  | resolve
+  | reopen
+
+pub data Opening { priority: Name, team: Name }
+pub data Reply { from: Author }  // This has no default, so nothing passes for an agent by omission.
+pub data Transfer { team: Name }
+pub data Assignment { person: Name }
+pub data Merge { into: Name }
+
+pub Event is Json
+pub Action is Json { tag = :member("event") }
+
+pub data History { events: List<Event>, line_numbers: List<Int> }
+  where events.size == line_numbers.size
+
+pub data BadLine { number: Int, reason: Text }
+
+// Reads a history, skipping its blank lines.
+pub fn parse(source: [u8]) -> History {
+  var events = List<Event>(), line_numbers = List<Int>(), number = 0
+  for line in source.split('\n') {
+    number += 1
+    if line.trim().is_empty() { continue }
+
+    // Unknown fields are refused, or a reply marked `"automatic": true` could count as an answer.
+    event = json.decode_strict<Event>(line) catch e { fail BadLine { number, reason: describe(e) } }
+    events.push(event)
+    line_numbers.push(number)
+  }
+
+  History { events, line_numbers }
+}
+
+// The JSON reader is given one line at a time, so its own line number would mislead.
+fn describe(error: json.Error) -> Text {
+  reason = "{error.reason}"
+  field = if error.path.is_empty() { "" } else { "{error.path}: " }
+  "{field}{reason.trim_prefix("line 1: ")}"
+}

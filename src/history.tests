@@ -1,0 +1,31 @@
+fn line(members: Str) -> Text {
+  `{"at":"2027-01-04T09:00:00Z","ticket":"T-1",` + members + "}"
+}
+
+// Says why an event with these members is refused, as the second line of a history.
+fn refusal(members: Str) -> Text {
+  _ = parse("\n" + line(members)) catch e { return "{e.number}: {e.reason}" }
+  "accepted"
+}
+
+test "events keep their line numbers, whatever the line endings" {
+  history = parse(line(`"event":"pause"`) + "\r\n\r\n" + line(`"event":"merge","into":"T-2"`))
+  expect history.events.map(event => event.action.value) == [:pause, :merge(Merge { into: "T-2" })]
+  expect history.line_numbers == [1, 3]
+}
+
+test "a reply has to say plainly who it's from" {
+  expect refusal(`"event":"reply"`) == "2: from: is needed"
+  expect refusal(`"event":"reply","from":"bot"`) == "2: from: must be agent, customer or automation"
+  expect refusal(`"event":"reply","from":"agent","automatic":true`)
+    == "2: automatic: the name at column 76 isn't allowed here"
+}
+
+test "a time without an offset is refused" {
+  expect parse(line(`"event":"pause"`).replace("Z", "")) fails BadLine { number: 1, .. }
+}
+
+test "any action reads back as it was written" (action: Action) {
+  event = Event { at: Moment.epoch(), ticket: "T-1", action: format.Flat(action) }
+  expect parse(json.encode(event)).events == [event]
+}
