@@ -1,0 +1,131 @@
+// All of a desk's tickets. It checks each event, and passes it to the ticket that it's for.
+import ./history { Event, Opening }
+import ./minutes { Minute }
+import ./policy { Policy }
+import ./tickets { Change, Ticket }
+
+pub type Refusal =
+  | out_of_order
+  | unknown_priority(Text)
+  | unknown_team(Text)
+  | not_opened(Text)
+  | opened_twice(Text)
+  | already_merged(ticket: Text, into: Text)
+  | merged_with_itself(Text)
+
+pub fn Refusal.message(self) -> Text {
+  match self {
+    :out_of_order => "this time is earlier than an event that was already replayed"
+    :unknown_priority(name) => "the policy has no priority {name}"
+    :unknown_team(name) => "the policy has no team {name}"
+    :not_opened(id) => "ticket {id} hasn't been opened by then"
+    :opened_twice(id) => "ticket {id} was already opened"
+    :already_merged(id, into) => "ticket {id} was merged into {into}, and only takes replies"
+    :merged_with_itself(id) => "ticket {id} can't be merged into itself"
+  }
+}
+
+pub type Desk {
+  pub readonly policy: Policy,
+  pub readonly tickets: Map<Text, Ticket> = Map(),  // In the order that they were opened.
+  pub readonly latest: Moment? = none,              // The time of the last event.
+  // Leads from each merged ticket toward the one that survives it.
+  forwards: Map<Text, Text> = Map(),
+}
+
+pub fn Desk.new(take policy: Policy) -> Desk { Desk { policy } }
+
+// Replays one event. Events have to come in the order that they happened.
+pub fn Desk.apply(edit self, event: Event) fails Refusal {
+  // A caller can skip an event that's refused, and carry on.
+  claim if fails { identical(@tickets, old @tickets) and @latest == old @latest }
+
+  if @latest is some(latest) and event.at < latest { fail :out_of_order }
+  id = event.ticket
+  now = minutes.containing(event.at)
+  match event.action.value {
+    :open(opening) => @open(id, opening, now)
+    // People go on writing to a merged ticket. Its other events aren't forwarded, since a help desk
+    // that closes the duplicate doesn't mean to resolve the survivor.
+    :reply(reply) => @change(@survivor(id), :reply(reply.from), now)
+    :transfer(transfer) => {
+      @check_team(transfer.team)
+      @change(id, :transfer(transfer.team), now)
+    }
+    :assign(assignment) => @change(id, :assign(assignment.person), now)
+    :merge(merge) => @merge(id, @survivor(merge.into), now)
+    :pause => @change(id, :pause, now)
+    :resume => @change(id, :resume, now)
+    :resolve => @change(id, :resolve, now)
+    :reopen => @change(id, :reopen, now)
+  }
+
+  @latest = event.at
+}
+
+fn Desk.open(edit self, id: Text, opening: Opening, now: Minute) fails Refusal {
+  if @tickets.has(id) { fail :opened_twice(id) }
+  targets = @policy.priorities.get(opening.priority) else fail :unknown_priority(opening.priority)
+  @check_team(opening.team)
+  @tickets[id] = Ticket.new(id, opening.priority, targets, opening.team, now)
+}
+
+fn Desk.change(edit self, id: Text, change: Change, now: Minute) fails Refusal {
+  @check_unmerged(id)
+  edit ticket = @tickets[id]
+  ticket.advance(now, @policy.ladder)
+  ticket.apply(change)
+}
+
+fn Desk.merge(edit self, id: Text, into: Text, now: Minute) fails Refusal {
+  @check_unmerged(id)
+  @check_unmerged(into)
+  if id == into { fail :merged_with_itself(id) }
+  @tickets.edit_two(into, id, (survivor, duplicate) => {
+    survivor.advance(now, @policy.ladder)
+    duplicate.advance(now, @policy.ladder)
+    survivor.absorb(edit duplicate)
+  })
+
+  @forwards[id] = into
+}
+
+fn Desk.check_team(self, team: Text) fails Refusal {
+  if not @policy.teams.has(team) { fail :unknown_team(team) }
+}
+
+fn Desk.check_unmerged(self, id: Text) fails Refusal {
+  ticket = @tickets.get(id) else fail :not_opened(id)
+  if ticket.merged_into is some(into) { fail :already_merged(id, into) }
+}
+
+// Follows a ticket through its merges. It halves the path as it goes, so that a long chain of
+// merges isn't walked again for each reply.
+fn Desk.survivor(edit self, id: Text) -> Text {
+  var current = id
+  loop {
+    next = copy (@forwards.get(current) else return current)
+    after = copy (@forwards.get(next) else return next)
+    @forwards[current] = after
+    current = after
+  }
+}
+
+// `index` is the event's position in the list that was given.
+pub data RefusedEvent { index: Size, refusal: Refusal }
+
+// Replays the events that happened up to and including `until`. They may be listed in any order,
+// such as ticket by ticket. Those at the same moment keep their order, except that openings go
+// first.
+pub fn replay(take policy: Policy, events: [Event], until: Moment) -> Desk fails RefusedEvent {
+  var order = List.filled_by(events.size, index => index)
+  order.retain(index => events[index].at <= until)
+  order.sort_by(index => (events[index].at, events[index].action.value is not :open(_)))
+
+  var desk = Desk.new(policy)
+  for index in order {
+    desk.apply(events[index]) catch refusal { fail RefusedEvent { index, refusal } }
+  }
+
+  desk
+}

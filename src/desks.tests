@@ -1,0 +1,53 @@
+import ./samples { event, merge, moment, open, reply, sample_policy, transfer }
+
+// Returns a desk with the tickets A, B, C and D, where A has been merged into B at minute 5.
+fn sample_desk() -> Desk {
+  var desk = Desk.new(sample_policy())
+  for id in ["A", "B", "C", "D"] { desk.apply(event(0, id, open("high", "support"))) }
+  desk.apply(event(5, "A", merge("B")))
+  desk
+}
+
+test "an event that makes no sense is refused" {
+  var desk = sample_desk()
+  expect desk.apply(event(4, "C", :pause)) fails :out_of_order
+  expect desk.apply(event(9, "E", open("odd", "support"))) fails :unknown_priority("odd")
+  expect desk.apply(event(9, "E", open("low", "legal"))) fails :unknown_team("legal")
+  expect desk.apply(event(9, "B", transfer("legal"))) fails :unknown_team("legal")
+  expect desk.apply(event(9, "A", open("low", "support"))) fails :opened_twice("A")
+  expect desk.apply(event(9, "E", reply(:agent))) fails :not_opened("E")
+  expect desk.apply(event(9, "B", merge("E"))) fails :not_opened("E")
+  expect desk.apply(event(9, "B", merge(each("A", "B")))) fails :merged_with_itself("B")
+  expect desk.apply(event(9, "A", each(merge("C"), :resolve))) fails :already_merged("A", "B")
+  desk.apply(event(5, "B", :pause))
+}
+
+test "replies and merges follow a chain of merges to its survivor" {
+  var desk = sample_desk()
+  desk.apply(event(6, "B", merge("C")))
+  desk.apply(event(7, "D", merge("A")))
+  desk.apply(event(8, "A", reply(:agent)))
+  expect desk.tickets["D"].merged_into == "C"
+  expect desk.tickets["C"].deadline(:update) == 68
+}
+
+test "a history may be listed ticket by ticket" {
+  events = [
+    event(0, "A", open("high", "support")),
+    event(10, "A", merge("B")),
+    event(10, "B", open("low", "billing")),
+    event(20, "B", :resolve),
+    event(20, "B", :reopen),
+    event(21, "B", :pause),
+  ]
+  survivor = replay(sample_policy(), events, moment(20)).tickets["B"]
+  expect survivor.status == :running and survivor.deadline(:first_reply) == 30
+}
+
+test "a replay says which event it refused" {
+  events = [event(9, "A", open("high", "support")), event(8, "A", :pause)]
+  expect replay(sample_policy(), events, moment(9)) fails RefusedEvent {
+    index: 1,
+    refusal: :not_opened("A"),
+  }
+}

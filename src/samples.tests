@@ -1,0 +1,30 @@
+// A small policy, and short ways to write events, for the tests of several modules.
+import format
+import ./history { Action, Event, Merge, Opening, Reply, Transfer }
+import ./policy { Policy, Targets, Team }
+import ./tickets { Author }
+
+pub fn sample_policy() -> Policy {
+  Policy {
+    priorities: Map.of_pairs([
+      ("high", Targets { first_reply_minutes: 30, update_minutes: 60, fix_minutes: 240 }),
+      ("low", Targets { first_reply_minutes: 120, update_minutes: 200, fix_minutes: 300 }),
+    ]),
+    ladder: [75, 100],
+    teams: Map.of_pairs([
+      ("support", Team { owner: "Sam", escalates_to: ["Lee", "Max"] }),
+      ("billing", Team { owner: "Bea", escalates_to: ["Kim", "Max"] }),
+    ]),
+  }
+}
+
+pub fn moment(minute: Int) -> Moment { Moment.from_seconds(minute * 60) }
+
+pub fn event(minute: Int, ticket: Str, action: Action) -> Event {
+  Event { at: moment(minute), ticket, action: format.Flat(action) }
+}
+
+pub fn open(priority: Str, team: Str) -> Action { :open(Opening { priority, team }) }
+pub fn reply(from: Author) -> Action { :reply(Reply { from }) }
+pub fn transfer(team: Str) -> Action { :transfer(Transfer { team }) }
+pub fn merge(into: Str) -> Action { :merge(Merge { into }) }
