@@ -1,0 +1,166 @@
+// What a desk's lead wants to know, as plain data.
+import ./clocks { Breach, Promise, PromiseClock }
+import ./desks { Desk }
+import ./minutes { Minute }
+import ./policy { Policy }
+import ./tickets { Escalation, Status, Ticket }
+
+pub data Report {
+  as_of: Minute,
+  tickets: List<TicketReport>,   // By next deadline. Those with none follow, in order of opening.
+  teams: Map<Text, TeamReport>,  // In the policy's order.
+}
+
+pub data TeamReport { charged: Int = 0, broken_promises: Int = 0 }
+
+pub data TicketReport {
+  id: Text,
+  priority: Text,
+  status: Status,
+  merged_into: Text?,
+  team: Text,
+  responsible: Responsible?,  // Nobody is, once the ticket is resolved or merged.
+  next_deadline: Deadline?,   // Only a running ticket has one. It's in the past if it was missed.
+  age: Int,
+  charged: Map<Text, Int>,
+  paused: Int,
+  promises: List<PromiseReport>,
+  escalations: List<EscalationReport>,
+}
+
+pub data Responsible { person: Text, rung: Size }
+pub data Deadline { promise: Promise, due: Minute }
+pub data EscalationReport { at: Minute, promise: Promise, rung: Size, person: Text }
+
+// Where a clock stands. Whether its promise is broken is a separate matter.
+pub type ClockState =
+  | running(due: Minute)
+  | paused
+  | fulfilled(at: Minute)   // The reply or the fix came.
+  | dropped(at: Minute)     // The ticket was resolved without this reply.
+  | superseded(at: Minute)  // A merge brought a clock that was due sooner.
+
+pub data PromiseReport {
+  promise: Promise,
+  made_on: Text,  // A merge may have carried it from another ticket.
+  started_at: Minute,
+  target: Int,
+  used: Int,
+  state: ClockState,
+  breach: Breach?,
+}
+
+// Reports on a desk as it stands at `as_of`, if nothing has happened since its last event.
+pub fn report(desk: Desk, as_of: Moment) -> Report {
+  require if desk.latest is some(latest) { latest <= as_of }
+
+  claim every ticket in result.tickets { adds_up(ticket) }
+
+  now = minutes.containing(as_of)
+  var reports = desk.tickets.map((_, ticket) => report_ticket(ticket, desk.policy, now))
+  teams = total_by_team(reports, desk.policy)
+  reports.sort_by_int(ticket => ticket.next_deadline?.due else Int.max_value())
+  Report { as_of: now, tickets: reports, teams }
+}
+
+spec fn adds_up(ticket: TicketReport) -> Bool {
+  ticket.charged.values().sum() + ticket.paused == ticket.age
+}
+
+fn report_ticket(take ticket: Ticket, policy: Policy, now: Minute) -> TicketReport {
+  claim adds_up(result)
+  claim if result.status is :running | :paused { result.age == now - (old ticket).ledger.opened_at }
+
+  ticket.advance(now, policy.ladder)
+  person = ticket.responsible(policy.teams[ticket.team])
+  TicketReport {
+    id: ticket.id,
+    priority: ticket.priority,
+    status: ticket.status,
+    merged_into: ticket.merged_into,
+    team: ticket.team,
+    responsible: if ticket.is_open() { Responsible { person, rung: ticket.rung() } } else { none },
+    next_deadline: next_deadline(ticket),
+    age: ticket.ledger.age(),
+    charged: ticket.ledger.charged,
+    paused: ticket.ledger.paused,
+    promises: report_promises(ticket),
+    escalations: report_escalations(ticket.escalations, policy),
+  }
+}
+
+fn next_deadline(ticket: Ticket) -> Deadline? {
+  claim if result is some(next) { ticket.deadline(next.promise) == next.due }
+  claim every promise: Promise {
+    if ticket.status is :running and ticket.deadline(promise) is some(due) {
+      result is some(next) and next.due <= due
+    }
+  }
+
+  if ticket.status is not :running { return none }
+  deadlines =
+    Promise.all.filter_map(promise => Deadline { promise, due: try ticket.deadline(promise) })
+  deadlines.min_by(deadline => deadline.due)
+}
+
+// Lists the clocks that have stopped for good, and then the others.
+fn report_promises(ticket: Ticket) -> List<PromiseReport> {
+  var promises = ticket.finished.map(
+    done => report_promise(done.promise, done.clock, match done.ending {
+      :answered => :fulfilled(done.at)
+      :superseded => :superseded(done.at)
+    })
+  )
+
+  for promise in Promise.all {
+    clock = ticket.clock(promise) else continue
+    promises.push(report_promise(promise, clock, state_of(ticket, promise, clock)))
+  }
+
+  promises
+}
+
+fn state_of(ticket: Ticket, promise: Promise, clock: PromiseClock) -> ClockState {
+  // A reply after the ticket was resolved starts an update clock that never runs.
+  stopped_at = max(ticket.ledger.until, clock.started_at)
+  match ticket.status {
+    :running => :running(clock.deadline(ticket.now))
+    :paused => :paused
+    :resolved => if promise is :fix { :fulfilled(stopped_at) } else { :dropped(stopped_at) }
+    :merged => panic("a merged ticket has given up its clocks")
+  }
+}
+
+fn report_promise(promise: Promise, clock: PromiseClock, state: ClockState) -> PromiseReport {
+  PromiseReport {
+    promise,
+    made_on: clock.ticket,
+    started_at: clock.started_at,
+    target: clock.target,
+    used: clock.used,
+    state,
+    breach: clock.breach(),
+  }
+}
+
+fn report_escalations(escalations: [Escalation], policy: Policy) -> List<EscalationReport> {
+  in_order = escalations.sorted_by(step => (step.at, Int(step.promise)))
+  in_order.map(step => EscalationReport {
+    at: step.at,
+    promise: step.promise,
+    rung: step.rung,
+    person: policy.teams[step.team].escalates_to[step.rung - 1],
+  })
+}
+
+fn total_by_team(reports: [TicketReport], policy: Policy) -> Map<Text, TeamReport> {
+  var teams = Map.of(policy.teams.keys(), team => (team, TeamReport {}))
+  for ticket in reports {
+    for team, spent in ticket.charged { teams[team].charged += spent }
+    for promise in ticket.promises {
+      if promise.breach is some(breach) { teams[breach.team].broken_promises += 1 }
+    }
+  }
+
+  teams
+}
