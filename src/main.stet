@@ -1,4 +1,4 @@
-// escalate POLICY HISTORY [--at TIME]
+// escalate POLICY HISTORY [--at TIME] [--json]
 //
 // Reads the two files, has the library replay them, and prints its report.
 import cli
@@ -7,6 +7,7 @@ import system
 import time
 import ./desks
 import ./history
+import ./json_report
 import ./policy
 import ./reports { Report }
 import ./text_report
@@ -16,6 +17,7 @@ data Options {
   policy: cli.File,         // the targets, the ladder and the teams, as JSON
   history: cli.FileOrDash,  // one JSON event on each line, or - for standard input
   at: time.Timestamp?,      // report as of this time, such as 2027-01-04T12:00:00Z, instead of now
+  json: Bool,               // print the report as JSON
 }
 
 Options is cli.Cli { policy as "POLICY", history as "HISTORY", at as "--at TIME" }
@@ -45,7 +47,7 @@ fn run(options: Options) {
   policy_json = read_all(options.policy.path())
   history_lines = read_all(options.history.path())
   report = build_report(policy_json, history_lines, options.at?.moment() else Clock.now())
-  output = text_report.render(report)
+  output = if options.json { "{json_report.render(report)}\n" } else { text_report.render(report) }
   io.with_stdout(printer => printer(output)) catch e {
     fail Failure.write_failed("the output is incomplete: {e.text()}")
   }

@@ -1,4 +1,5 @@
 // These tests run the real main on a simulated machine.
+import json
 import server/scenarios { CommandResult, run_command, start_command, write_file }
 
 const demo_policy: [u8] = embed "../demo/policy.json"
@@ -33,6 +34,14 @@ test "without --at, the clocks run until now" with scenarios {
   with_tool(() => {
     input = opening(time.format(Clock.now() - 10m))
     expect run_command("policy -", input: input).stdout.contains(", in 20m\n")
+  })
+}
+
+test "--json prints one line of JSON" with scenarios {
+  with_tool(() => {
+    output = run_command("policy history --json --at 2027-01-04T11:35:00Z").stdout
+    expect output.lines().size == 1
+    expect json.parse(output).at("tickets").item(0).at("responsible").text() == "Kim"
   })
 }
 

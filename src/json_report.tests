@@ -1,0 +1,41 @@
+import ./desks
+import ./samples { event, moment, open, reply, sample_policy, transfer }
+
+test "a report has every field" {
+  events = [
+    event(0, "A", open("high", "support")),
+    event(25, "A", transfer("billing")),
+    event(40, "A", reply(:agent)),
+    event(45, "A", :pause),
+    event(48, "A", :resume),
+  ]
+  report = reports.report(desks.replay(sample_policy(), events, moment(50)), moment(50))
+  expected = `
+    {"as_of": "1970-01-01T00:50:00Z",
+     "tickets": [{
+       "id": "A", "priority": "high", "status": "running", "merged_into": null, "team": "billing",
+       "responsible": "Bea", "rung": 0,
+       "next_deadline": "1970-01-01T01:43:00Z", "next_promise": "update",
+       "age_minutes": 50, "charged_minutes": {"support": 25, "billing": 22}, "paused_minutes": 3,
+       "promises": [
+         {"promise": "first_reply", "made_on": "A", "started_at": "1970-01-01T00:00:00Z",
+          "target_minutes": 30, "used_minutes": 40, "state": "fulfilled",
+          "due": null, "stopped_at": "1970-01-01T00:40:00Z",
+          "broken_at": "1970-01-01T00:30:00Z", "broken_with": "billing"},
+         {"promise": "update", "made_on": "A", "started_at": "1970-01-01T00:40:00Z",
+          "target_minutes": 60, "used_minutes": 7, "state": "running",
+          "due": "1970-01-01T01:43:00Z", "stopped_at": null,
+          "broken_at": null, "broken_with": null},
+         {"promise": "fix", "made_on": "A", "started_at": "1970-01-01T00:00:00Z",
+          "target_minutes": 240, "used_minutes": 47, "state": "running",
+          "due": "1970-01-01T04:03:00Z", "stopped_at": null,
+          "broken_at": null, "broken_with": null}],
+       "escalations": [
+         {"at": "1970-01-01T00:23:00Z", "promise": "first_reply", "rung": 1, "person": "Lee"},
+         {"at": "1970-01-01T00:30:00Z", "promise": "first_reply", "rung": 2, "person": "Max"}]}],
+     "teams": [
+       {"team": "support", "charged_minutes": 25, "broken_promises": 0},
+       {"team": "billing", "charged_minutes": 22, "broken_promises": 1}]}
+    `
+  expect json.normalize(render(report)) == json.normalize(expected)
+}
