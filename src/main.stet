@@ -36,6 +36,14 @@ fn build_report(policy_json: [u8], history_lines: [u8], as_of: Moment) -> Report
     fail bad_line(log.line_numbers[e.index], e.refusal.message())
   }
 
+  // An event with a mistyped date shouldn't vanish without a word.
+  later = log.events.count(event => event.at > as_of)
+  if later > 0 {
+    io.print_error(
+      "escalate: left out {later.with_noun("event", "events")} after the report's time"
+    )
+  }
+
   reports.report(desk, as_of)
 }
 

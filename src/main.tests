@@ -21,12 +21,14 @@ fn failure(exit_code: u8, message: Str) -> CommandResult {
   CommandResult { exit_code, stderr: "escalate: {message}\n" }
 }
 
-test "--at leaves out the events after it" with scenarios {
+test "--at leaves out the events after it, and says so" with scenarios {
   with_tool(() => {
-    early = run_command("policy history --at 2027-01-04T09:30:00Z").stdout
-    expect early.starts_with("As of 2027-01-04T09:30:00Z: 1 ticket, 0 broken promises\n")
-    late = run_command("policy history --at 2027-01-04T12:35:00+01:00").stdout
-    expect late.starts_with("As of 2027-01-04T11:35:00Z: 2 tickets, 1 broken promise\n")
+    early = run_command("policy history --at 2027-01-04T09:30:00Z")
+    expect early.stdout.starts_with("As of 2027-01-04T09:30:00Z: 1 ticket, 0 broken promises\n")
+    expect early.stderr == "escalate: left out 6 events after the report's time\n"
+    late = run_command("policy history --at 2027-01-04T12:35:00+01:00")
+    expect late.stdout.starts_with("As of 2027-01-04T11:35:00Z: 2 tickets, 1 broken promise\n")
+    expect late.stderr == ""
   })
 }
 
