@@ -1,0 +1,23 @@
+#!/bin/sh
+# Replays 100,000 tickets that are merged in one long chain, with replies to the chain's first
+# ticket, which is the slowest kind of history that we know of.
+set -eu
+demo=$(dirname "$0")/../demo
+
+awk 'function event(at, ticket, rest) {
+  printf "{\"at\":\"2027-01-04T%s:00Z\",\"ticket\":\"T-%d\",\"event\":%s}\n", at, ticket, rest
+}
+BEGIN {
+  for (i = 1; i <= 100000; i++) {
+    event("09:00", i, "\"open\",\"priority\":\"urgent\",\"team\":\"support\"")
+    if (i > 1) event("09:10", i - 1, "\"merge\",\"into\":\"T-" i "\"")
+    event("09:40", 1, "\"reply\",\"from\":\"agent\"")
+  }
+}' > history
+
+"$PROGRAM" "$demo/policy.json" history --at 2027-01-04T10:00:00Z > out
+test "$(head -n 1 out)" = 'As of 2027-01-04T10:00:00Z: 100,000 tickets, 1 broken promise'
+grep -q '^support  1000050  *1$' out
+
+"$PROGRAM" "$demo/policy.json" history --at 2027-01-04T10:00:00Z --json > out
+grep -qF '{"team":"support","charged_minutes":1000050,"broken_promises":1}' out
