@@ -31,10 +31,12 @@ pub data History { events: List<Event>, line_numbers: List<Int> }
 
 pub data BadLine { number: Int, reason: Text }
 
+const byte_order_mark: [u8; 3] = [0xEF, 0xBB, 0xBF]
+
 // Reads a history, skipping its blank lines.
 pub fn parse(source: [u8]) -> History {
   var events = List<Event>(), line_numbers = List<Int>(), number = 0
-  for line in source.split('\n') {
+  for line in (source.strip_prefix(byte_order_mark) else source).split('\n') {
     number += 1
     if line.trim().is_empty() { continue }
 

@@ -14,6 +14,8 @@ test "events keep their line numbers, whatever the line endings" {
   expect history.line_numbers == [1, 3]
 }
 
+expect parse(concat([byte_order_mark, "\r\n"])).events.is_empty()
+
 test "a reply has to say plainly who it's from" {
   expect refusal(`"event":"reply"`) == "2: from: is needed"
   expect refusal(`"event":"reply","from":"bot"`) == "2: from: must be agent, customer or automation"
