@@ -127,6 +127,16 @@ pub fn Ticket.advance(edit self, to: Minute, ladder: [Percent]) {
     identical(@clocks, before.clocks)
   }
 
+  // Only the team that holds the ticket can come to be blamed or charged.
+  claim every promise: Promise {
+    @clock(promise)?.ran_out_with == before.clock(promise)?.ran_out_with
+      or @clock(promise)?.ran_out_with == before.team
+  }
+
+  claim every team: Text {
+    team == before.team or @ledger.charged_to(team) == before.ledger.charged_to(team)
+  }
+
   // The minutes go to the team that holds the ticket, unless it's paused.
   claim match @status {
     :running => @ledger.charged_to(@team) == before.ledger.charged_to(@team) + to - before.now
@@ -161,6 +171,8 @@ pub fn Ticket.apply(edit self, change: Change) {
   }
 
   claim if change is :reply(:automation) { identical(self, old self) }
+  claim if change is :transfer(team) { @team == team and @status == old @status }
+  claim @now == old @now and identical(@ledger.charged, old @ledger.charged)
 
   // An agent's reply does keep both response promises, and leaves the fix as it was.
   claim if change is :reply(:agent) {
