@@ -16,3 +16,23 @@ SPEC.md is a brief. These are the choices that its owner is most likely to want 
 4. Minutes charged to teams plus minutes paused equal the ticket's age exactly.
 5. A promise is broken only when its clock runs past its target, and the blame goes to the team that held the ticket as the time ran out.
 6. A broken promise stays on the record, once, whatever happens to the ticket afterward.
+
+## Other rules
+- Every time is rounded down to its minute. A reply in the deadline's own minute is on time.
+- If a ticket is transferred exactly at its deadline, the blame stays with the team that used the last minute.
+- A rung is reached at the first whole minute that meets its percentage. So a rung at 100 is reached even by a promise that's kept in its last minute.
+- A missed deadline stays the next deadline until the reply or the fix comes, and a pause doesn't move it. A ticket that isn't running has no next deadline.
+- Updates are owed only after the first reply. An agent's reply counts even while the ticket is paused or resolved, and doesn't make it run.
+- Resolving a ticket fulfills the fix, but not a reply that was owed. That one is reported as dropped, is broken only if it was already late, and is owed again after a reopening.
+- A customer's reply doesn't reopen a ticket.
+- A pause, resumption, resolution or reopening that doesn't apply, such as pausing a resolved ticket, changes nothing.
+- A ticket's age runs from its opening until it's resolved or merged, or else until the report's time. A merged ticket keeps its own minutes.
+- In a merge, the survivor keeps its team, assignee and priority, but takes the shorter update interval and the higher rung. It keeps its own clock in a tie.
+- The clock that a merge supersedes stops there. It counts as broken only if it was already late.
+- After a merge the survivor runs if either ticket did. Merging an open ticket into a resolved one reopens that, and merging a resolved ticket brings no clocks.
+- A reply to a merged ticket, or a merge into it, goes to its survivor. Any other event on it is refused.
+- Events at the same moment are replayed in the order written, except that openings go first.
+- Events after the report's time are left out, and the command says how many on standard error.
+- One bad line, unknown field, or unknown ticket, team or priority refuses the whole history. Names are matched exactly.
+- Targets and rungs are whole numbers from 1 to 2,147,483,647.
+- The report lists tickets by next deadline, and then the rest in order of opening.
