@@ -2,25 +2,12 @@
 // of SPEC.md and NOTES.md, and shares only data types with the library.
 import ./clocks { Breach, Promise }
 import ./desks { Desk }
-import ./history { Action, Assignment }
-import ./policy { Policy, Targets, Team }
+import ./history { Action, Assignment, Event }
+import ./policy { Percent, Policy, Targets, Team }
 import ./reports { ClockState, Deadline, EscalationReport, PromiseReport, Responsible }
 import ./reports { TeamReport, TicketReport }
 import ./samples { event, merge, moment, open, reply, transfer }
 import ./tickets { Author, Status }
-
-// The targets are short, so that a few steps can reach a tie, a rung or a breach.
-const rules = Policy {
-  priorities: Map.of_pairs([
-    ("high", Targets { first_reply_minutes: 1, update_minutes: 3, fix_minutes: 7 }),
-    ("low", Targets { first_reply_minutes: 4, update_minutes: 5, fix_minutes: 10 }),
-  ]),
-  ladder: [50, 100, 150],
-  teams: Map.of_pairs([
-    ("red", Team { owner: "r0", escalates_to: ["r1", "r2", "r3"] }),
-    ("blue", Team { owner: "b0", escalates_to: ["b1", "b2", "b3"] }),
-  ]),
-}
 
 data ModelClock {
   made_on: Text,
@@ -67,7 +54,7 @@ fn ModelClock.report(self, promise: Promise, state: ClockState) -> PromiseReport
 fn ModelTicket.is_open(self) -> Bool { @status == :running or @status == :paused }
 
 // Lives through the minute that ends at `now`.
-fn ModelTicket.tick(edit self, now: Int) {
+fn ModelTicket.tick(edit self, rules: Policy, now: Int) {
   if @is_open() {
     @life.push(if @status == :running { some(@team) } else { none })
   }
@@ -121,7 +108,7 @@ fn ModelTicket.absorb(edit self, edit other: ModelTicket, now: Int) {
   }
 }
 
-fn ModelTicket.report(self) -> TicketReport {
+fn ModelTicket.report(self, rules: Policy) -> TicketReport {
   var promises = @stopped, next_deadline: Deadline? = none, rung = 0
   for promise in Promise.all {
     clock = @clocks.get(promise) else continue
@@ -162,10 +149,15 @@ fn ModelTicket.report(self) -> TicketReport {
   }
 }
 
-data Model { now: Int = 0, tickets: Map<Text, ModelTicket> = Map() }
+data Model { rules: Policy, now: Int = 0, tickets: Map<Text, ModelTicket> = Map() }
 
 fn Model.survivor(self, id: Text) -> Text {
   if @tickets.get(id)?.merged_into is some(into) { @survivor(into) } else { id }
+}
+
+fn Model.tick(edit self) {
+  @now += 1
+  for _, edit ticket in @tickets { ticket.tick(@rules, @now) }
 }
 
 // Returns false if the event should be refused.
@@ -173,7 +165,8 @@ fn Model.apply(edit self, named: Text, action: Action) -> Bool {
   now = @now
   id = if action is :reply(_) { @survivor(named) } else { named }
   if action is :open(opening) {
-    targets = rules.priorities[opening.priority]
+    if @tickets.has(id) or not @rules.teams.has(opening.team) { return false }
+    targets = @rules.priorities.get(opening.priority) else return false
     @tickets[id] = ModelTicket {
       id,
       priority: opening.priority,
@@ -186,7 +179,7 @@ fn Model.apply(edit self, named: Text, action: Action) -> Bool {
     }
   }
 
-  var ticket = @tickets[id]
+  var ticket = @tickets.get(id) else return false
   if ticket.merged_into is not none { return false }
   match action {
     :open(_) => {}
@@ -204,6 +197,7 @@ fn Model.apply(edit self, named: Text, action: Action) -> Bool {
     }
     :reopen => if ticket.status == :resolved { ticket.revive(:running, now) }
     :assign(to) => ticket.assignee = to.person
+    :transfer(to) if not @rules.teams.has(to.team) => return false
     :transfer(to) => if to.team != ticket.team {
       ticket.team = to.team
       ticket.assignee = none
@@ -219,9 +213,57 @@ fn Model.apply(edit self, named: Text, action: Action) -> Bool {
   true
 }
 
+// The targets are short, so that a few steps can reach a tie, a rung or a breach.
+type ShortTarget = Int where 1 <= it <= 12
+
+// What a policy is generated from. Its ladder has the `percents` that `rungs` picks.
+data Terms { high: [ShortTarget; 3], low: [ShortTarget; 3], rungs: [Bool; 7] }
+
+const percents: [Percent; 7] = [1, 33, 50, 51, 100, 150, 200]
+
+const usual_terms = Terms {
+  high: [1, 3, 7],
+  low: [4, 5, 10],
+  rungs: [false, false, true, false, true, true, false],
+}
+
+fn targets_of(minutes: [ShortTarget; 3]) -> Targets {
+  Targets { first_reply_minutes: minutes[0], update_minutes: minutes[1], fix_minutes: minutes[2] }
+}
+
+fn policy_of(terms: Terms) -> Policy {
+  var ladder = List<Percent>()
+  for index, is_picked in terms.rungs {
+    if is_picked { ladder.push(percents[index]) }
+  }
+
+  Policy {
+    priorities: Map.of_pairs([("high", targets_of(terms.high)), ("low", targets_of(terms.low))]),
+    ladder,
+    teams: Map.of(
+      Side.all,
+      side => (
+        "{side.name}",
+        Team {
+          owner: "{side.name} owner",
+          escalates_to: List.filled_by(ladder.size, index => "{side.name} {index + 1}"),
+        },
+      ),
+    ),
+  }
+}
+
 type Id = a | b | c | d
-type Side = red | blue
+type Side = red | blue | green
 type Wait = Int where 0 <= it <= 3
+
+// A name that the desk doesn't know, or a ticket that it already has.
+type Mistake =
+  | no_such_ticket
+  | no_such_priority
+  | opens_with_no_team
+  | moves_to_no_team
+  | opens_again
 
 type Move =
   | replies(Author)
@@ -232,34 +274,39 @@ type Move =
   | resumes
   | resolves
   | reopens
+  | errs(Mistake)
 
-data Step { wait: Wait, ticket: Id, is_high: Bool, move: Move }
+// A ticket's first step opens it, with this priority and team, and its later ones make the move.
+data Step { wait: Wait, ticket: Id, is_high: Bool, team: Side, move: Move }
 
-fn action_of(move: Move) -> Action {
-  match move {
-    :replies(author) => reply(author)
-    :moves(side) => transfer(side.name)
-    :merges(id) => merge(id.name)
-    :assigns => :assign(Assignment { person: "Ann" })
-    :pauses => :pause
-    :resumes => :resume
-    :resolves => :resolve
-    :reopens => :reopen
+fn Model.event_for(self, step: Step) -> Event {
+  id = step.ticket.name
+  opening = open(if step.is_high { "high" } else { "low" }, step.team.name)
+  if not @tickets.has(id) { return event(@now, id, opening) }
+  match step.move {
+    :replies(author) => event(@now, id, reply(author))
+    :moves(side) => event(@now, id, transfer(side.name))
+    :merges(into) => event(@now, id, merge(into.name))
+    :assigns => event(@now, id, :assign(Assignment { person: "Ann" }))
+    :pauses => event(@now, id, :pause)
+    :resumes => event(@now, id, :resume)
+    :resolves => event(@now, id, :resolve)
+    :reopens => event(@now, id, :reopen)
+    :errs(:no_such_ticket) => event(@now, "z", reply(:agent))
+    :errs(:no_such_priority) => event(@now, "z", open("odd", "red"))
+    :errs(:opens_with_no_team) => event(@now, "z", open("low", "gray"))
+    :errs(:moves_to_no_team) => event(@now, id, transfer("gray"))
+    :errs(:opens_again) => event(@now, id, opening)
   }
-}
-
-fn apply_to_both(edit desk: Desk, edit model: Model, id: Text, action: Action) {
-  var is_accepted = true
-  desk.apply(event(model.now, id, action)) catch _ { is_accepted = false }
-  expect is_accepted == model.apply(id, action)
 }
 
 fn expect_same_report(desk: Desk, model: Model) {
   found = reports.report(desk, moment(model.now))
-  expected = model.tickets.map((_, ticket) => ticket.report())
+  expected = model.tickets.map((_, ticket) => ticket.report(model.rules))
   expect found.tickets
     == expected.sorted_by(ticket => ticket.next_deadline?.due else Int.max_value())
-  for team, _ in rules.teams {
+  expect found.teams.keys() == model.rules.teams.keys()
+  for team, _ in model.rules.teams {
     expect found.teams[team] == TeamReport {
       charged: expected.sum(ticket => ticket.charged.get(team) else 0),
       broken_promises: expected.sum(ticket => ticket.promises.count(p => p.breach?.team == team)),
@@ -267,31 +314,25 @@ fn expect_same_report(desk: Desk, model: Model) {
   }
 }
 
-fn check_steps(steps: [Step]) {
-  var desk = Desk.new(rules), model = Model {}
+fn check_steps(terms: Terms, steps: [Step]) {
+  var desk = Desk.new(policy_of(terms)), model = Model { rules: policy_of(terms) }
   for step in steps {
-    id = step.ticket.name
-    if model.tickets.has(id) {
-      apply_to_both(edit desk, edit model, id, action_of(step.move))
-    } else {
-      apply_to_both(
-        edit desk,
-        edit model,
-        id,
-        open(if step.is_high { "high" } else { "low" }, "red"),
-      )
-    }
-
-    for _ in 0..step.wait {
-      model.now += 1
-      for _, edit ticket in model.tickets { ticket.tick(model.now) }
-    }
-
+    next = model.event_for(step)
+    var is_accepted = true
+    desk.apply(next) catch _ { is_accepted = false }
+    expect is_accepted == model.apply(next.ticket, next.action.value)
+    for _ in 0..step.wait { model.tick() }
     expect_same_report(desk, model)
   }
 }
 
-test "reports match the model" (steps: List<Step>) { check_steps(steps) }
+test "reports match the model" (steps: List<Step>) { check_steps(usual_terms, steps) }
 
 // Generated lists are mostly short, so this makes sure that tickets also get long lives.
-test "reports match the model over long histories" (steps: [Step; 40]) { check_steps(steps) }
+test "reports match the model over long histories" (steps: [Step; 40]) {
+  check_steps(usual_terms, steps)
+}
+
+test "reports match the model under any policy" (terms: Terms, steps: [Step; 40]) {
+  check_steps(terms, steps)
+}
