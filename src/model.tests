@@ -160,6 +160,38 @@ fn Model.tick(edit self) {
   for _, edit ticket in @tickets { ticket.tick(@rules, @now) }
 }
 
+fn Model.wait_until(edit self, at: Moment) {
+  while moment(@now + 1) <= at { @tick() }
+}
+
+// Lives through the events up to `until`, and returns the position of one that should be refused.
+// It looks through them all for each next one, so that it shares no sort with the library.
+fn Model.replay(edit self, events: [Event], until: Moment) -> Int? {
+  var done = Set<Int>()
+  loop {
+    var next: Int? = none
+    for index, candidate in events {
+      if done.has(index) or candidate.at > until { continue }
+      if next is some(best) and not goes_first(candidate, events[best]) { continue }
+      next = index
+    }
+
+    index = next else break
+    done.add(index)
+    @wait_until(events[index].at)
+    if not @apply(events[index].ticket, events[index].action.value) { return index }
+  }
+
+  @wait_until(until)
+  none
+}
+
+// Says whether an event happened before one that's written above it.
+fn goes_first(below: Event, above: Event) -> Bool {
+  if below.at != above.at { return below.at < above.at }
+  below.action.value is :open(_) and above.action.value is not :open(_)
+}
+
 // Returns false if the event should be refused.
 fn Model.apply(edit self, named: Text, action: Action) -> Bool {
   now = @now
@@ -300,8 +332,9 @@ fn Model.event_for(self, step: Step) -> Event {
   }
 }
 
-fn expect_same_report(desk: Desk, model: Model) {
-  found = reports.report(desk, moment(model.now))
+fn expect_same_report(desk: Desk, model: Model, as_of: Moment) {
+  found = reports.report(desk, as_of)
+  expect found.as_of == model.now
   expected = model.tickets.map((_, ticket) => ticket.report(model.rules))
   expect found.tickets
     == expected.sorted_by(ticket => ticket.next_deadline?.due else Int.max_value())
@@ -322,7 +355,7 @@ fn check_steps(terms: Terms, steps: [Step]) {
     desk.apply(next) catch _ { is_accepted = false }
     expect is_accepted == model.apply(next.ticket, next.action.value)
     for _ in 0..step.wait { model.tick() }
-    expect_same_report(desk, model)
+    expect_same_report(desk, model, moment(model.now))
   }
 }
 
@@ -335,4 +368,62 @@ test "reports match the model over long histories" (steps: [Step; 40]) {
 
 test "reports match the model under any policy" (terms: Terms, steps: [Step; 40]) {
   check_steps(terms, steps)
+}
+
+table Gap      | span: Duration {
+  same_moment  | 0s
+  one_tick     | 1us
+  half_minute  | 30s
+  all_but_tick | 59_999_999us
+  one_minute   | 1m
+  two_minutes  | 2m
+}
+
+// A line of a history. It happens `gap` after the one before, and the file is sorted by `place`.
+data Line { step: Step, gap: Gap, place: u8 }
+
+// The report is as of one event's time, or just before or after it.
+type Nudge = Int where -1 <= it <= 1
+
+// Histories start before 1970, so that times of both signs are rounded.
+const first_minute = -10
+
+// Returns a history that makes sense in the order that it was generated, unless it has mistakes.
+// Its order in the file can still spoil it, by swapping two events at one moment.
+fn write_history(rules: Policy, lines: [Line], has_mistakes: Bool) -> List<Event> {
+  var model = Model { rules, now: first_minute }, at = moment(first_minute)
+  var placed = List<(u8, Event)>()
+  for line in lines {
+    at += line.gap.span
+    model.wait_until(at)
+    next = Event { ..model.event_for(line.step), at }
+    if model.apply(next.ticket, next.action.value) or has_mistakes {
+      placed.push((line.place, next))
+    }
+  }
+
+  placed.sorted_by(pair => pair.0).map(pair => pair.1)
+}
+
+fn check_replay(rules: Policy, events: [Event], until: Moment) {
+  var model = Model { rules, now: first_minute - 1 }
+  if model.replay(events, until) is some(refused) {
+    var found: Int? = none
+    _ = desks.replay(rules, events, until) catch e { found = e.index }
+    expect found == refused
+  } else {
+    expect_same_report(desks.replay(rules, events, until), model, until)
+  }
+}
+
+test "a shuffled history is replayed as the model does, up to any moment" (
+  terms: Terms,
+  lines: [Line; 40],
+  has_mistakes: Bool,
+  nudge: Nudge,
+) {
+  rules = policy_of(terms)
+  events = write_history(rules, lines, has_mistakes)
+  for index in 0..events.size by 4 { check_replay(rules, events, events[index].at + 1us * nudge) }
+  check_replay(rules, events, moment(first_minute + 2 * lines.size))
 }
