@@ -68,8 +68,10 @@ spec fn adds_up(ticket: TicketReport) -> Bool {
 }
 
 fn report_ticket(take ticket: Ticket, policy: Policy, now: Minute) -> TicketReport {
+  spec was = old ticket
+
   claim adds_up(result)
-  claim if result.status is :running | :paused { result.age == now - (old ticket).ledger.opened_at }
+  claim result.age == (if was.is_open() { now } else { was.ledger.until }) - was.ledger.opened_at
 
   ticket.advance(now, policy.ladder)
   person = ticket.responsible(policy.teams[ticket.team])

@@ -53,6 +53,7 @@ pub type Ticket {
 }
   // A ticket stops aging when it's resolved or merged.
   claim if @is_open() { @ledger.until == @now } else { @ledger.until <= @now }
+  claim every method { @ledger.opened_at == old @ledger.opened_at }
 
 pub fn Ticket.new(id: Str, priority: Str, targets: Targets, team: Str, now: Minute) -> Ticket {
   claim result.now == now and result.ledger.opened_at == now and result.status == :running
@@ -174,6 +175,9 @@ pub fn Ticket.apply(edit self, change: Change) {
   claim if change is :transfer(team) { @team == team and @status == old @status }
   claim @now == old @now and identical(@ledger.charged, old @ledger.charged)
 
+  // A resolved ticket's age ends at the minute that it was resolved, until it's reopened.
+  claim @ledger.until == if (old self).is_open() or @is_open() { @now } else { old @ledger.until }
+
   // An agent's reply does keep both response promises, and leaves the fix as it was.
   claim if change is :reply(:agent) {
     @deadline(:first_reply) is none and @deadline(:update) == @now + @update_target
@@ -211,6 +215,9 @@ pub fn Ticket.absorb(edit self, edit other: Ticket) {
   claim if ours.status is :running or theirs.status is :running { @status is :running }
   claim if theirs.is_open() { @is_open() and @rung() == max(ours.rung(), theirs.rung()) }
   claim @broken_count() + other.broken_count() == ours.broken_count() + theirs.broken_count()
+
+  // No minute moves from one ticket to the other, and the merged one's age ends where it stood.
+  claim identical(other.ledger, theirs.ledger) and identical(@ledger.charged, ours.ledger.charged)
 
   other.merged_into = @id
   if not other.is_open() { return }  // A resolved ticket has no deadlines to bring.
