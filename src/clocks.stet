@@ -12,6 +12,10 @@ pub table Promise | title: Str {
 // When a broken promise was due, and which team held the ticket as its time ran out.
 pub data Breach { due: Minute, team: Text }
 
+// All that tells one broken promise from another. Claims count these, to show that none is lost,
+// repeated or changed.
+pub data BrokenPromise { promise: Promise, made_on: Text, started_at: Minute, breach: Breach }
+
 // The minute at which a clock reached a rung of the ladder. The lowest rung is 1.
 pub data Climb { rung: Size, at: Minute }
 
@@ -43,6 +47,31 @@ pub fn PromiseClock.breach(self) -> Breach? {
   Breach { due: try @missed_at, team: try @ran_out_with }
 }
 
+// Says whether this clock, which is kept for `promise`, is the record of `entry`.
+pub spec fn PromiseClock.shows(self, promise: Promise, entry: BrokenPromise) -> Bool {
+  @is_for(promise, entry) and @missed_at == entry.breach.due and @ran_out_with == entry.breach.team
+}
+
+// Says whether running this clock, while `team` holds the ticket, makes it the record of `entry`.
+pub spec fn PromiseClock.will_show(
+  self,
+  promise: Promise,
+  entry: BrokenPromise,
+  from: Int,
+  to: Int,
+  team: Text,
+) -> Bool {
+  due = from + @target - @used
+  @is_for(promise, entry)
+    and from <= due < to
+    and entry.breach.due == due
+    and entry.breach.team == (@ran_out_with else team)
+}
+
+spec fn PromiseClock.is_for(self, promise: Promise, entry: BrokenPromise) -> Bool {
+  entry.promise == promise and entry.made_on == @ticket and entry.started_at == @started_at
+}
+
 // Runs the clock from one minute to another, while `team` holds the ticket.
 pub fn PromiseClock.run(edit self, from: Minute, to: Minute, team: Str) {
   require from <= to
@@ -54,6 +83,7 @@ pub fn PromiseClock.run(edit self, from: Minute, to: Minute, team: Str) {
   claim @deadline(to) == due
   claim @ran_out_with == if had_time and due <= to { some(team) } else { old @ran_out_with }
   claim if old @missed_at is not none { @missed_at == old @missed_at }
+  claim @ticket == old @ticket and @started_at == old @started_at
 
   left = @target - @used
   if 0 < left <= to - from { @ran_out_with = team }

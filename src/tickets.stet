@@ -1,5 +1,5 @@
 // One ticket: its clocks, who holds it, and what each change does to them.
-import ./clocks { Promise, PromiseClock }
+import ./clocks { BrokenPromise, Promise, PromiseClock }
 import ./ledger { Ledger }
 import ./minutes { Minute }
 import ./policy { Percent, Target, Targets, Team }
@@ -107,6 +107,29 @@ spec fn broken(clock: PromiseClock?) -> Int {
   if clock is some(it) and it.used > it.target { 1 } else { 0 }
 }
 
+// Counts how often a broken promise is on the ticket's record.
+pub spec fn Ticket.times_recorded(self, entry: BrokenPromise) -> Int {
+  @finished.count(done => done.clock.shows(done.promise, entry))
+    + @outstanding(:first_reply, entry)
+    + @outstanding(:update, entry)
+    + @outstanding(:fix, entry)
+}
+
+// Counts how often it will be at the minute `at`, if nothing happens to the ticket until then.
+pub spec fn Ticket.times_broken(self, entry: BrokenPromise, at: Int) -> Int {
+  @times_recorded(entry) + if @breaks(entry, at) { 1 } else { 0 }
+}
+
+spec fn Ticket.outstanding(self, promise: Promise, entry: BrokenPromise) -> Int {
+  if @clock(promise) is some(clock) and clock.shows(promise, entry) { 1 } else { 0 }
+}
+
+spec fn Ticket.breaks(self, entry: BrokenPromise, at: Int) -> Bool {
+  @status is :running
+    and @clock(entry.promise) is some(clock)
+    and clock.will_show(entry.promise, entry, @now, at, @team)
+}
+
 spec fn earlier(a: Int?, b: Int?) -> Int? {
   if a is some(x) and b is some(y) { some(min(x, y)) } else if a is none { b } else { a }
 }
@@ -120,6 +143,7 @@ pub fn Ticket.advance(edit self, to: Minute, ladder: [Percent]) {
   claim @now == to and @status == before.status and identical(@finished, before.finished)
 
   claim @broken_count() >= before.broken_count()
+  claim every entry: BrokenPromise { @times_recorded(entry) == before.times_broken(entry, to) }
 
   // Deadlines stand still while a ticket runs, and its clocks do while it doesn't.
   claim if @status is :running {
@@ -186,6 +210,9 @@ pub fn Ticket.apply(edit self, change: Change) {
   claim @clock(:fix) == (old self).clock(:fix)
   claim @broken_count() == (old self).broken_count()
 
+  // A broken promise keeps its time and its team, even once it's answered.
+  claim every entry: BrokenPromise { @times_recorded(entry) == (old self).times_recorded(entry) }
+
   @set_status(status_after(@status, change))
   match change {
     :reply(:agent) => @answer()
@@ -215,6 +242,10 @@ pub fn Ticket.absorb(edit self, edit other: Ticket) {
   claim if ours.status is :running or theirs.status is :running { @status is :running }
   claim if theirs.is_open() { @is_open() and @rung() == max(ours.rung(), theirs.rung()) }
   claim @broken_count() + other.broken_count() == ours.broken_count() + theirs.broken_count()
+  claim every entry: BrokenPromise {
+    @times_recorded(entry) + other.times_recorded(entry)
+      == ours.times_recorded(entry) + theirs.times_recorded(entry)
+  }
 
   // No minute moves from one ticket to the other, and the merged one's age ends where it stood.
   claim identical(other.ledger, theirs.ledger) and identical(@ledger.charged, ours.ledger.charged)
@@ -244,6 +275,10 @@ fn Ticket.carry(edit self, promise: Promise, edit other: Ticket) {
 
   claim @broken_count() + other.broken_count()
     == (old self).broken_count() + (old other).broken_count()
+  claim every entry: BrokenPromise {
+    @times_recorded(entry) + other.times_recorded(entry)
+      == (old self).times_recorded(entry) + (old other).times_recorded(entry)
+  }
 
   theirs = other.clock(promise) else return
   rung = max(@rung_of(promise), theirs.rung)
