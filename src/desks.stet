@@ -1,4 +1,5 @@
 // All of a desk's tickets. It checks each event, and passes it to the ticket that it's for.
+import ./clocks { BrokenPromise }
 import ./history { Event, Opening }
 import ./minutes { Minute }
 import ./policy { Policy }
@@ -34,6 +35,12 @@ pub type Desk {
 }
 
 pub fn Desk.new(take policy: Policy) -> Desk { Desk { policy } }
+
+// Counts how often a broken promise is on the desk's record at the minute `at`, if no event comes
+// until then.
+pub spec fn Desk.times_broken(self, entry: BrokenPromise, at: Int) -> Int {
+  @tickets.values().sum(ticket => ticket.times_broken(entry, at))
+}
 
 // Replays one event. Events have to come in the order that they happened.
 pub fn Desk.apply(edit self, event: Event) fails Refusal {

@@ -1,5 +1,5 @@
 // What a desk's lead wants to know, as plain data.
-import ./clocks { Breach, Promise, PromiseClock }
+import ./clocks { Breach, BrokenPromise, Promise, PromiseClock }
 import ./desks { Desk }
 import ./minutes { Minute }
 import ./policy { Policy }
@@ -56,6 +56,15 @@ pub fn report(desk: Desk, as_of: Moment) -> Report {
 
   claim every ticket in result.tickets { adds_up(ticket) }
 
+  // It lists each broken promise with its time and its team, and no others.
+  claim every entry: BrokenPromise {
+    result.tickets.sum(ticket => times_listed(ticket.promises, entry))
+      == desk.times_broken(entry, result.as_of)
+  }
+
+  // A team's totals are those of the tickets that are listed.
+  claim every name, team in result.teams { is_total(name, team, result.tickets) }
+
   now = minutes.containing(as_of)
   var reports = desk.tickets.map((_, ticket) => report_ticket(ticket, desk.policy, now))
   teams = total_by_team(reports, desk.policy)
@@ -67,11 +76,32 @@ spec fn adds_up(ticket: TicketReport) -> Bool {
   ticket.charged.values().sum() + ticket.paused == ticket.age
 }
 
+spec fn times_listed(promises: [PromiseReport], entry: BrokenPromise) -> Int {
+  promises.count(listed => {
+    listed.promise == entry.promise
+      and listed.made_on == entry.made_on
+      and listed.started_at == entry.started_at
+      and listed.breach == entry.breach
+  })
+}
+
+spec fn is_total(name: Text, team: TeamReport, tickets: [TicketReport]) -> Bool {
+  team.charged == tickets.sum(ticket => ticket.charged.get(name) else 0)
+    and team.broken_promises == tickets.sum(ticket => blamed_on(name, ticket.promises))
+}
+
+spec fn blamed_on(team: Text, promises: [PromiseReport]) -> Int {
+  promises.count(listed => listed.breach?.team == team)
+}
+
 fn report_ticket(take ticket: Ticket, policy: Policy, now: Minute) -> TicketReport {
   spec was = old ticket
 
   claim adds_up(result)
   claim result.age == (if was.is_open() { now } else { was.ledger.until }) - was.ledger.opened_at
+  claim every entry: BrokenPromise {
+    times_listed(result.promises, entry) == was.times_broken(entry, now)
+  }
 
   ticket.advance(now, policy.ladder)
   person = ticket.responsible(policy.teams[ticket.team])
@@ -107,6 +137,8 @@ fn next_deadline(ticket: Ticket) -> Deadline? {
 
 // Lists the clocks that have stopped for good, and then the others.
 fn report_promises(ticket: Ticket) -> List<PromiseReport> {
+  claim every entry: BrokenPromise { times_listed(result, entry) == ticket.times_recorded(entry) }
+
   var promises = ticket.finished.map(
     done => report_promise(done.promise, done.clock, match done.ending {
       :answered => :fulfilled(done.at)
@@ -156,13 +188,43 @@ fn report_escalations(escalations: [Escalation], policy: Policy) -> List<Escalat
 }
 
 fn total_by_team(reports: [TicketReport], policy: Policy) -> Map<Text, TeamReport> {
+  claim every name, team in result { is_total(name, team, reports) }
+
   var teams = Map.of(policy.teams.keys(), team => (team, TeamReport {}))
-  for ticket in reports {
-    for team, spent in ticket.charged { teams[team].charged += spent }
-    for promise in ticket.promises {
-      if promise.breach is some(breach) { teams[breach.team].broken_promises += 1 }
-    }
+  for index, ticket in reports {
+    invariant every name, team in teams { is_total(name, team, reports[..index]) }
+
+    add_to_totals(edit teams, ticket)
   }
 
   teams
+}
+
+fn add_to_totals(edit teams: Map<Text, TeamReport>, ticket: TicketReport) {
+  claim every name, team in teams {
+    (old teams).get(name) is some(was)
+      and team.charged == was.charged + (ticket.charged.get(name) else 0)
+      and team.broken_promises == was.broken_promises + blamed_on(name, ticket.promises)
+  }
+
+  for holder, spent in ticket.charged {
+    invariant every name, team in teams {
+      (old teams).get(name) is some(was)
+        and team.broken_promises == was.broken_promises
+        and team.charged
+          == was.charged + if _rest.has(name) { 0 } else { ticket.charged.get(name) else 0 }
+    }
+
+    teams[holder].charged += spent
+  }
+
+  for index, promise in ticket.promises {
+    invariant every name, team in teams {
+      (old teams).get(name) is some(was)
+        and team.charged == was.charged + (ticket.charged.get(name) else 0)
+        and team.broken_promises == was.broken_promises + blamed_on(name, ticket.promises[..index])
+    }
+
+    if promise.breach is some(breach) { teams[breach.team].broken_promises += 1 }
+  }
 }
