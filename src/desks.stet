@@ -1,5 +1,6 @@
 // All of a desk's tickets. It checks each event, and passes it to the ticket that it's for.
 import ./clocks { BrokenPromise }
+import ./forwards { Forwards }
 import ./history { Event, Opening }
 import ./minutes { Minute }
 import ./policy { Policy }
@@ -30,8 +31,7 @@ pub type Desk {
   pub readonly policy: Policy,
   pub readonly tickets: Map<Text, Ticket> = Map(),  // In the order that they were opened.
   pub readonly latest: Moment? = none,              // The time of the last event.
-  // Leads from each merged ticket toward the one that survives it.
-  forwards: Map<Text, Text> = Map(),
+  forwards: Forwards = Forwards.new(),
 }
 
 pub fn Desk.new(take policy: Policy) -> Desk { Desk { policy } }
@@ -54,13 +54,13 @@ pub fn Desk.apply(edit self, event: Event) fails Refusal {
     :open(opening) => @open(id, opening, now)
     // People go on writing to a merged ticket. Its other events aren't forwarded, since a help desk
     // that closes the duplicate doesn't mean to resolve the survivor.
-    :reply(reply) => @change(@survivor(id), :reply(reply.from), now)
+    :reply(reply) => @change(@forwards.follow(id), :reply(reply.from), now)
     :transfer(transfer) => {
       @check_team(transfer.team)
       @change(id, :transfer(transfer.team), now)
     }
     :assign(assignment) => @change(id, :assign(assignment.person), now)
-    :merge(merge) => @merge(id, @survivor(merge.into), now)
+    :merge(merge) => @merge(id, @forwards.follow(merge.into), now)
     :pause => @change(id, :pause, now)
     :resume => @change(id, :resume, now)
     :resolve => @change(id, :resolve, now)
@@ -94,7 +94,7 @@ fn Desk.merge(edit self, id: Text, into: Text, now: Minute) fails Refusal {
     survivor.absorb(edit duplicate)
   })
 
-  @forwards[id] = into
+  @forwards.add(id, into)
 }
 
 fn Desk.check_team(self, team: Text) fails Refusal {
@@ -104,18 +104,6 @@ fn Desk.check_team(self, team: Text) fails Refusal {
 fn Desk.check_unmerged(self, id: Text) fails Refusal {
   ticket = @tickets.get(id) else fail :not_opened(id)
   if ticket.merged_into is some(into) { fail :already_merged(id, into) }
-}
-
-// Follows a ticket through its merges. It halves the path as it goes, so that a long chain of
-// merges isn't walked again for each reply.
-fn Desk.survivor(edit self, id: Text) -> Text {
-  var current = id
-  loop {
-    next = copy (@forwards.get(current) else return current)
-    after = copy (@forwards.get(next) else return next)
-    @forwards[current] = after
-    current = after
-  }
 }
 
 // `index` is the event's position in the list that was given.
