@@ -4,6 +4,7 @@ import ./forwards { Forwards }
 import ./history { Event, Opening }
 import ./minutes { Minute }
 import ./policy { Policy }
+import ./rulebook
 import ./tickets { Change, Ticket }
 
 pub type Refusal =
@@ -27,14 +28,32 @@ pub fn Refusal.message(self) -> Text {
   }
 }
 
+pub type Tickets = Map<Text, Ticket>
+
 pub type Desk {
   pub readonly policy: Policy,
-  pub readonly tickets: Map<Text, Ticket> = Map(),  // In the order that they were opened.
-  pub readonly latest: Moment? = none,              // The time of the last event.
+  pub readonly tickets: Tickets = Map(),  // In the order that they were opened.
+  pub readonly latest: Moment? = none,    // The time of the last event.
   forwards: Forwards = Forwards.new(),
+  // The events that it has accepted.
+  pub readonly history: ProofOnly<List<Event>> = proof_only([]),
 }
+  claim @latest == @history.last()?.at
+  claim every id: Text { @tickets.has(id) == rulebook.is_opened(@history, id) }
+  claim every id: Text { @forwards.survivor_of(id) == rulebook.survivor(@history, id) }
+  claim every id: Text {
+    survivor = @forwards.survivor_of(id)
+    survivor == id or (@tickets.has(id) and @tickets.has(survivor))
+  }
+  claim every id, ticket in @tickets {
+    ticket.id == id and (ticket.merged_into is none) == (@forwards.survivor_of(id) == id)
+  }
 
-pub fn Desk.new(take policy: Policy) -> Desk { Desk { policy } }
+pub fn Desk.new(take policy: Policy) -> Desk {
+  claim identical(result.policy, old policy) and result.history.size == 0
+
+  Desk { policy }
+}
 
 // Counts how often a broken promise is on the desk's record at the minute `at`, if no event comes
 // until then.
@@ -44,6 +63,11 @@ pub spec fn Desk.times_broken(self, entry: BrokenPromise, at: Int) -> Int {
 
 // Replays one event. Events have to come in the order that they happened.
 pub fn Desk.apply(edit self, event: Event) fails Refusal {
+  // It accepts every event that makes sense, and no other.
+  claim succeeds == rulebook.allows(@policy, old @history, event)
+  claim @history == if succeeds { old @history + [event] } else { old @history }
+  claim identical(@policy, old @policy)
+
   // A caller can skip an event that's refused, and carry on.
   claim if fails { identical(@tickets, old @tickets) and @latest == old @latest }
 
@@ -51,58 +75,67 @@ pub fn Desk.apply(edit self, event: Event) fails Refusal {
   id = event.ticket
   now = minutes.containing(event.at)
   match event.action.value {
-    :open(opening) => @open(id, opening, now)
+    :open(opening) => open_ticket(edit @tickets, @policy, id, opening, now)
     // People go on writing to a merged ticket. Its other events aren't forwarded, since a help desk
     // that closes the duplicate doesn't mean to resolve the survivor.
-    :reply(reply) => @change(@forwards.follow(id), :reply(reply.from), now)
+    :reply(reply) =>
+      change_ticket(edit @tickets, @policy, @forwards.follow(id), :reply(reply.from), now)
     :transfer(transfer) => {
-      @check_team(transfer.team)
-      @change(id, :transfer(transfer.team), now)
+      check_team(@policy, transfer.team)
+      change_ticket(edit @tickets, @policy, id, :transfer(transfer.team), now)
     }
-    :assign(assignment) => @change(id, :assign(assignment.person), now)
-    :merge(merge) => @merge(id, @forwards.follow(merge.into), now)
-    :pause => @change(id, :pause, now)
-    :resume => @change(id, :resume, now)
-    :resolve => @change(id, :resolve, now)
-    :reopen => @change(id, :reopen, now)
+    :assign(assignment) =>
+      change_ticket(edit @tickets, @policy, id, :assign(assignment.person), now)
+    :merge(merge) => {
+      into = @forwards.follow(merge.into)
+      merge_tickets(edit @tickets, @policy, id, into, now)
+      @forwards.add(id, into)
+    }
+    :pause => change_ticket(edit @tickets, @policy, id, :pause, now)
+    :resume => change_ticket(edit @tickets, @policy, id, :resume, now)
+    :resolve => change_ticket(edit @tickets, @policy, id, :resolve, now)
+    :reopen => change_ticket(edit @tickets, @policy, id, :reopen, now)
   }
 
   @latest = event.at
+  @history = proof_only(@history + [event])
 }
 
-fn Desk.open(edit self, id: Text, opening: Opening, now: Minute) fails Refusal {
-  if @tickets.has(id) { fail :opened_twice(id) }
-  targets = @policy.priorities.get(opening.priority) else fail :unknown_priority(opening.priority)
-  @check_team(opening.team)
-  @tickets[id] = Ticket.new(id, opening.priority, targets, opening.team, now)
+// These take the tickets and not the desk, whose claims don't hold halfway through an event.
+fn open_ticket(edit by_id: Tickets, policy: Policy, id: Text, opening: Opening, now: Minute)
+    fails Refusal {
+  if by_id.has(id) { fail :opened_twice(id) }
+  targets = policy.priorities.get(opening.priority) else fail :unknown_priority(opening.priority)
+  check_team(policy, opening.team)
+  by_id[id] = Ticket.new(id, opening.priority, targets, opening.team, now)
 }
 
-fn Desk.change(edit self, id: Text, change: Change, now: Minute) fails Refusal {
-  @check_unmerged(id)
-  edit ticket = @tickets[id]
-  ticket.advance(now, @policy.ladder)
+fn change_ticket(edit by_id: Tickets, policy: Policy, id: Text, change: Change, now: Minute)
+    fails Refusal {
+  check_unmerged(by_id, id)
+  edit ticket = by_id[id]
+  ticket.advance(now, policy.ladder)
   ticket.apply(change)
 }
 
-fn Desk.merge(edit self, id: Text, into: Text, now: Minute) fails Refusal {
-  @check_unmerged(id)
-  @check_unmerged(into)
+fn merge_tickets(edit by_id: Tickets, policy: Policy, id: Text, into: Text, now: Minute)
+    fails Refusal {
+  check_unmerged(by_id, id)
+  check_unmerged(by_id, into)
   if id == into { fail :merged_with_itself(id) }
-  @tickets.edit_two(into, id, (survivor, duplicate) => {
-    survivor.advance(now, @policy.ladder)
-    duplicate.advance(now, @policy.ladder)
+  by_id.edit_two(into, id, (survivor, duplicate) => {
+    survivor.advance(now, policy.ladder)
+    duplicate.advance(now, policy.ladder)
     survivor.absorb(edit duplicate)
   })
-
-  @forwards.add(id, into)
 }
 
-fn Desk.check_team(self, team: Text) fails Refusal {
-  if not @policy.teams.has(team) { fail :unknown_team(team) }
+fn check_team(policy: Policy, team: Text) fails Refusal {
+  if not policy.teams.has(team) { fail :unknown_team(team) }
 }
 
-fn Desk.check_unmerged(self, id: Text) fails Refusal {
-  ticket = @tickets.get(id) else fail :not_opened(id)
+fn check_unmerged(by_id: Tickets, id: Text) fails Refusal {
+  ticket = by_id.get(id) else fail :not_opened(id)
   if ticket.merged_into is some(into) { fail :already_merged(id, into) }
 }
 

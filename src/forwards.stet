@@ -25,10 +25,8 @@ pub fn Forwards.new() -> Forwards {
   Forwards {}
 }
 
-pub fn Forwards.is_merged(self, id: Text) -> Bool { @steps.has(id) }
-
 pub fn Forwards.add(edit self, ticket: Text, into: Text) {
-  require ticket != into and not @is_merged(ticket) and not @is_merged(into)
+  proved require ticket != into and @survivor_of(ticket) == ticket and @survivor_of(into) == into
 
   claim every id: Text {
     before = (old self).survivor_of(id)
