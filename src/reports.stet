@@ -67,6 +67,10 @@ pub fn report(desk: Desk, as_of: Moment) -> Report {
 
   now = minutes.containing(as_of)
   var reports = desk.tickets.map((_, ticket) => report_ticket(ticket, desk.policy, now))
+  prove every entry: BrokenPromise {
+    reports.sum(ticket => times_listed(ticket.promises, entry)) == desk.times_broken(entry, now)
+  }
+
   teams = total_by_team(reports, desk.policy)
   reports.sort_by_int(ticket => ticket.next_deadline?.due else Int.max_value())
   Report { as_of: now, tickets: reports, teams }
@@ -77,6 +81,8 @@ spec fn adds_up(ticket: TicketReport) -> Bool {
 }
 
 spec fn times_listed(promises: [PromiseReport], entry: BrokenPromise) -> Int {
+  opaque
+
   promises.count(listed => {
     listed.promise == entry.promise
       and listed.made_on == entry.made_on

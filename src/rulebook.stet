@@ -2,8 +2,113 @@
 // proved to agree with it. So it shares only data types with the code, and has to stay that way.
 //
 // A history here is the list of events that a desk has accepted, oldest first.
+import ./clocks { Promise }
 import ./history { Event }
-import ./policy { Policy }
+import ./policy { Policy, Targets }
+import ./tickets { Change, Status }
+
+// Where a ticket stands at the minute `now`.
+pub spec data Standing {
+  now: Int,
+  status: Status,
+  team: Text,
+  opened_at: Int,
+  aged_until: Int,  // This is `now`, or the minute at which it was resolved or merged.
+  update_target: Int,
+  // When each outstanding promise is due, if the ticket runs from now on.
+  first_reply: Int?,
+  update: Int?,
+  fix: Int?,
+}
+
+pub spec fn Standing.due(self, promise: Promise) -> Int? {
+  match promise {
+    :first_reply => @first_reply
+    :update => @update
+    :fix => @fix
+  }
+}
+
+pub spec fn Standing.age(self) -> Int { @aged_until - @opened_at }
+
+pub spec fn opened(targets: Targets, team: Text, now: Int) -> Standing {
+  Standing {
+    now,
+    status: :running,
+    team,
+    opened_at: now,
+    aged_until: now,
+    update_target: targets.update_minutes,
+    first_reply: now + targets.first_reply_minutes,
+    update: none,
+    fix: now + targets.fix_minutes,
+  }
+}
+
+pub spec fn Standing.waited(self, to: Int) -> Standing {
+  Standing {
+    ..self,
+    now: to,
+    aged_until: if @status is :running | :paused { to } else { @aged_until },
+    first_reply: @put_off(@first_reply, to),
+    update: @put_off(@update, to),
+    fix: @put_off(@fix, to),
+  }
+}
+
+// A deadline only moves while its ticket isn't running, and not once it has been missed.
+spec fn Standing.put_off(self, deadline: Int?, to: Int) -> Int? {
+  due = try deadline
+  if @status is :running or due < @now { due } else { due + to - @now }
+}
+
+pub spec fn Standing.changed(self, change: Change) -> Standing {
+  match change {
+    :reply(:agent) => Standing { ..self, first_reply: none, update: @now + @update_target }
+    :reply(:automation) | :assign(_) => self
+    :transfer(team) => Standing { ..self, team }
+    :pause => if @status is :running { Standing { ..self, status: :paused } } else { self }
+    :resume | :reply(:customer) => if @status is :paused {
+      Standing { ..self, status: :running }
+    } else {
+      self
+    }
+    :resolve => if @status is :running | :paused {
+      Standing { ..self, status: :resolved }
+    } else {
+      self
+    }
+    :reopen => if @status is :resolved {
+      Standing { ..self, status: :running, aged_until: @now }
+    } else {
+      self
+    }
+  }
+}
+
+// Returns the survivor of a merge.
+pub spec fn Standing.absorbed(self, other: Standing) -> Standing {
+  if other.status is :resolved | :merged { return self }
+  Standing {
+    ..self,
+    status: if @status is :running or other.status is :running { :running } else { :paused },
+    aged_until: @now,
+    update_target: min(@update_target, other.update_target),
+    first_reply: earlier(@first_reply, other.first_reply),
+    update: earlier(@update, other.update),
+    fix: earlier(@fix, other.fix),
+  }
+}
+
+// Returns the ticket that a merge ends.
+pub spec fn Standing.merged_away(self) -> Standing {
+  if @status is :resolved | :merged { return self }
+  Standing { ..self, status: :merged, first_reply: none, update: none, fix: none }
+}
+
+pub spec fn earlier(a: Int?, b: Int?) -> Int? {
+  if a is some(x) and b is some(y) { some(min(x, y)) } else if a is none { b } else { a }
+}
 
 pub spec fn is_opened(history: [Event], id: Text) -> Bool {
   history.any(event => event.ticket == id and event.action.value is :open(_))

@@ -3,6 +3,7 @@ import ./clocks { BrokenPromise, Promise, PromiseClock }
 import ./ledger { Ledger }
 import ./minutes { Minute }
 import ./policy { Percent, Target, Targets, Team }
+import ./rulebook { Standing, earlier }
 
 pub type Author = agent | customer | automation
 
@@ -53,9 +54,13 @@ pub type Ticket {
 }
   // A ticket stops aging when it's resolved or merged.
   claim if @is_open() { @ledger.until == @now } else { @ledger.until <= @now }
+  claim every promise: Promise {
+    if @clock(promise)?.missed_at is some(due) { due < @now }
+  }
   claim every method { @ledger.opened_at == old @ledger.opened_at }
 
 pub fn Ticket.new(id: Str, priority: Str, targets: Targets, team: Str, now: Minute) -> Ticket {
+  claim result.standing() == rulebook.opened(targets, team, now)
   claim result.now == now and result.ledger.opened_at == now and result.status == :running
   claim result.deadline(:first_reply) == now + targets.first_reply_minutes
   claim result.deadline(:update) is none
@@ -117,6 +122,8 @@ pub spec fn Ticket.times_recorded(self, entry: BrokenPromise) -> Int {
 
 // Counts how often it will be at the minute `at`, if nothing happens to the ticket until then.
 pub spec fn Ticket.times_broken(self, entry: BrokenPromise, at: Int) -> Int {
+  opaque
+
   @times_recorded(entry) + if @breaks(entry, at) { 1 } else { 0 }
 }
 
@@ -130,8 +137,18 @@ spec fn Ticket.breaks(self, entry: BrokenPromise, at: Int) -> Bool {
     and clock.will_show(entry.promise, entry, @now, at, @team)
 }
 
-spec fn earlier(a: Int?, b: Int?) -> Int? {
-  if a is some(x) and b is some(y) { some(min(x, y)) } else if a is none { b } else { a }
+pub spec fn Ticket.standing(self) -> Standing {
+  Standing {
+    now: @now,
+    status: @status,
+    team: @team,
+    opened_at: @ledger.opened_at,
+    aged_until: @ledger.until,
+    update_target: @update_target,
+    first_reply: @deadline(:first_reply),
+    update: @deadline(:update),
+    fix: @deadline(:fix),
+  }
 }
 
 // Lets the time until `to` pass, with nothing happening to the ticket.
@@ -140,6 +157,7 @@ pub fn Ticket.advance(edit self, to: Minute, ladder: [Percent]) {
 
   spec before = old self
 
+  claim @standing() == before.standing().waited(to)
   claim @now == to and @status == before.status and identical(@finished, before.finished)
 
   claim @broken_count() >= before.broken_count()
@@ -190,6 +208,8 @@ pub fn Ticket.advance(edit self, to: Minute, ladder: [Percent]) {
 
 // Makes a change at the ticket's current minute.
 pub fn Ticket.apply(edit self, change: Change) {
+  claim @standing() == (old self).standing().changed(change)
+
   // Nothing but an agent's reply stops, restarts or winds back a clock.
   claim if change is not :reply(:agent) {
     identical(@clocks, old @clocks) and identical(@finished, old @finished)
@@ -229,6 +249,8 @@ pub fn Ticket.absorb(edit self, edit other: Ticket) {
   spec ours = old self
   spec theirs = old other
 
+  claim @standing() == ours.standing().absorbed(theirs.standing())
+  claim other.standing() == theirs.standing().merged_away()
   claim @now == ours.now and other.merged_into == @id and not other.is_open()
   claim if theirs.is_open() {
     every promise: Promise {
