@@ -4,7 +4,7 @@ import ./forwards { Forwards }
 import ./history { Event, Opening }
 import ./minutes { Minute }
 import ./policy { Policy }
-import ./rulebook
+import ./rulebook { Standing }
 import ./tickets { Change, Ticket }
 
 pub type Refusal =
@@ -48,11 +48,34 @@ pub type Desk {
   claim every id, ticket in @tickets {
     ticket.id == id and (ticket.merged_into is none) == (@forwards.survivor_of(id) == id)
   }
+  claim every _, ticket in @tickets {
+    @latest is some(latest) and ticket.now <= rulebook.minute_of(latest)
+  }
+  // Each ticket has the status, team, age and deadlines that the history gives it.
+  claim every id: Text, at: Minute {
+    if rulebook.ends_by(@history, at) {
+      @standing(id, at) == rulebook.standing(@policy, @history, id, at)
+    }
+  }
 
 pub fn Desk.new(take policy: Policy) -> Desk {
   claim identical(result.policy, old policy) and result.history.size == 0
 
   Desk { policy }
+}
+
+// Returns where a ticket stands at the minute `at`, if no event comes until then.
+pub spec fn Desk.standing(self, id: Text, at: Int) -> Standing? { standing_in(@tickets, id, at) }
+
+spec fn standing_in(by_id: Tickets, id: Text, at: Int) -> Standing? {
+  opaque
+
+  (try by_id.get(id)).standing().waited(at)
+}
+
+// Says whether no ticket has been replayed past the minute `at`.
+spec fn none_past(by_id: Tickets, at: Int) -> Bool {
+  every _, ticket in by_id { ticket.now <= at }
 }
 
 // Counts how often a broken promise is on the desk's record at the minute `at`, if no event comes
@@ -97,13 +120,50 @@ pub fn Desk.apply(edit self, event: Event) fails Refusal {
     :reopen => change_ticket(edit @tickets, @policy, id, :reopen, now)
   }
 
+  spec before = old self
+  prove now == rulebook.minute_of(event.at) and none_past(@tickets, now)
+  prove every other: Text {
+    was = before.standing(other, now)
+    standing_in(@tickets, other, now)
+      == rulebook.after_event(@policy, @history, event, other, was, before.standing(id, now))
+  } by {
+    cases event.action.value
+  }
+
+  proof agrees_after(before, event, @tickets)
   @latest = event.at
   @history = proof_only(@history + [event])
+}
+
+proof fn agrees_after(desk: Desk, event: Event, by_id: Tickets) {
+  spec now = rulebook.minute_of(event.at)
+
+  require rulebook.ends_by(desk.history, now) and none_past(by_id, now)
+  require every id: Text {
+    named = desk.standing(event.ticket, now)
+    standing_in(by_id, id, now)
+      == rulebook.after_event(desk.policy, desk.history, event, id, desk.standing(id, now), named)
+  }
+
+  claim every id: Text, at: Minute {
+    if now <= at {
+      standing_in(by_id, id, at) == rulebook.standing(desk.policy, desk.history + [event], id, at)
+    }
+  }
 }
 
 // These take the tickets and not the desk, whose claims don't hold halfway through an event.
 fn open_ticket(edit by_id: Tickets, policy: Policy, id: Text, opening: Opening, now: Minute)
     fails Refusal {
+  claim if succeeds {
+    policy.priorities.get(opening.priority) is some(targets)
+      and standing_in(by_id, id, now) == rulebook.opened(targets, opening.team, now)
+  }
+
+  claim every other: Text {
+    other == id or standing_in(by_id, other, now) == standing_in(old by_id, other, now)
+  }
+
   if by_id.has(id) { fail :opened_twice(id) }
   targets = policy.priorities.get(opening.priority) else fail :unknown_priority(opening.priority)
   check_team(policy, opening.team)
@@ -112,6 +172,13 @@ fn open_ticket(edit by_id: Tickets, policy: Policy, id: Text, opening: Opening, 
 
 fn change_ticket(edit by_id: Tickets, policy: Policy, id: Text, change: Change, now: Minute)
     fails Refusal {
+  claim if succeeds {
+    every other: Text {
+      was = standing_in(old by_id, other, now)
+      standing_in(by_id, other, now) == if other == id { was?.changed(change) } else { was }
+    }
+  }
+
   check_unmerged(by_id, id)
   edit ticket = by_id[id]
   ticket.advance(now, policy.ladder)
@@ -120,6 +187,19 @@ fn change_ticket(edit by_id: Tickets, policy: Policy, id: Text, change: Change, 
 
 fn merge_tickets(edit by_id: Tickets, policy: Policy, id: Text, into: Text, now: Minute)
     fails Refusal {
+  claim if succeeds {
+    standing_in(old by_id, into, now) is some(ours)
+      and standing_in(old by_id, id, now) is some(theirs)
+      and standing_in(by_id, into, now) == ours.absorbed(theirs)
+      and standing_in(by_id, id, now) == theirs.merged_away()
+  }
+
+  claim every other: Text {
+    other == id
+      or other == into
+      or standing_in(by_id, other, now) == standing_in(old by_id, other, now)
+  }
+
   check_unmerged(by_id, id)
   check_unmerged(by_id, into)
   if id == into { fail :merged_with_itself(id) }

@@ -3,7 +3,7 @@
 //
 // A history here is the list of events that a desk has accepted, oldest first.
 import ./clocks { Promise }
-import ./history { Event }
+import ./history { Action, Event }
 import ./policy { Policy, Targets }
 import ./tickets { Change, Status }
 
@@ -46,6 +46,8 @@ pub spec fn opened(targets: Targets, team: Text, now: Int) -> Standing {
 }
 
 pub spec fn Standing.waited(self, to: Int) -> Standing {
+  opaque
+
   Standing {
     ..self,
     now: to,
@@ -56,6 +58,14 @@ pub spec fn Standing.waited(self, to: Int) -> Standing {
   }
 }
 
+pub proof fn waits_add_up(start: Standing, first: Int, second: Int) {
+  about start.waited(first).waited(second)
+
+  claim if start.now <= first <= second {
+    start.waited(first).waited(second) == start.waited(second)
+  }
+}
+
 // A deadline only moves while its ticket isn't running, and not once it has been missed.
 spec fn Standing.put_off(self, deadline: Int?, to: Int) -> Int? {
   due = try deadline
@@ -63,6 +73,8 @@ spec fn Standing.put_off(self, deadline: Int?, to: Int) -> Int? {
 }
 
 pub spec fn Standing.changed(self, change: Change) -> Standing {
+  opaque
+
   match change {
     :reply(:agent) => Standing { ..self, first_reply: none, update: @now + @update_target }
     :reply(:automation) | :assign(_) => self
@@ -88,6 +100,8 @@ pub spec fn Standing.changed(self, change: Change) -> Standing {
 
 // Returns the survivor of a merge.
 pub spec fn Standing.absorbed(self, other: Standing) -> Standing {
+  opaque
+
   if other.status is :resolved | :merged { return self }
   Standing {
     ..self,
@@ -102,6 +116,8 @@ pub spec fn Standing.absorbed(self, other: Standing) -> Standing {
 
 // Returns the ticket that a merge ends.
 pub spec fn Standing.merged_away(self) -> Standing {
+  opaque
+
   if @status is :resolved | :merged { return self }
   Standing { ..self, status: :merged, first_reply: none, update: none, fix: none }
 }
@@ -141,5 +157,64 @@ pub spec fn allows(policy: Policy, history: [Event], event: Event) -> Bool {
     :merge(merge) =>
       is_live and is_opened(history, merge.into) and survivor(history, merge.into) != id
     :assign(_) | :pause | :resume | :resolve | :reopen => is_live
+  }
+}
+
+pub spec fn minute_of(moment: Moment) -> Int { moment.micros().floor_div(60_000_000) }
+
+// Says whether a history has nothing later than the minute `at`.
+pub spec fn ends_by(history: [Event], at: Int) -> Bool {
+  if history.last() is some(last) { minute_of(last.at) <= at } else { true }
+}
+
+// Returns where a ticket stands at a minute after a history, or none if it was never opened.
+pub spec fn standing(policy: Policy, history: [Event], id: Text, at: Int) -> Standing? {
+  last = try history.last()
+  before = history[..history.size - 1]
+  now = minute_of(last.at)
+  was = standing(policy, before, id, now)
+  named = standing(policy, before, last.ticket, now)
+  (try after_event(policy, before, last, id, was, named)).waited(at)
+}
+
+// Returns what an event does to the ticket `id`, given where that and the ticket which the event
+// names stood just before it.
+pub spec fn after_event(
+  policy: Policy,
+  history: [Event],
+  event: Event,
+  id: Text,
+  was: Standing?,
+  named: Standing?,
+) -> Standing? {
+  is_addressed = id == addressee(history, event)
+  match event.action.value {
+    :open(opening) if is_addressed =>
+      opened(try policy.priorities.get(opening.priority), opening.team, minute_of(event.at))
+    :merge(_) if is_addressed => (try was).merged_away()
+    :merge(merge) if id == survivor(history, merge.into) => (try was).absorbed(try named)
+    else => if is_addressed and change_of(event.action.value) is some(change) {
+      (try was).changed(change)
+    } else {
+      was
+    }
+  }
+}
+
+// Returns the ticket that an event is for. Only a reply follows a ticket through its merges.
+pub spec fn addressee(history: [Event], event: Event) -> Text {
+  if event.action.value is :reply(_) { survivor(history, event.ticket) } else { event.ticket }
+}
+
+spec fn change_of(action: Action) -> Change? {
+  match action {
+    :open(_) | :merge(_) => none
+    :reply(reply) => :reply(reply.from)
+    :transfer(transfer) => :transfer(transfer.team)
+    :assign(assignment) => :assign(assignment.person)
+    :pause => :pause
+    :resume => :resume
+    :resolve => :resolve
+    :reopen => :reopen
   }
 }
