@@ -1,5 +1,7 @@
 // All of a desk's tickets. It checks each event, and passes it to the ticket that it's for.
-import ./clocks { BrokenPromise }
+part proofs/desks
+
+import ./clocks { BrokenPromise, Promise }
 import ./forwards { Forwards }
 import ./history { Event, Opening }
 import ./minutes { Minute }
@@ -67,6 +69,10 @@ pub fn Desk.new(take policy: Policy) -> Desk {
 // Returns where a ticket stands at the minute `at`, if no event comes until then.
 pub spec fn Desk.standing(self, id: Text, at: Int) -> Standing? { standing_in(@tickets, id, at) }
 
+pub spec fn Desk.due(self, id: Text, promise: Promise, at: Int) -> Int? {
+  (try @standing(id, at)).due(promise)
+}
+
 spec fn standing_in(by_id: Tickets, id: Text, at: Int) -> Standing? {
   opaque
 
@@ -81,11 +87,32 @@ spec fn none_past(by_id: Tickets, at: Int) -> Bool {
 // Counts how often a broken promise is on the desk's record at the minute `at`, if no event comes
 // until then.
 pub spec fn Desk.times_broken(self, entry: BrokenPromise, at: Int) -> Int {
-  @tickets.values().sum(ticket => ticket.times_broken(entry, at))
+  times_in(@tickets, entry, at)
+}
+
+spec fn times_in(by_id: Tickets, entry: BrokenPromise, at: Int) -> Int {
+  opaque
+
+  by_id.values().sum(ticket => ticket.times_broken(entry, at))
+}
+
+spec fn same_record(before: Tickets, after: Tickets, at: Int) -> Bool {
+  every entry: BrokenPromise { times_in(after, entry, at) == times_in(before, entry, at) }
+}
+
+// The time between events changes nothing on the record, except to add what falls due in it.
+pub proof fn waiting_keeps_the_record(desk: Desk, entry: BrokenPromise, from: Minute, to: Minute) {
+  require rulebook.ends_by(desk.history, from) and from <= to
+
+  claim from <= entry.breach.due < to
+    or desk.times_broken(entry, to) == desk.times_broken(entry, from)
 }
 
 // Replays one event. Events have to come in the order that they happened.
 pub fn Desk.apply(edit self, event: Event) fails Refusal {
+  spec before = old self
+  spec minute = rulebook.minute_of(event.at)
+
   // It accepts every event that makes sense, and no other.
   claim succeeds == rulebook.allows(@policy, old @history, event)
   claim @history == if succeeds { old @history + [event] } else { old @history }
@@ -93,6 +120,36 @@ pub fn Desk.apply(edit self, event: Event) fails Refusal {
 
   // A caller can skip an event that's refused, and carry on.
   claim if fails { identical(@tickets, old @tickets) and @latest == old @latest }
+
+  // An automatic reply changes nothing, and a transfer moves no deadline.
+  claim if succeeds and event.action.value is :reply(reply) and reply.from is :automation {
+    every id: Text { @standing(id, minute) == before.standing(id, minute) }
+  }
+
+  claim if succeeds and event.action.value is :transfer(_) {
+    every id: Text, promise: Promise {
+      @due(id, promise, minute) == before.due(id, promise, minute)
+    }
+  }
+
+  // Merging an open ticket leaves its survivor with the earlier deadline of each promise.
+  claim if succeeds
+      and event.action.value is :merge(merge)
+      and before.tickets[event.ticket].is_open() {
+    into = rulebook.survivor(before.history, merge.into)
+    every promise: Promise {
+      ours = before.due(into, promise, minute)
+      @due(into, promise, minute)
+        == rulebook.earlier(ours, before.due(event.ticket, promise, minute))
+    }
+  }
+
+  // No event loses, repeats, changes or invents a broken promise.
+  claim if succeeds {
+    every entry: BrokenPromise {
+      @times_broken(entry, minute) == before.times_broken(entry, minute)
+    }
+  }
 
   if @latest is some(latest) and event.at < latest { fail :out_of_order }
   id = event.ticket
@@ -120,8 +177,7 @@ pub fn Desk.apply(edit self, event: Event) fails Refusal {
     :reopen => change_ticket(edit @tickets, @policy, id, :reopen, now)
   }
 
-  spec before = old self
-  prove now == rulebook.minute_of(event.at) and none_past(@tickets, now)
+  prove now == minute and none_past(@tickets, now)
   prove every other: Text {
     was = before.standing(other, now)
     standing_in(@tickets, other, now)
@@ -135,23 +191,6 @@ pub fn Desk.apply(edit self, event: Event) fails Refusal {
   @history = proof_only(@history + [event])
 }
 
-proof fn agrees_after(desk: Desk, event: Event, by_id: Tickets) {
-  spec now = rulebook.minute_of(event.at)
-
-  require rulebook.ends_by(desk.history, now) and none_past(by_id, now)
-  require every id: Text {
-    named = desk.standing(event.ticket, now)
-    standing_in(by_id, id, now)
-      == rulebook.after_event(desk.policy, desk.history, event, id, desk.standing(id, now), named)
-  }
-
-  claim every id: Text, at: Minute {
-    if now <= at {
-      standing_in(by_id, id, at) == rulebook.standing(desk.policy, desk.history + [event], id, at)
-    }
-  }
-}
-
 // These take the tickets and not the desk, whose claims don't hold halfway through an event.
 fn open_ticket(edit by_id: Tickets, policy: Policy, id: Text, opening: Opening, now: Minute)
     fails Refusal {
@@ -163,6 +202,8 @@ fn open_ticket(edit by_id: Tickets, policy: Policy, id: Text, opening: Opening, 
   claim every other: Text {
     other == id or standing_in(by_id, other, now) == standing_in(old by_id, other, now)
   }
+
+  claim if succeeds { same_record(old by_id, by_id, now) }
 
   if by_id.has(id) { fail :opened_twice(id) }
   targets = policy.priorities.get(opening.priority) else fail :unknown_priority(opening.priority)
@@ -178,6 +219,8 @@ fn change_ticket(edit by_id: Tickets, policy: Policy, id: Text, change: Change, 
       standing_in(by_id, other, now) == if other == id { was?.changed(change) } else { was }
     }
   }
+
+  claim if succeeds { same_record(old by_id, by_id, now) }
 
   check_unmerged(by_id, id)
   edit ticket = by_id[id]
@@ -200,6 +243,8 @@ fn merge_tickets(edit by_id: Tickets, policy: Policy, id: Text, into: Text, now:
       or standing_in(by_id, other, now) == standing_in(old by_id, other, now)
   }
 
+  claim if succeeds { same_record(old by_id, by_id, now) }
+
   check_unmerged(by_id, id)
   check_unmerged(by_id, into)
   if id == into { fail :merged_with_itself(id) }
@@ -208,6 +253,12 @@ fn merge_tickets(edit by_id: Tickets, policy: Policy, id: Text, into: Text, now:
     duplicate.advance(now, policy.ladder)
     survivor.absorb(edit duplicate)
   })
+
+  prove every entry: BrokenPromise {
+    times_in(by_id, entry, now) == times_in(old by_id, entry, now)
+  } by {
+    two_keep_their_sum(old by_id, by_id, into, id, entry, now)
+  }
 }
 
 fn check_team(policy: Policy, team: Text) fails Refusal {

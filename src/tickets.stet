@@ -61,6 +61,7 @@ pub type Ticket {
 
 pub fn Ticket.new(id: Str, priority: Str, targets: Targets, team: Str, now: Minute) -> Ticket {
   claim result.standing() == rulebook.opened(targets, team, now)
+  claim every entry: BrokenPromise { result.times_recorded(entry) == 0 }
   claim result.now == now and result.ledger.opened_at == now and result.status == :running
   claim result.deadline(:first_reply) == now + targets.first_reply_minutes
   claim result.deadline(:update) is none
@@ -114,6 +115,8 @@ spec fn broken(clock: PromiseClock?) -> Int {
 
 // Counts how often a broken promise is on the ticket's record.
 pub spec fn Ticket.times_recorded(self, entry: BrokenPromise) -> Int {
+  opaque
+
   @finished.count(done => done.clock.shows(done.promise, entry))
     + @outstanding(:first_reply, entry)
     + @outstanding(:update, entry)
@@ -123,6 +126,8 @@ pub spec fn Ticket.times_recorded(self, entry: BrokenPromise) -> Int {
 // Counts how often it will be at the minute `at`, if nothing happens to the ticket until then.
 pub spec fn Ticket.times_broken(self, entry: BrokenPromise, at: Int) -> Int {
   opaque
+
+  claim if at == @now { result == @times_recorded(entry) }
 
   @times_recorded(entry) + if @breaks(entry, at) { 1 } else { 0 }
 }

@@ -1,0 +1,40 @@
+// Lemmas that the claims in desks.stet are proved with.
+part of desks
+
+// Tickets that agree with the rulebook at an event's minute go on agreeing afterward.
+proof fn agrees_after(desk: Desk, event: Event, by_id: Tickets) {
+  spec now = rulebook.minute_of(event.at)
+
+  require rulebook.ends_by(desk.history, now) and none_past(by_id, now)
+  require every id: Text {
+    named = desk.standing(event.ticket, now)
+    standing_in(by_id, id, now)
+      == rulebook.after_event(desk.policy, desk.history, event, id, desk.standing(id, now), named)
+  }
+
+  claim every id: Text, at: Minute {
+    if now <= at {
+      standing_in(by_id, id, at) == rulebook.standing(desk.policy, desk.history + [event], id, at)
+    }
+  }
+}
+
+// If only two tickets change, and their counts add up as before, so do the desk's.
+proof fn two_keep_their_sum(
+  before: Tickets,
+  after: Tickets,
+  a: Text,
+  b: Text,
+  entry: BrokenPromise,
+  at: Int,
+) {
+  require a != b and before.has(a) and before.has(b) and after.has(a) and after.has(b)
+  require identical(
+    after.entry_list(),
+    map_with_entry(map_with_entry(before.entry_list(), a, after[a]), b, after[b]),
+  )
+  require after[a].times_broken(entry, at) + after[b].times_broken(entry, at)
+    == before[a].times_broken(entry, at) + before[b].times_broken(entry, at)
+
+  claim times_in(after, entry, at) == times_in(before, entry, at)
+}
