@@ -41,6 +41,7 @@ pub type Desk {
   pub readonly history: ProofOnly<List<Event>> = proof_only([]),
 }
   claim @latest == @history.last()?.at
+  claim rulebook.makes_sense(@policy, @history)
   claim every id: Text { @tickets.has(id) == rulebook.is_opened(@history, id) }
   claim every id: Text { @forwards.survivor_of(id) == rulebook.survivor(@history, id) }
   claim every id: Text {
@@ -277,14 +278,45 @@ pub data RefusedEvent { index: Size, refusal: Refusal }
 // such as ticket by ticket. Those at the same moment keep their order, except that openings go
 // first.
 pub fn replay(take policy: Policy, events: [Event], until: Moment) -> Desk fails RefusedEvent {
-  var order = List.filled_by(events.size, index => index)
-  order.retain(index => events[index].at <= until)
-  order.sort_by(index => (events[index].at, events[index].action.value is not :open(_)))
+  spec positions = replay_order(events, until)
+  spec in_order = positions.map(index => events[index])
 
+  claim if succeeds {
+    result.history == in_order and identical(result.policy, old policy)
+  }
+
+  // It refuses only an event that can't follow those before it.
+  claim if fails refused {
+    any done in 0..positions.size {
+      positions[done] == refused.index
+        and not rulebook.allows(old policy, in_order[..done], in_order[done])
+    }
+  }
+
+  order = replay_order(events, until)
   var desk = Desk.new(policy)
-  for index in order {
+  for done, index in order {
+    invariant desk.history == in_order[..done] and identical(desk.policy, old policy)
+
     desk.apply(events[index]) catch refusal { fail RefusedEvent { index, refusal } }
   }
 
   desk
+}
+
+// Returns the positions of the events to replay, in the order that they happened.
+fn replay_order(events: [Event], until: Moment) -> List<Int> {
+  claim every index in result { 0 <= index < events.size and events[index].at <= until }
+  claim every index, event in events {
+    if event.at <= until { result.has(index) }
+  }
+
+  claim every later in 0..result.size {
+    every earlier in 0..later { rulebook.goes_before(events, result[earlier], result[later]) }
+  }
+
+  var order = List.filled_by(events.size, index => index)
+  order.retain(index => events[index].at <= until)
+  order.sort_by(index => (events[index].at, events[index].action.value is not :open(_)))
+  order
 }

@@ -160,6 +160,22 @@ pub spec fn allows(policy: Policy, history: [Event], event: Event) -> Bool {
   }
 }
 
+// Says whether each event of a history may follow those before it.
+pub spec fn makes_sense(policy: Policy, history: [Event]) -> Bool {
+  last = history.last() else return true
+  before = history[..history.size - 1]
+  makes_sense(policy, before) and allows(policy, before, last)
+}
+
+// Says whether the event at position `a` of a file is replayed before the one at `b`.
+pub spec fn goes_before(events: [Event], a: Int, b: Int) -> Bool {
+  first = events.get(a) else return false
+  second = events.get(b) else return false
+  if first.at != second.at { return first.at < second.at }
+  first_opens = first.action.value is :open(_)
+  if first_opens != (second.action.value is :open(_)) { first_opens } else { a < b }
+}
+
 pub spec fn minute_of(moment: Moment) -> Int { moment.micros().floor_div(60_000_000) }
 
 // Says whether a history has nothing later than the minute `at`.
