@@ -3,6 +3,7 @@ import ./clocks { Breach, BrokenPromise, Promise, PromiseClock }
 import ./desks { Desk }
 import ./minutes { Minute }
 import ./policy { Policy }
+import ./rulebook { Standing }
 import ./tickets { Escalation, Status, Ticket }
 
 pub data Report {
@@ -56,6 +57,14 @@ pub fn report(desk: Desk, as_of: Moment) -> Report {
 
   claim every ticket in result.tickets { adds_up(ticket) }
 
+  // It lists each ticket once, where the desk's history says that it stands.
+  claim result.as_of == rulebook.minute_of(as_of) and result.tickets.size == desk.tickets.size
+  claim every id, _ in desk.tickets { result.tickets.any(ticket => ticket.id == id) }
+  claim every ticket in result.tickets {
+    rulebook.standing(desk.policy, desk.history, ticket.id, result.as_of) is some(standing)
+      and tells(ticket, standing)
+  }
+
   // It lists each broken promise with its time and its team, and no others.
   claim every entry: BrokenPromise {
     result.tickets.sum(ticket => times_listed(ticket.promises, entry))
@@ -71,6 +80,13 @@ pub fn report(desk: Desk, as_of: Moment) -> Report {
     reports.sum(ticket => times_listed(ticket.promises, entry)) == desk.times_broken(entry, now)
   }
 
+  prove now == rulebook.minute_of(as_of) and rulebook.ends_by(desk.history, now)
+  prove every ticket in reports {
+    desk.standing(ticket.id, now) is some(standing) and tells(ticket, standing)
+  }
+
+  prove every id, _ in desk.tickets { reports.any(ticket => ticket.id == id) }
+
   teams = total_by_team(reports, desk.policy)
   reports.sort_by_int(ticket => ticket.next_deadline?.due else Int.max_value())
   Report { as_of: now, tickets: reports, teams }
@@ -78,6 +94,22 @@ pub fn report(desk: Desk, as_of: Moment) -> Report {
 
 spec fn adds_up(ticket: TicketReport) -> Bool {
   ticket.charged.values().sum() + ticket.paused == ticket.age
+}
+
+// The next deadline is the earliest that's outstanding, and only a running ticket has one.
+spec fn tells(ticket: TicketReport, standing: Standing) -> Bool {
+  opaque
+
+  earliest = rulebook.earlier(standing.first_reply, rulebook.earlier(standing.update, standing.fix))
+  ticket.status == standing.status
+    and ticket.team == standing.team
+    and ticket.age == standing.age()
+    and match ticket.next_deadline {
+      some(next) => standing.status is :running
+        and next.due == earliest
+        and next.due == standing.due(next.promise)
+      none => standing.status is not :running or earliest is none
+    }
 }
 
 spec fn times_listed(promises: [PromiseReport], entry: BrokenPromise) -> Int {
@@ -104,6 +136,7 @@ fn report_ticket(take ticket: Ticket, policy: Policy, now: Minute) -> TicketRepo
   spec was = old ticket
 
   claim adds_up(result)
+  claim result.id == was.id and tells(result, was.standing().waited(now))
   claim result.age == (if was.is_open() { now } else { was.ledger.until }) - was.ledger.opened_at
   claim every entry: BrokenPromise {
     times_listed(result.promises, entry) == was.times_broken(entry, now)
@@ -128,6 +161,7 @@ fn report_ticket(take ticket: Ticket, policy: Policy, now: Minute) -> TicketRepo
 }
 
 fn next_deadline(ticket: Ticket) -> Deadline? {
+  claim if ticket.status is not :running { result is none }
   claim if result is some(next) { ticket.deadline(next.promise) == next.due }
   claim every promise: Promise {
     if ticket.status is :running and ticket.deadline(promise) is some(due) {
