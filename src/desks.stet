@@ -3,6 +3,7 @@ part proofs/desks
 
 import ./clocks { BrokenPromise, Promise }
 import ./forwards { Forwards }
+import ./harms
 import ./history { Event, Opening }
 import ./minutes { Minute }
 import ./policy { Policy }
@@ -285,6 +286,15 @@ pub fn replay(take policy: Policy, events: [Event], until: Moment) -> Desk fails
     result.history == in_order and identical(result.policy, old policy)
   }
 
+  // Each deadline is where it would be if there had been no automatic replies and no transfers.
+  claim if succeeds {
+    at = rulebook.minute_of(until)
+    every id: Text {
+      harms.timing(result.standing(id, at))
+        == harms.timing(rulebook.standing(result.policy, harms.struck_out(in_order), id, at))
+    }
+  }
+
   // It refuses only an event that can't follow those before it.
   claim if fails refused {
     any done in 0..positions.size {
@@ -299,6 +309,15 @@ pub fn replay(take policy: Policy, events: [Event], until: Moment) -> Desk fails
     invariant desk.history == in_order[..done] and identical(desk.policy, old policy)
 
     desk.apply(events[index]) catch refusal { fail RefusedEvent { index, refusal } }
+  }
+
+  spec at = rulebook.minute_of(until)
+  prove rulebook.ends_by(desk.history, at)
+  prove every id: Text {
+    harms.timing(desk.standing(id, at))
+      == harms.timing(rulebook.standing(desk.policy, harms.struck_out(desk.history), id, at))
+  } by {
+    harms.idle_events_buy_nothing(desk.policy, desk.history, id, at)
   }
 
   desk

@@ -185,6 +185,8 @@ pub spec fn ends_by(history: [Event], at: Int) -> Bool {
 
 // Returns where a ticket stands at a minute after a history, or none if it was never opened.
 pub spec fn standing(policy: Policy, history: [Event], id: Text, at: Int) -> Standing? {
+  claim if result is some(ticket) { ticket.now == at }
+
   last = try history.last()
   before = history[..history.size - 1]
   now = minute_of(last.at)
