@@ -3,6 +3,7 @@
 import ./history { Event }
 import ./policy { Policy }
 import ./rulebook { Standing, ends_by, is_opened, makes_sense, minute_of, standing, survivor }
+import ./tickets { Status }
 
 // Returns a history with its automatic replies and its transfers struck out.
 pub spec fn struck_out(history: [Event]) -> [Event] { history.filter(event => not is_idle(event)) }
@@ -58,4 +59,63 @@ proof fn waits_later(policy: Policy, history: [Event], id: Text, from: Int, to: 
   require ends_by(history, from) and from <= to
 
   claim standing(policy, history, id, from)?.waited(to) == standing(policy, history, id, to)
+}
+
+// Says whether a ticket's age is the time from its `open` event until `at`, or, if it has ended,
+// until an event that resolved or merged it.
+pub spec fn is_age(history: [Event], id: Text, status: Status, age: Int, at: Int) -> Bool {
+  every event in history {
+    if event.ticket == id and event.action.value is :open(_) {
+      is_end(history, id, status, minute_of(event.at) + age, at)
+    }
+  }
+}
+
+spec fn is_end(history: [Event], id: Text, status: Status, end: Int, at: Int) -> Bool {
+  match status {
+    :running | :paused => end == at
+    :resolved => any event in history {
+      event.ticket == id and minute_of(event.at) == end and event.action.value is :resolve
+    }
+    :merged => any event in history {
+      event.ticket == id and minute_of(event.at) == end and event.action.value is :merge(_)
+    }
+  }
+}
+
+pub proof fn ages_by_its_events(policy: Policy, history: [Event], id: Text, at: Int) {
+  require makes_sense(policy, history)
+
+  claim if standing(policy, history, id, at) is some(ticket) {
+    is_age(history, id, ticket.status, ticket.age(), at)
+  }
+
+  starts_when_opened(policy, history, id, at)
+  ends_when_closed(policy, history, id, at)
+}
+
+proof fn starts_when_opened(policy: Policy, history: [Event], id: Text, at: Int) {
+  require makes_sense(policy, history)
+
+  claim if standing(policy, history, id, at) is some(ticket) {
+    every event in history {
+      if event.ticket == id and event.action.value is :open(_) {
+        ticket.opened_at == minute_of(event.at)
+      }
+    }
+  }
+
+  if history.last() is some(last) {
+    starts_when_opened(policy, history[..history.size - 1], id, minute_of(last.at))
+  }
+}
+
+proof fn ends_when_closed(policy: Policy, history: [Event], id: Text, at: Int) {
+  claim if standing(policy, history, id, at) is some(ticket) {
+    is_end(history, id, ticket.status, ticket.aged_until, at)
+  }
+
+  if history.last() is some(last) {
+    ends_when_closed(policy, history[..history.size - 1], id, minute_of(last.at))
+  }
 }

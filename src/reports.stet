@@ -1,6 +1,7 @@
 // What a desk's lead wants to know, as plain data.
 import ./clocks { Breach, BrokenPromise, Promise, PromiseClock }
 import ./desks { Desk }
+import ./harms
 import ./minutes { Minute }
 import ./policy { Policy }
 import ./rulebook { Standing }
@@ -55,7 +56,11 @@ pub data PromiseReport {
 pub fn report(desk: Desk, as_of: Moment) -> Report {
   require if desk.latest is some(latest) { latest <= as_of }
 
+  // Each ticket's minutes add up to the time from its opening until now, or until it ended.
   claim every ticket in result.tickets { adds_up(ticket) }
+  claim every ticket in result.tickets {
+    harms.is_age(desk.history, ticket.id, ticket.status, ticket.age, result.as_of)
+  }
 
   // It lists each ticket once, where the desk's history says that it stands.
   claim result.as_of == rulebook.minute_of(as_of) and result.tickets.size == desk.tickets.size
@@ -83,6 +88,12 @@ pub fn report(desk: Desk, as_of: Moment) -> Report {
   prove now == rulebook.minute_of(as_of) and rulebook.ends_by(desk.history, now)
   prove every ticket in reports {
     desk.standing(ticket.id, now) is some(standing) and tells(ticket, standing)
+  }
+
+  prove every ticket in reports {
+    harms.is_age(desk.history, ticket.id, ticket.status, ticket.age, now)
+  } by {
+    harms.ages_by_its_events(desk.policy, desk.history, ticket.id, now)
   }
 
   prove every id, _ in desk.tickets { reports.any(ticket => ticket.id == id) }
