@@ -281,6 +281,7 @@ pub data RefusedEvent { index: Size, refusal: Refusal }
 pub fn replay(take policy: Policy, events: [Event], until: Moment) -> Desk fails RefusedEvent {
   spec positions = replay_order(events, until)
   spec in_order = positions.map(index => events[index])
+  spec at = rulebook.minute_of(until)
 
   claim if succeeds {
     result.history == in_order and identical(result.policy, old policy)
@@ -288,10 +289,19 @@ pub fn replay(take policy: Policy, events: [Event], until: Moment) -> Desk fails
 
   // Each deadline is where it would be if there had been no automatic replies and no transfers.
   claim if succeeds {
-    at = rulebook.minute_of(until)
     every id: Text {
       harms.timing(result.standing(id, at))
         == harms.timing(rulebook.standing(result.policy, harms.struck_out(in_order), id, at))
+    }
+  }
+
+  // Unless something excuses it, what each opening promised is still due, and no later.
+  claim if succeeds {
+    every opening in in_order {
+      heir = result.standing(rulebook.survivor(in_order, opening.ticket), at)
+      every promise: Promise {
+        harms.is_upheld(result.policy, in_order, opening, promise, heir)
+      }
     }
   }
 
@@ -311,13 +321,21 @@ pub fn replay(take policy: Policy, events: [Event], until: Moment) -> Desk fails
     desk.apply(events[index]) catch refusal { fail RefusedEvent { index, refusal } }
   }
 
-  spec at = rulebook.minute_of(until)
   prove rulebook.ends_by(desk.history, at)
   prove every id: Text {
     harms.timing(desk.standing(id, at))
       == harms.timing(rulebook.standing(desk.policy, harms.struck_out(desk.history), id, at))
   } by {
     harms.idle_events_buy_nothing(desk.policy, desk.history, id, at)
+  }
+
+  prove every opening in in_order {
+    every promise: Promise {
+      heir = desk.standing(rulebook.survivor(in_order, opening.ticket), at)
+      harms.is_upheld(desk.policy, in_order, opening, promise, heir)
+    }
+  } by {
+    harms.merges_buy_nothing(desk.policy, in_order, opening, promise, at)
   }
 
   desk

@@ -1,5 +1,6 @@
 // What must never happen, whatever the history. A mistake in the rulebook would be in the desk too,
 // so these are worded from the events alone, and the rulebook is proved to keep them.
+import ./clocks { Promise }
 import ./history { Event }
 import ./policy { Policy }
 import ./rulebook { Standing, ends_by, is_opened, makes_sense, minute_of, standing, survivor }
@@ -117,5 +118,95 @@ proof fn ends_when_closed(policy: Policy, history: [Event], id: Text, at: Int) {
 
   if history.last() is some(last) {
     ends_when_closed(policy, history[..history.size - 1], id, minute_of(last.at))
+  }
+}
+
+// Returns the deadline that an event promises, if it opens a ticket.
+spec fn promised(policy: Policy, event: Event, promise: Promise) -> Int? {
+  :open(opening) = event.action.value else return none
+  targets = try policy.priorities.get(opening.priority)
+  match promise {
+    :first_reply => minute_of(event.at) + targets.first_reply_minutes
+    :update => none
+    :fix => minute_of(event.at) + targets.fix_minutes
+  }
+}
+
+// Says whether an event may put off or end a promise that was made at an opening.
+spec fn excuses(event: Event, promise: Promise) -> Bool {
+  match event.action.value {
+    :pause | :resolve => true
+    :reply(reply) => reply.from is :agent and promise is not :fix
+    else => false
+  }
+}
+
+// Says whether `heir`, which an opened ticket has ended up in, is running toward what that was
+// promised, or an earlier deadline. It needn't be if any event of the history excuses it.
+pub spec fn is_upheld(
+  policy: Policy,
+  history: [Event],
+  opening: Event,
+  promise: Promise,
+  heir: Standing?,
+) -> Bool {
+  limit = promised(policy, opening, promise) else return true
+  history.any(event => excuses(event, promise))
+    or (heir is some(it)
+      and it.status is :running
+      and it.due(promise) is some(due)
+      and due <= limit)
+}
+
+// Without an excuse, no chain of merges loses or puts off what a customer was promised.
+pub proof fn merges_buy_nothing(
+  policy: Policy,
+  history: [Event],
+  opening: Event,
+  promise: Promise,
+  at: Int,
+) {
+  require makes_sense(policy, history) and history.has(opening)
+
+  spec heir = standing(policy, history, survivor(history, opening.ticket), at)
+
+  claim is_upheld(policy, history, opening, promise, heir)
+
+  if history.last() is some(last) {
+    before = history[..history.size - 1]
+    now = minute_of(last.at)
+    only_merges_move(policy, before, opening.ticket)
+    if last.action.value is :merge(merge) {
+      only_merges_move(policy, before, merge.into)
+      stands_once_opened(policy, before, survivor(before, merge.into), now)
+      stands_once_opened(policy, before, last.ticket, now)
+    }
+
+    if before.has(opening) { merges_buy_nothing(policy, before, opening, promise, now) }
+  }
+}
+
+proof fn only_merges_move(policy: Policy, history: [Event], id: Text) {
+  require makes_sense(policy, history)
+
+  claim survivor(history, id) == id
+    or (is_opened(history, id) and is_opened(history, survivor(history, id)))
+
+  if history.last() is some(last) {
+    before = history[..history.size - 1]
+    only_merges_move(policy, before, id)
+    if last.action.value is :merge(merge) { only_merges_move(policy, before, merge.into) }
+  }
+}
+
+proof fn stands_once_opened(policy: Policy, history: [Event], id: Text, at: Int) {
+  require makes_sense(policy, history)
+
+  claim (standing(policy, history, id, at) is not none) == is_opened(history, id)
+
+  if history.last() is some(last) {
+    before = history[..history.size - 1]
+    stands_once_opened(policy, before, id, minute_of(last.at))
+    stands_once_opened(policy, before, last.ticket, minute_of(last.at))
   }
 }
