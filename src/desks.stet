@@ -61,6 +61,12 @@ pub type Desk {
       @standing(id, at) == rulebook.standing(@policy, @history, id, at)
     }
   }
+  // Each team is charged with the minutes that the history says it held each ticket.
+  claim every id: Text, team: Text, at: Minute {
+    if rulebook.ends_by(@history, at) {
+      @charged(id, team, at) == rulebook.minutes_held(@policy, @history, id, team, at)
+    }
+  }
 
 pub fn Desk.new(take policy: Policy) -> Desk {
   claim identical(result.policy, old policy) and result.history.size == 0
@@ -79,6 +85,22 @@ spec fn standing_in(by_id: Tickets, id: Text, at: Int) -> Standing? {
   opaque
 
   (try by_id.get(id)).standing().waited(at)
+}
+
+pub spec fn Desk.charged(self, id: Text, team: Text, at: Int) -> Int {
+  charged_in(@tickets, id, team, at)
+}
+
+spec fn charged_in(by_id: Tickets, id: Text, team: Text, at: Int) -> Int {
+  opaque
+
+  by_id.get(id)?.charged_by(team, at) else 0
+}
+
+spec fn same_charges(before: Tickets, after: Tickets, at: Int) -> Bool {
+  every id: Text, team: Text {
+    charged_in(after, id, team, at) == charged_in(before, id, team, at)
+  }
 }
 
 // Says whether no ticket has been replayed past the minute `at`.
@@ -189,6 +211,7 @@ pub fn Desk.apply(edit self, event: Event) fails Refusal {
   }
 
   proof agrees_after(before, event, @tickets)
+  proof charges_agree_after(before, event, @tickets)
   @latest = event.at
   @history = proof_only(@history + [event])
 }
@@ -205,7 +228,9 @@ fn open_ticket(edit by_id: Tickets, policy: Policy, id: Text, opening: Opening, 
     other == id or standing_in(by_id, other, now) == standing_in(old by_id, other, now)
   }
 
-  claim if succeeds { same_record(old by_id, by_id, now) }
+  claim if succeeds {
+    same_record(old by_id, by_id, now) and same_charges(old by_id, by_id, now)
+  }
 
   if by_id.has(id) { fail :opened_twice(id) }
   targets = policy.priorities.get(opening.priority) else fail :unknown_priority(opening.priority)
@@ -222,7 +247,9 @@ fn change_ticket(edit by_id: Tickets, policy: Policy, id: Text, change: Change, 
     }
   }
 
-  claim if succeeds { same_record(old by_id, by_id, now) }
+  claim if succeeds {
+    same_record(old by_id, by_id, now) and same_charges(old by_id, by_id, now)
+  }
 
   check_unmerged(by_id, id)
   edit ticket = by_id[id]
@@ -245,7 +272,9 @@ fn merge_tickets(edit by_id: Tickets, policy: Policy, id: Text, into: Text, now:
       or standing_in(by_id, other, now) == standing_in(old by_id, other, now)
   }
 
-  claim if succeeds { same_record(old by_id, by_id, now) }
+  claim if succeeds {
+    same_record(old by_id, by_id, now) and same_charges(old by_id, by_id, now)
+  }
 
   check_unmerged(by_id, id)
   check_unmerged(by_id, into)

@@ -70,6 +70,13 @@ pub fn report(desk: Desk, as_of: Moment) -> Report {
       and tells(ticket, standing)
   }
 
+  claim every ticket in result.tickets {
+    every team: Text {
+      (ticket.charged.get(team) else 0)
+        == rulebook.minutes_held(desk.policy, desk.history, ticket.id, team, result.as_of)
+    }
+  }
+
   // It lists each broken promise with its time and its team, and no others.
   claim every entry: BrokenPromise {
     result.tickets.sum(ticket => times_listed(ticket.promises, entry))
@@ -94,6 +101,12 @@ pub fn report(desk: Desk, as_of: Moment) -> Report {
     harms.is_age(desk.history, ticket.id, ticket.status, ticket.age, now)
   } by {
     harms.ages_by_its_events(desk.policy, desk.history, ticket.id, now)
+  }
+
+  prove every ticket in reports {
+    every team: Text {
+      (ticket.charged.get(team) else 0) == desk.charged(ticket.id, team, now)
+    }
   }
 
   prove every id, _ in desk.tickets { reports.any(ticket => ticket.id == id) }
@@ -147,6 +160,10 @@ fn report_ticket(take ticket: Ticket, policy: Policy, now: Minute) -> TicketRepo
   spec was = old ticket
 
   claim adds_up(result)
+  claim every team: Text {
+    (result.charged.get(team) else 0) == was.charged_by(team, now)
+  }
+
   claim result.id == was.id and tells(result, was.standing().waited(now))
   claim result.age == (if was.is_open() { now } else { was.ledger.until }) - was.ledger.opened_at
   claim every entry: BrokenPromise {

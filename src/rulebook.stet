@@ -195,6 +195,18 @@ pub spec fn standing(policy: Policy, history: [Event], id: Text, at: Int) -> Sta
   (try after_event(policy, before, last, id, was, named)).waited(at)
 }
 
+// Counts the minutes until `at` in which a ticket was running and a team held it.
+pub spec fn minutes_held(policy: Policy, history: [Event], id: Text, team: Text, at: Int) -> Int {
+  last = history.last() else return 0
+  now = minute_of(last.at)
+  minutes_held(policy, history[..history.size - 1], id, team, now)
+    + if runs_with(standing(policy, history, id, now), team) { at - now } else { 0 }
+}
+
+pub spec fn runs_with(ticket: Standing?, team: Text) -> Bool {
+  ticket is some(it) and it.status is :running and it.team == team
+}
+
 // Returns what an event does to the ticket `id`, given where that and the ticket which the event
 // names stood just before it.
 pub spec fn after_event(

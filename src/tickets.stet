@@ -61,6 +61,7 @@ pub type Ticket {
 
 pub fn Ticket.new(id: Str, priority: Str, targets: Targets, team: Str, now: Minute) -> Ticket {
   claim result.standing() == rulebook.opened(targets, team, now)
+  claim result.ledger.charged.is_empty()
   claim every entry: BrokenPromise { result.times_recorded(entry) == 0 }
   claim result.now == now and result.ledger.opened_at == now and result.status == :running
   claim result.deadline(:first_reply) == now + targets.first_reply_minutes
@@ -156,6 +157,11 @@ pub spec fn Ticket.standing(self) -> Standing {
   }
 }
 
+// Returns what a team will have been charged at the minute `at`, if nothing happens until then.
+pub spec fn Ticket.charged_by(self, team: Text, at: Int) -> Int {
+  @ledger.charged_to(team) + if @status is :running and @team == team { at - @now } else { 0 }
+}
+
 // Lets the time until `to` pass, with nothing happening to the ticket.
 pub fn Ticket.advance(edit self, to: Minute, ladder: [Percent]) {
   require to >= @now
@@ -184,6 +190,8 @@ pub fn Ticket.advance(edit self, to: Minute, ladder: [Percent]) {
   claim every team: Text {
     team == before.team or @ledger.charged_to(team) == before.ledger.charged_to(team)
   }
+
+  claim every team: Text { @ledger.charged_to(team) == before.charged_by(team, to) }
 
   // The minutes go to the team that holds the ticket, unless it's paused.
   claim match @status {

@@ -19,6 +19,21 @@ proof fn agrees_after(desk: Desk, event: Event, by_id: Tickets) {
   }
 }
 
+// So do their charges, if the event itself changed none.
+proof fn charges_agree_after(desk: Desk, event: Event, by_id: Tickets) {
+  spec now = rulebook.minute_of(event.at)
+  spec events = desk.history + [event]
+
+  require rulebook.ends_by(desk.history, now) and same_charges(desk.tickets, by_id, now)
+  require every id: Text {
+    standing_in(by_id, id, now) == rulebook.standing(desk.policy, events, id, now)
+  }
+
+  claim every id: Text, team: Text, at: Minute {
+    charged_in(by_id, id, team, at) == rulebook.minutes_held(desk.policy, events, id, team, at)
+  }
+}
+
 // If only two tickets change, and their counts add up as before, so do the desk's.
 proof fn two_keep_their_sum(
   before: Tickets,
