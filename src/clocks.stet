@@ -32,6 +32,11 @@ pub type PromiseClock {
 }
   claim (@ran_out_with is not none) == (@used >= @target)
   claim (@missed_at is not none) == (@used > @target)
+  // Nothing winds a clock back, or moves the blame once its time has run out.
+  claim every method { @used >= old @used and @target == old @target }
+  claim every method {
+    old @ran_out_with is none or @ran_out_with == old @ran_out_with
+  }
 
 pub fn PromiseClock.new(ticket: Str, started_at: Minute, target: Target) -> PromiseClock {
   PromiseClock { ticket, started_at, target }

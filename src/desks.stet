@@ -145,7 +145,7 @@ pub fn Desk.apply(edit self, event: Event) fails Refusal {
   // A caller can skip an event that's refused, and carry on.
   claim if fails { identical(@tickets, old @tickets) and @latest == old @latest }
 
-  // An automatic reply changes nothing, and a transfer moves no deadline.
+  // An automatic reply leaves every ticket where it stood, and a transfer moves no deadline.
   claim if succeeds and event.action.value is :reply(reply) and reply.from is :automation {
     every id: Text { @standing(id, minute) == before.standing(id, minute) }
   }

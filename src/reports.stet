@@ -84,6 +84,7 @@ pub fn report(desk: Desk, as_of: Moment) -> Report {
   }
 
   // A team's totals are those of the tickets that are listed.
+  claim every name, _ in desk.policy.teams { result.teams.has(name) }
   claim every name, team in result.teams { is_total(name, team, result.tickets) }
 
   now = minutes.containing(as_of)
@@ -256,10 +257,12 @@ fn report_escalations(escalations: [Escalation], policy: Policy) -> List<Escalat
 }
 
 fn total_by_team(reports: [TicketReport], policy: Policy) -> Map<Text, TeamReport> {
+  claim every name, _ in policy.teams { result.has(name) }
   claim every name, team in result { is_total(name, team, reports) }
 
   var teams = Map.of(policy.teams.keys(), team => (team, TeamReport {}))
   for index, ticket in reports {
+    invariant every name, _ in policy.teams { teams.has(name) }
     invariant every name, team in teams { is_total(name, team, reports[..index]) }
 
     add_to_totals(edit teams, ticket)
@@ -269,6 +272,7 @@ fn total_by_team(reports: [TicketReport], policy: Policy) -> Map<Text, TeamRepor
 }
 
 fn add_to_totals(edit teams: Map<Text, TeamReport>, ticket: TicketReport) {
+  claim every name, _ in old teams { teams.has(name) }
   claim every name, team in teams {
     (old teams).get(name) is some(was)
       and team.charged == was.charged + (ticket.charged.get(name) else 0)

@@ -91,6 +91,7 @@ pub fn Ticket.deadline(self, promise: Promise) -> Int? { (try @clock(promise)).d
 // Returns the highest rung that an outstanding promise has reached, or 0 if none has escalated.
 pub fn Ticket.rung(self) -> Size {
   claim every promise: Promise { @rung_of(promise) <= result }
+  claim any promise: Promise { @rung_of(promise) == result }
 
   max(@rung_of(:first_reply), max(@rung_of(:update), @rung_of(:fix)))
 }
