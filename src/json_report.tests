@@ -1,5 +1,5 @@
 import ./desks
-import ./samples { event, moment, open, reply, sample_policy, transfer }
+import ./samples { event, merge, moment, open, reply, sample_policy, transfer }
 
 test "a report has every field" {
   events = [
@@ -38,4 +38,22 @@ test "a report has every field" {
        {"team": "billing", "charged_minutes": 22, "broken_promises": 1}]}
     `
   expect json.normalize(render(report)) == json.normalize(expected)
+}
+
+test "a promise that isn't running has no due time, and only a reply or a fix fulfills one" {
+  events = [
+    event(0, "A", open("high", "support")),
+    event(0, "B", open("low", "support")),
+    event(0, "C", open("low", "support")),
+    event(5, "C", merge("B")),
+    event(10, "A", :resolve),
+    event(15, "B", :pause),
+  ]
+  output = render(reports.report(desks.replay(sample_policy(), events, moment(50)), moment(50)))
+  stopped = `"due":null,"stopped_at":"1970-01-01T00:`
+  expect output.count(`"state":"dropped",` + stopped + `10:00Z"`) == 1
+  expect output.count(`"state":"fulfilled",` + stopped + `10:00Z"`) == 1
+  expect output.count(`"state":"superseded",` + stopped + `05:00Z"`) == 2
+  expect output.count(`"state":"paused","due":null,"stopped_at":null`) == 2
+  expect output.count(`"status":"merged","merged_into":"B"`) == 1
 }

@@ -39,6 +39,35 @@ test "a report shows a broken promise that a merge carried" {
     """
 }
 
+test "a report shows what a pause and a resolution do to each promise" {
+  events = [
+    event(0, "A", open("high", "support")),
+    event(0, "B", open("low", "billing")),
+    event(10, "A", :resolve),
+    event(15, "B", :pause),
+    event(20, "A", merge("B")),
+  ]
+  expect render_at(50, events) == """
+    As of 1970-01-01T00:50:00Z: 2 tickets, 0 broken promises
+
+    A (high): resolved, then merged into B
+      Age: 10m = support 10m + paused 0m
+      - first reply: 10m of 30m, dropped on resolving
+      - fix: 10m of 240m, fulfilled
+
+    B (low): paused, with billing
+      Responsible: Bea
+      Age: 50m = billing 15m + paused 35m
+      - first reply: 15m of 120m, paused
+      - fix: 15m of 300m, paused
+
+    Team     Minutes  Broken promises
+    support       10                0
+    billing       15                0
+
+    """
+}
+
 test "a deadline is overdue only once it has passed" {
   events = [event(0, "A", open("high", "support"))]
   expect render_at(30, events).contains("first reply by 1970-01-01T00:30:00Z, in 0m\n")

@@ -10,3 +10,12 @@ code=0
 "$PROGRAM" "$demo/policy.json" missing 2> err || code=$?
 test "$code" = 2
 grep -q 'no such file or folder' err
+
+# A report that can't be written mustn't pass for a whole one.
+if [ -c /dev/full ]; then
+  code=0
+  "$PROGRAM" "$demo/policy.json" "$demo/history.jsonl" --at 2027-01-04T11:35:00Z \
+    > /dev/full 2> err || code=$?
+  test "$code" = 3
+  grep -q 'the output is incomplete' err
+fi
