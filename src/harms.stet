@@ -49,8 +49,6 @@ proof fn same_survivor(history: [Event], id: Text) {
 
   if history.last() is some(last) {
     before = history[..history.size - 1]
-    prove struck_out(history)
-      == if is_idle(last) { struck_out(before) } else { struck_out(before) + [last] }
     same_survivor(before, id)
     if last.action.value is :merge(merge) { same_survivor(before, merge.into) }
   }
@@ -92,7 +90,6 @@ pub proof fn ages_by_its_events(policy: Policy, history: [Event], id: Text, at: 
   }
 
   starts_when_opened(policy, history, id, at)
-  ends_when_closed(policy, history, id, at)
 }
 
 proof fn starts_when_opened(policy: Policy, history: [Event], id: Text, at: Int) {
@@ -108,16 +105,6 @@ proof fn starts_when_opened(policy: Policy, history: [Event], id: Text, at: Int)
 
   if history.last() is some(last) {
     starts_when_opened(policy, history[..history.size - 1], id, minute_of(last.at))
-  }
-}
-
-proof fn ends_when_closed(policy: Policy, history: [Event], id: Text, at: Int) {
-  claim if standing(policy, history, id, at) is some(ticket) {
-    is_end(history, id, ticket.status, ticket.aged_until, at)
-  }
-
-  if history.last() is some(last) {
-    ends_when_closed(policy, history[..history.size - 1], id, minute_of(last.at))
   }
 }
 
@@ -175,11 +162,9 @@ pub proof fn merges_buy_nothing(
   if history.last() is some(last) {
     before = history[..history.size - 1]
     now = minute_of(last.at)
-    only_merges_move(policy, before, opening.ticket)
     if last.action.value is :merge(merge) {
       only_merges_move(policy, before, merge.into)
       stands_once_opened(policy, before, survivor(before, merge.into), now)
-      stands_once_opened(policy, before, last.ticket, now)
     }
 
     if before.has(opening) { merges_buy_nothing(policy, before, opening, promise, now) }

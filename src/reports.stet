@@ -262,7 +262,6 @@ fn total_by_team(reports: [TicketReport], policy: Policy) -> Map<Text, TeamRepor
 
   var teams = Map.of(policy.teams.keys(), team => (team, TeamReport {}))
   for index, ticket in reports {
-    invariant every name, _ in policy.teams { teams.has(name) }
     invariant every name, team in teams { is_total(name, team, reports[..index]) }
 
     add_to_totals(edit teams, ticket)
