@@ -203,7 +203,13 @@ pub fn Ticket.advance(edit self, to: Minute, ladder: [Percent]) {
 
   match @status {
     :running => {
-      for promise in Promise.all {
+      for done, promise in Promise.all {
+        // The record is followed one clock at a time, which keeps the search short.
+        invariant every entry: BrokenPromise, each: Promise {
+          is_new = Int(each) < done and each == entry.promise and before.breaks(entry, to)
+          @outstanding(each, entry) == before.outstanding(each, entry) + if is_new { 1 } else { 0 }
+        }
+
         edit clock = @clocks[Int(promise)] else continue
         clock.run(@now, to, @team)
         for climb in clock.climb(ladder, to) {
