@@ -73,15 +73,25 @@ pub fn overdue_tickets(policy_json: Str, history_lines: Str, now: Moment) -> Lis
 To follow a live desk, make one with `Desk.new(policy)` and pass each event to its `apply`, in order of time. A report's times are minutes since 1970, which `minutes.timestamp` formats.
 
 ## What's proved, and what's tested
-Proved, for each step that a ticket can take:
-- An automatic reply changes nothing. An agent's reply leaves no first reply owed, and the next update a full interval away.
-- A transfer, pause, resolution or reopening leaves every clock as it was. As time passes, a running ticket's deadlines don't move, and any other ticket's clocks don't run.
-- Merging an open ticket into another keeps the earlier deadline of each promise and the higher rung, and the survivor runs if either ticket did.
-- A clock is in breach exactly when it has used more than its target. No step lowers the number of clocks in breach, and a merge doesn't raise it.
-- Running minutes are charged to the team that holds the ticket, and to no other.
+[src/rulebook.stet](src/rulebook.stet) says what a history means, apart from the code, and the desk is proved to agree with it. [src/harms.stet](src/harms.stet) says what must never happen, from the events alone, in case the rulebook is wrong too. Neither is built into the program.
 
-Also proved: in every report, each ticket's charged and paused minutes add up to its age, and an event that's refused changes no ticket.
+**Proved for every policy and history,** of `Desk.apply`, `desks.replay` and `reports.report`:
+- A replay applies each event up to its time once, in order of time. At one moment openings go first, and the rest as written.
+- An event is accepted exactly when it makes sense, and one that's refused changes no ticket.
+- A report lists each ticket once, with the status, team, age, next deadline and minutes by team that the rulebook gives it. That includes following replies through merges, and what pauses, resolutions and reopenings do to a deadline.
+- Striking every automatic reply and transfer from a history would change no deadline, status or age.
+- Merging an open ticket leaves its survivor with the earlier deadline of each promise. In a history with no pause or resolution, no chain of merges loses or puts off the fix that an opening promised. The same goes for the first reply, if no agent has replied to any ticket.
+- A ticket's charged and paused minutes add up to its age. That runs from its `open` event until the report's time, or until the event that resolved or merged it.
+- No event loses, repeats or invents a broken promise, or changes its time or its team. The time between events only adds those that fall due in it. A report lists just the ones on the record, and each team's totals are those of the tickets listed.
 
-The rest is only tested, mostly by comparing whole reports with a slow model on generated histories. That includes passing each event to the right ticket, which events pause and resume one, the times of escalations, the responsible person, and the report's lists of promises, blame and team totals. Reading and ordering the history and printing the report are tested by examples. Overflow and indexes that aren't proved safe are checked at run time.
+**Proved for each step of a clock or a ticket,** but not compared with the whole history:
+- A clock is in breach exactly when it has used more than its target. The blame goes to the team that held the ticket in the target's last minute, and never moves.
+- A transfer, pause, resolution or reopening leaves every clock as it was.
+- Merging an open ticket keeps the higher rung.
+
+**Only tested:**
+- When tickets escalate, the responsible person, the order of a report's tickets, each one's priority and `merged_into`, and each listed promise's state and minutes. Whole reports are compared with a minute-by-minute model, on generated policies and histories. Those are applied live, and also shuffled and replayed up to various moments.
+- The reason given for a refusal, reading the two files, the command and printing a report. These are tested mostly by examples.
+- That a call returns. The proofs are about calls that do, and overflow and indexes that aren't proved safe are checked at run time. So is the rule that a report's time is no earlier than the desk's last event.
 
 The whole history is held in memory. A million events on 100,000 tickets took about 2 seconds and 500 MB.
