@@ -3,9 +3,9 @@
 A Stet library, with a small command, that replays a help desk's history into a clock for each promise: a first reply, regular updates and a fix. It shows each ticket's next deadline, who is responsible, the time spent with each team, and which promises were broken on whose watch.
 
 ## Running it
-Build it with `stet build`, and then:
+Build it with `stet build src/escalate/main.stet -o tmp/escalate`, and then:
 
-    tmp/main demo/policy.json demo/history.jsonl --at 2027-01-04T11:35:00Z
+    tmp/escalate demo/policy.json demo/history.jsonl --at 2027-01-04T11:35:00Z
 
 ```text
 As of 2027-01-04T11:35:00Z: 2 tickets, 1 broken promise
@@ -56,26 +56,24 @@ See [demo/history.jsonl](demo/history.jsonl). Each line is an object with `at` (
 [NOTES.md](NOTES.md) has the finer rules.
 
 ## The library
-The modules in src/ do no input or output, apart from main.stet.
+Add this folder to your own project with `stet add DIR desk/escalation`. [escalation.stet](escalation.stet) lists all that you can then use. It does no input or output, so it needs no grants.
 ```stet
-import ./desks
-import ./history
-import ./policy
-import ./reports
+import desk/escalation
 
 pub fn overdue_tickets(policy_json: Str, history_lines: Str, now: Moment) -> List<Text> {
-  desk = desks.replay(policy.parse(policy_json), history.parse(history_lines).events, now)
-  report = reports.report(desk, now)
+  policy = escalation.parse_policy(policy_json)
+  desk = escalation.replay(policy, escalation.parse_history(history_lines).events, now)
+  report = escalation.report(desk, now)
   overdue = report.tickets.filter(t => t.next_deadline is some(next) and next.due < report.as_of)
   overdue.map(ticket => ticket.id)
 }
 ```
-To follow a live desk, make one with `Desk.new(policy)` and pass each event to its `apply`, in order of time. A report's times are minutes since 1970, which `minutes.timestamp` formats.
+To follow a live desk, make one with `escalation.Desk.new(policy)` and pass each event to its `apply`, in order of time. A report's times are minutes since 1970, which `escalation.timestamp` formats.
 
 ## What's proved, and what's tested
 [src/rulebook.stet](src/rulebook.stet) says what a history means, apart from the code, and the desk is proved to agree with it. [src/harms.stet](src/harms.stet) says what must never happen, from the events alone, in case the rulebook is wrong too. Neither is built into the program.
 
-**Proved for every policy and history,** of `Desk.apply`, `desks.replay` and `reports.report`:
+**Proved for every policy and history,** of `Desk.apply`, `desks.replay` and `reports.report`. The library's `replay` and `report` just call those two.
 - A replay applies each event up to its time once, in order of time. At one moment openings go first, and the rest as written.
 - An event is accepted exactly when it makes sense, and one that's refused changes no ticket.
 - A report lists each ticket once, with the status, team, age, next deadline and minutes by team that the rulebook gives it. That includes following replies through merges, and what pauses, resolutions and reopenings do to a deadline.

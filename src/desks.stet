@@ -35,11 +35,11 @@ pub type Tickets = Map<Text, Ticket>
 
 pub type Desk {
   pub readonly policy: Policy,
-  pub readonly tickets: Tickets = Map(),  // In the order that they were opened.
-  pub readonly latest: Moment? = none,    // The time of the last event.
+  internal readonly tickets: Tickets = Map(),  // In the order that they were opened.
+  pub readonly latest: Moment? = none,         // The time of the last event.
   forwards: Forwards = Forwards.new(),
   // The events that it has accepted.
-  pub readonly history: ProofOnly<List<Event>> = proof_only([]),
+  internal readonly history: ProofOnly<List<Event>> = proof_only([]),
 }
   claim @latest == @history.last()?.at
   claim rulebook.makes_sense(@policy, @history)
@@ -75,9 +75,11 @@ pub fn Desk.new(take policy: Policy) -> Desk {
 }
 
 // Returns where a ticket stands at the minute `at`, if no event comes until then.
-pub spec fn Desk.standing(self, id: Text, at: Int) -> Standing? { standing_in(@tickets, id, at) }
+internal spec fn Desk.standing(self, id: Text, at: Int) -> Standing? {
+  standing_in(@tickets, id, at)
+}
 
-pub spec fn Desk.due(self, id: Text, promise: Promise, at: Int) -> Int? {
+internal spec fn Desk.due(self, id: Text, promise: Promise, at: Int) -> Int? {
   (try @standing(id, at)).due(promise)
 }
 
@@ -87,7 +89,7 @@ spec fn standing_in(by_id: Tickets, id: Text, at: Int) -> Standing? {
   (try by_id.get(id)).standing().waited(at)
 }
 
-pub spec fn Desk.charged(self, id: Text, team: Text, at: Int) -> Int {
+internal spec fn Desk.charged(self, id: Text, team: Text, at: Int) -> Int {
   charged_in(@tickets, id, team, at)
 }
 
@@ -110,7 +112,7 @@ spec fn none_past(by_id: Tickets, at: Int) -> Bool {
 
 // Counts how often a broken promise is on the desk's record at the minute `at`, if no event comes
 // until then.
-pub spec fn Desk.times_broken(self, entry: BrokenPromise, at: Int) -> Int {
+internal spec fn Desk.times_broken(self, entry: BrokenPromise, at: Int) -> Int {
   times_in(@tickets, entry, at)
 }
 

@@ -2,7 +2,10 @@
 # Replays 100,000 tickets that are merged in one long chain, with replies to the chain's first
 # ticket, which is the slowest kind of history that we know of.
 set -eu
-demo=$(dirname "$0")/../demo
+demo=$(cd "$(dirname "$0")/../demo" && pwd)
+scratch=$(mktemp -d)
+trap 'rm -rf "$scratch"' EXIT
+cd "$scratch"
 
 awk 'function event(at, ticket, rest) {
   printf "{\"at\":\"2027-01-04T%s:00Z\",\"ticket\":\"T-%d\",\"event\":%s}\n", at, ticket, rest

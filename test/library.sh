@@ -27,7 +27,7 @@ END
 stet test src/example.stet
 
 # A caller can do all that the command does, since its source works unchanged but for the import.
-sed 's|^import escalation|import desk/escalation|' "$top/src/main.stet" > src/main.stet
+sed 's|^import escalation|import desk/escalation|' "$top/src/escalate/main.stet" > src/main.stet
 stet needs src/main.stet --fix > /dev/null
 stet run src/main.stet -- src/policy.json src/history.jsonl --at 2027-01-04T11:35:00Z > report
 diff "$top/demo/report.txt" report

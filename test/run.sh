@@ -1,7 +1,10 @@
 #!/bin/sh
 # Runs the built program, $PROGRAM, on the demo that README.md shows.
 set -eu
-demo=$(dirname "$0")/../demo
+demo=$(cd "$(dirname "$0")/../demo" && pwd)
+scratch=$(mktemp -d)
+trap 'rm -rf "$scratch"' EXIT
+cd "$scratch"
 
 "$PROGRAM" "$demo/policy.json" "$demo/history.jsonl" --at 2027-01-04T11:35:00Z > out
 diff "$demo/report.txt" out

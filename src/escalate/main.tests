@@ -2,8 +2,8 @@
 import json
 import server/scenarios { CommandResult, run_command, start_command, write_file }
 
-const demo_policy: [u8] = embed "../demo/policy.json"
-const demo_history: [u8] = embed "../demo/history.jsonl"
+const demo_policy: [u8] = embed "../../demo/policy.json"
+const demo_history: [u8] = embed "../../demo/history.jsonl"
 
 fn with_tool(scene: fn()) {
   scenarios.run(main, autostart: false, () => {
@@ -76,7 +76,7 @@ test "damaged input is reported on or refused, and never panics" (
     return
   }
 
-  expect text_report.render(report).starts_with("As of 9999-12-31T23:59:00Z")
+  expect escalation.render_text(report).starts_with("As of 9999-12-31T23:59:00Z")
 }
 
 test "a reader that goes away ends the tool with 141" with scenarios {

@@ -2,15 +2,10 @@
 //
 // Reads the two files, has the library replay them, and prints its report.
 import cli
+import escalation { Report }
 import io
 import system
 import time
-import ./desks
-import ./history
-import ./json_report
-import ./policy
-import ./reports { Report }
-import ./text_report
 
 // Replays a help desk's history, and reports its deadlines, escalations and broken promises.
 data Options {
@@ -30,9 +25,9 @@ fn read_all(path: Path?) -> List<u8> {
 }
 
 fn build_report(policy_json: [u8], history_lines: [u8], as_of: Moment) -> Report {
-  rules = policy.parse(policy_json) catch e { fail Failure.invalid_input("policy: {e}") }
-  log = history.parse(history_lines) catch e { fail bad_line(e.number, e.reason) }
-  desk = desks.replay(rules, log.events, as_of) catch e {
+  rules = escalation.parse_policy(policy_json) catch e { fail Failure.invalid_input("policy: {e}") }
+  log = escalation.parse_history(history_lines) catch e { fail bad_line(e.number, e.reason) }
+  desk = escalation.replay(rules, log.events, as_of) catch e {
     fail bad_line(log.line_numbers[e.index], e.refusal.message())
   }
 
@@ -44,7 +39,7 @@ fn build_report(policy_json: [u8], history_lines: [u8], as_of: Moment) -> Report
     )
   }
 
-  reports.report(desk, as_of)
+  escalation.report(desk, as_of)
 }
 
 fn bad_line(number: Int, reason: Str) -> Failure {
@@ -55,7 +50,12 @@ fn run(options: Options) {
   policy_json = read_all(options.policy.path())
   history_lines = read_all(options.history.path())
   report = build_report(policy_json, history_lines, options.at?.moment() else Clock.now())
-  output = if options.json { "{json_report.render(report)}\n" } else { text_report.render(report) }
+  output = if options.json {
+    "{escalation.render_json(report)}\n"
+  } else {
+    escalation.render_text(report)
+  }
+
   io.with_stdout(printer => printer(output)) catch e {
     fail Failure.write_failed("the output is incomplete: {e.text()}")
   }
