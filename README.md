@@ -78,7 +78,7 @@ To follow a live desk, make one with `escalation.Desk.new(policy)` and pass each
 - An event is accepted exactly when it makes sense, and one that's refused changes no ticket.
 - A report lists each ticket once, with the status, team, age, next deadline and minutes by team that the rulebook gives it. That includes following replies through merges, and what pauses, resolutions and reopenings do to a deadline.
 - Striking every automatic reply and transfer from a history would change no deadline, status or age.
-- Merging an open ticket leaves its survivor with the earlier deadline of each promise. In a history with no pause or resolution, no chain of merges loses or puts off the fix that an opening promised. The same goes for the first reply, if no agent has replied to any ticket.
+- Merging an open ticket leaves its survivor with the earlier deadline of each promise. No chain of merges loses or puts off the fix that an opening promised, if none of the tickets that were merged together was ever paused or resolved. The same goes for the first reply, if no agent has replied to any of them either.
 - A ticket's charged and paused minutes add up to its age. That runs from its `open` event until the report's time, or until the event that resolved or merged it.
 - No event loses, repeats or invents a broken promise, or changes its time or its team. The time between events only adds those that fall due in it. A report lists just the ones on the record, and each team's totals are those of the tickets listed.
 

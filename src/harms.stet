@@ -129,7 +129,7 @@ spec fn excuses(event: Event, promise: Promise) -> Bool {
 }
 
 // Says whether `heir`, which an opened ticket has ended up in, is running toward what that was
-// promised, or an earlier deadline. It needn't be if any event of the history excuses it.
+// promised, or an earlier deadline. Only an event on a ticket that has ended up there excuses it.
 pub spec fn is_upheld(
   policy: Policy,
   history: [Event],
@@ -138,7 +138,8 @@ pub spec fn is_upheld(
   heir: Standing?,
 ) -> Bool {
   limit = promised(policy, opening, promise) else return true
-  history.any(event => excuses(event, promise))
+  into = survivor(history, opening.ticket)
+  history.any(event => excuses(event, promise) and survivor(history, event.ticket) == into)
     or (heir is some(it)
       and it.status is :running
       and it.due(promise) is some(due)
