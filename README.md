@@ -77,6 +77,7 @@ To follow a live desk, make one with `escalation.Desk.new(policy)` and pass each
 - A replay applies each event up to its time once, in order of time. At one moment openings go first, and the rest as written.
 - An event is accepted exactly when it makes sense, and one that's refused changes no ticket.
 - A report lists each ticket once, with the status, team, age, next deadline and minutes by team that the rulebook gives it. That includes following replies through merges, and what pauses, resolutions and reopenings do to a deadline.
+- A report never calls a first reply or an update fulfilled unless an agent replied in that minute, to that ticket or one that it's been merged with.
 - Striking every automatic reply and transfer from a history would change no deadline, status or age.
 - Merging an open ticket leaves its survivor with the earlier deadline of each promise. No chain of merges loses or puts off the fix that an opening promised, if none of the tickets that were merged together was ever paused or resolved. The same goes for the first reply, if no agent has replied to any of them either.
 - A ticket's charged and paused minutes add up to its age. That runs from its `open` event until the report's time, or until the event that resolved or merged it.
@@ -88,7 +89,7 @@ To follow a live desk, make one with `escalation.Desk.new(policy)` and pass each
 - Merging an open ticket keeps the higher rung.
 
 **Only tested:**
-- When tickets escalate, the responsible person, the order of a report's tickets, each one's priority and `merged_into`, and each listed promise's state and minutes. Whole reports are compared with a minute-by-minute model, on generated policies and histories. Those are applied live, and also shuffled and replayed up to various moments.
+- When tickets escalate, the responsible person, the order of a report's tickets, each one's priority and `merged_into`, each listed promise's minutes, and its state beyond the rule above. Whole reports are compared with a minute-by-minute model, on generated policies and histories. Those are applied live, and also shuffled and replayed up to various moments.
 - The reason given for a refusal, reading the two files, the command and printing a report. These are tested mostly by examples.
 - That a call returns. The proofs are about calls that do, and overflow and indexes that aren't proved safe are checked at run time. So is the rule that a report's time is no earlier than the desk's last event.
 

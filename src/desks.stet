@@ -67,6 +67,10 @@ pub type Desk {
       @charged(id, team, at) == rulebook.minutes_held(@policy, @history, id, team, at)
     }
   }
+  // Only an agent's reply is on the record as an answer.
+  claim every id: Text, at: Int {
+    if @was_answered(id, at) { harms.agent_replied(@history, id, at) }
+  }
 
 pub fn Desk.new(take policy: Policy) -> Desk {
   claim identical(result.policy, old policy) and result.history.size == 0
@@ -103,6 +107,20 @@ spec fn same_charges(before: Tickets, after: Tickets, at: Int) -> Bool {
   every id: Text, team: Text {
     charged_in(after, id, team, at) == charged_in(before, id, team, at)
   }
+}
+
+internal spec fn Desk.was_answered(self, id: Text, at: Int) -> Bool {
+  answered_in(@tickets, id, at)
+}
+
+spec fn answered_in(by_id: Tickets, id: Text, at: Int) -> Bool {
+  opaque
+
+  by_id.get(id) is some(ticket) and ticket.was_answered(at)
+}
+
+spec fn same_answers(before: Tickets, after: Tickets) -> Bool {
+  every id: Text, at: Int { answered_in(after, id, at) == answered_in(before, id, at) }
 }
 
 // Says whether no ticket has been replayed past the minute `at`.
@@ -214,6 +232,7 @@ pub fn Desk.apply(edit self, event: Event) fails Refusal {
 
   proof agrees_after(before, event, @tickets)
   proof charges_agree_after(before, event, @tickets)
+  proof answers_agree_after(before, event, @tickets)
   @latest = event.at
   @history = proof_only(@history + [event])
 }
@@ -234,6 +253,8 @@ fn open_ticket(edit by_id: Tickets, policy: Policy, id: Text, opening: Opening, 
     same_record(old by_id, by_id, now) and same_charges(old by_id, by_id, now)
   }
 
+  claim same_answers(old by_id, by_id)
+
   if by_id.has(id) { fail :opened_twice(id) }
   targets = policy.priorities.get(opening.priority) else fail :unknown_priority(opening.priority)
   check_team(policy, opening.team)
@@ -251,6 +272,12 @@ fn change_ticket(edit by_id: Tickets, policy: Policy, id: Text, change: Change, 
 
   claim if succeeds {
     same_record(old by_id, by_id, now) and same_charges(old by_id, by_id, now)
+  }
+
+  claim every other: Text, at: Int {
+    if answered_in(by_id, other, at) and not answered_in(old by_id, other, at) {
+      change is :reply(:agent) and other == id and at == now
+    }
   }
 
   check_unmerged(by_id, id)
@@ -277,6 +304,8 @@ fn merge_tickets(edit by_id: Tickets, policy: Policy, id: Text, into: Text, now:
   claim if succeeds {
     same_record(old by_id, by_id, now) and same_charges(old by_id, by_id, now)
   }
+
+  claim same_answers(old by_id, by_id)
 
   check_unmerged(by_id, id)
   check_unmerged(by_id, into)

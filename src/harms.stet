@@ -60,6 +60,18 @@ proof fn waits_later(policy: Policy, history: [Event], id: Text, from: Int, to: 
   claim standing(policy, history, id, from)?.waited(to) == standing(policy, history, id, to)
 }
 
+// Says whether an agent replied in the minute `at`, to a ticket or one that it's been merged with.
+pub spec fn agent_replied(history: [Event], id: Text, at: Int) -> Bool {
+  opaque
+
+  any event in history {
+    event.action.value is :reply(reply)
+      and reply.from is :agent
+      and minute_of(event.at) == at
+      and survivor(history, event.ticket) == survivor(history, id)
+  }
+}
+
 // Says whether a ticket's age is the time from its `open` event until `at`, or, if it has ended,
 // until an event that resolved or merged it.
 pub spec fn is_age(history: [Event], id: Text, status: Status, age: Int, at: Int) -> Bool {

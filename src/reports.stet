@@ -83,6 +83,13 @@ pub fn report(desk: Desk, as_of: Moment) -> Report {
       == desk.times_broken(entry, result.as_of)
   }
 
+  // It never calls a first reply or an update fulfilled, unless an agent replied in that minute.
+  claim every ticket in result.tickets {
+    every at: Int {
+      if lists_answer(ticket.promises, at) { harms.agent_replied(desk.history, ticket.id, at) }
+    }
+  }
+
   // A team's totals are those of the tickets that are listed.
   claim every name, _ in desk.policy.teams { result.teams.has(name) }
   claim every name, team in result.teams { is_total(name, team, result.tickets) }
@@ -107,6 +114,12 @@ pub fn report(desk: Desk, as_of: Moment) -> Report {
   prove every ticket in reports {
     every team: Text {
       (ticket.charged.get(team) else 0) == desk.charged(ticket.id, team, now)
+    }
+  }
+
+  prove every ticket in reports {
+    every at: Int {
+      if lists_answer(ticket.promises, at) { desk.was_answered(ticket.id, at) }
     }
   }
 
@@ -148,6 +161,14 @@ spec fn times_listed(promises: [PromiseReport], entry: BrokenPromise) -> Int {
   })
 }
 
+spec fn lists_answer(promises: [PromiseReport], at: Int) -> Bool {
+  opaque
+
+  promises.any(
+    listed => listed.promise is not :fix and listed.state is :fulfilled(when) and when == at
+  )
+}
+
 spec fn is_total(name: Text, team: TeamReport, tickets: [TicketReport]) -> Bool {
   team.charged == tickets.sum(ticket => ticket.charged.get(name) else 0)
     and team.broken_promises == tickets.sum(ticket => blamed_on(name, ticket.promises))
@@ -169,6 +190,10 @@ fn report_ticket(take ticket: Ticket, policy: Policy, now: Minute) -> TicketRepo
   claim result.age == (if was.is_open() { now } else { was.ledger.until }) - was.ledger.opened_at
   claim every entry: BrokenPromise {
     times_listed(result.promises, entry) == was.times_broken(entry, now)
+  }
+
+  claim every at: Int {
+    if lists_answer(result.promises, at) { was.was_answered(at) }
   }
 
   ticket.advance(now, policy.ladder)
@@ -207,6 +232,9 @@ fn next_deadline(ticket: Ticket) -> Deadline? {
 // Lists the clocks that have stopped for good, and then the others.
 fn report_promises(ticket: Ticket) -> List<PromiseReport> {
   claim every entry: BrokenPromise { times_listed(result, entry) == ticket.times_recorded(entry) }
+  claim every at: Int {
+    if lists_answer(result, at) { ticket.was_answered(at) }
+  }
 
   var promises = ticket.finished.map(
     done => report_promise(done.promise, done.clock, match done.ending {

@@ -144,6 +144,13 @@ spec fn Ticket.breaks(self, entry: BrokenPromise, at: Int) -> Bool {
     and clock.will_show(entry.promise, entry, @now, at, @team)
 }
 
+// Says whether the ticket's record has a promise that was answered in the minute `at`.
+pub spec fn Ticket.was_answered(self, at: Int) -> Bool {
+  opaque
+
+  @finished.any(done => done.ending is :answered and done.at == at)
+}
+
 pub spec fn Ticket.standing(self) -> Standing {
   Standing {
     now: @now,
@@ -235,6 +242,12 @@ pub fn Ticket.apply(edit self, change: Change) {
     identical(@clocks, old @clocks) and identical(@finished, old @finished)
   }
 
+  claim every at: Int {
+    if @was_answered(at) {
+      (old self).was_answered(at) or (change is :reply(:agent) and at == @now)
+    }
+  }
+
   claim if change is :reply(:automation) { identical(self, old self) }
   claim if change is :transfer(team) { @team == team and @status == old @status }
   claim @now == old @now and identical(@ledger.charged, old @ledger.charged)
@@ -289,6 +302,11 @@ pub fn Ticket.absorb(edit self, edit other: Ticket) {
       == ours.times_recorded(entry) + theirs.times_recorded(entry)
   }
 
+  // A merge answers nobody.
+  claim every at: Int {
+    @was_answered(at) == ours.was_answered(at) and other.was_answered(at) == theirs.was_answered(at)
+  }
+
   // No minute moves from one ticket to the other, and the merged one's age ends where it stood.
   claim identical(other.ledger, theirs.ledger) and identical(@ledger.charged, ours.ledger.charged)
 
@@ -320,6 +338,11 @@ fn Ticket.carry(edit self, promise: Promise, edit other: Ticket) {
   claim every entry: BrokenPromise {
     @times_recorded(entry) + other.times_recorded(entry)
       == (old self).times_recorded(entry) + (old other).times_recorded(entry)
+  }
+
+  claim every at: Int {
+    @was_answered(at) == (old self).was_answered(at)
+      and other.was_answered(at) == (old other).was_answered(at)
   }
 
   theirs = other.clock(promise) else return

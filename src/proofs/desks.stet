@@ -34,6 +34,22 @@ proof fn charges_agree_after(desk: Desk, event: Event, by_id: Tickets) {
   }
 }
 
+// Each answer has its agent's reply, if the only new one is the event's own.
+proof fn answers_agree_after(desk: Desk, event: Event, by_id: Tickets) {
+  require every id: Text, at: Int {
+    if answered_in(by_id, id, at) and not desk.was_answered(id, at) {
+      event.action.value is :reply(reply)
+        and reply.from is :agent
+        and rulebook.minute_of(event.at) == at
+        and rulebook.survivor(desk.history, event.ticket) == rulebook.survivor(desk.history, id)
+    }
+  }
+
+  claim every id: Text, at: Int {
+    if answered_in(by_id, id, at) { harms.agent_replied(desk.history + [event], id, at) }
+  }
+}
+
 // If only two tickets change, and their counts add up as before, so do the desk's.
 proof fn two_keep_their_sum(
   before: Tickets,
