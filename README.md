@@ -86,7 +86,7 @@ To follow a live desk, make one with `escalation.Desk.new(policy)` and pass each
 **Proved for each step of a clock or a ticket,** but not compared with the whole history:
 - A clock is in breach exactly when it has used more than its target. The blame goes to the team that held the ticket in the target's last minute, and never moves.
 - A transfer, pause, resolution or reopening leaves every clock as it was.
-- Merging an open ticket keeps the higher rung.
+- Merging an open ticket keeps the higher rung. Apart from that, each clock that goes on is one of the two tickets' own, unchanged.
 
 **Only tested:**
 - When tickets escalate, the responsible person, the order of a report's tickets, each one's priority and `merged_into`, each listed promise's minutes, and its state beyond the rule above. Whole reports are compared with a minute-by-minute model, on generated policies and histories. Those are applied live, and also shuffled and replayed up to various moments.

@@ -77,6 +77,8 @@ spec fn PromiseClock.is_for(self, promise: Promise, entry: BrokenPromise) -> Boo
   entry.promise == promise and entry.made_on == @ticket and entry.started_at == @started_at
 }
 
+pub spec fn PromiseClock.without_rung(self) -> PromiseClock { PromiseClock { ..self, rung: 0 } }
+
 // Runs the clock from one minute to another, while `team` holds the ticket.
 pub fn PromiseClock.run(edit self, from: Minute, to: Minute, team: Str) {
   require from <= to

@@ -151,6 +151,10 @@ pub spec fn Ticket.was_answered(self, at: Int) -> Bool {
   @finished.any(done => done.ending is :answered and done.at == at)
 }
 
+spec fn Ticket.has_clock_of(self, other: Ticket, promise: Promise) -> Bool {
+  @clock(promise)?.without_rung() == other.clock(promise)?.without_rung()
+}
+
 pub spec fn Ticket.standing(self) -> Standing {
   Standing {
     now: @now,
@@ -293,7 +297,12 @@ pub fn Ticket.absorb(edit self, edit other: Ticket) {
     identical(self, ours)
   }
 
-  // Nobody can stop a clock, quiet an escalation or hide a broken promise by merging.
+  // Each clock that goes on is one of the two, so no merge restarts one or moves its blame.
+  claim every promise: Promise {
+    @has_clock_of(ours, promise) or @has_clock_of(theirs, promise)
+  }
+
+  // A merge doesn't stop a ticket, lower its rung, or hide a promise that's already broken.
   claim if ours.status is :running or theirs.status is :running { @status is :running }
   claim if theirs.is_open() { @is_open() and @rung() == max(ours.rung(), theirs.rung()) }
   claim @broken_count() + other.broken_count() == ours.broken_count() + theirs.broken_count()
@@ -328,6 +337,7 @@ fn Ticket.carry(edit self, promise: Promise, edit other: Ticket) {
 
   claim @deadline(promise) == earlier((old self).deadline(promise), (old other).deadline(promise))
   claim @rung_of(promise) == max((old self).rung_of(promise), (old other).rung_of(promise))
+  claim @has_clock_of(old self, promise) or @has_clock_of(old other, promise)
   claim every rest: Promise {
     rest == promise
       or (@clock(rest) == (old self).clock(rest) and other.clock(rest) == (old other).clock(rest))
