@@ -22,6 +22,17 @@ test "an event that makes no sense is refused" {
   desk.apply(event(5, "B", :pause))
 }
 
+test "a refusal's message names what's at fault" {
+  expect Refusal.out_of_order.message()
+    == "this time is earlier than an event that was already replayed"
+  expect Refusal.unknown_priority("odd").message() == "the policy has no priority odd"
+  expect Refusal.unknown_team("legal").message() == "the policy has no team legal"
+  expect Refusal.not_opened("E").message() == "ticket E hasn't been opened by then"
+  expect Refusal.merged_with_itself("B").message() == "ticket B can't be merged into itself"
+  expect Refusal.already_merged("A", "B").message()
+    == "ticket A was merged into B, and only takes replies"
+}
+
 test "replies and merges follow a chain of merges to its survivor" {
   var desk = sample_desk()
   desk.apply(event(6, "B", merge("C")))

@@ -57,3 +57,14 @@ test "a promise that isn't running has no due time, and only a reply or a fix fu
   expect output.count(`"state":"paused","due":null,"stopped_at":null`) == 2
   expect output.count(`"status":"merged","merged_into":"B"`) == 1
 }
+
+test "an open ticket has its responsible person's rung, and a resolved one has neither" {
+  events = [
+    event(0, "A", open("high", "support")),
+    event(0, "B", open("high", "billing")),
+    event(24, "B", :resolve),
+  ]
+  output = render(reports.report(desks.replay(sample_policy(), events, moment(25)), moment(25)))
+  expect output.contains(`"team":"support","responsible":"Lee","rung":1,`)
+  expect output.contains(`"team":"billing","responsible":null,"rung":null,`)
+}

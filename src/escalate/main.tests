@@ -32,6 +32,13 @@ test "--at leaves out the events after it, and says so" with scenarios {
   })
 }
 
+test "an event at the report's very time isn't said to be left out" with scenarios {
+  with_tool(() => {
+    exact = run_command("policy history --at 2027-01-04T11:20:00Z")
+    expect exact.stdout.contains("T-2 (normal): merged into T-1\n") and exact.stderr == ""
+  })
+}
+
 test "without --at, the clocks run until now" with scenarios {
   with_tool(() => {
     input = opening(time.format(Clock.now() - 10m))
