@@ -3,6 +3,10 @@
 ## Open questions
 SPEC.md is a brief. These are the choices that its owner is most likely to want otherwise.
 
+- **Should a resolved ticket's old deadlines win when an open one is merged into it?** They do, since the merge reopens it. So a new ticket that's merged into one resolved late last month is overdue since last month, and its own promises are superseded and can't be broken. Merging the other way keeps the new deadlines. If "outstanding" leaves out a resolved ticket's promises, both ways should keep the new ones.
+- **Should closing a merged ticket refuse the whole history?** It does, so there's no report for a help desk that logs a `resolve` on each duplicate after its merge. The alternative is to ignore that event.
+- **Does a reply after the resolution keep a promise?** It does. A ticket that's resolved unanswered after 10 minutes, and answered a month later, shows a first reply fulfilled in 10 minutes. The alternative is to leave that promise dropped.
+- **May a merge delay an escalation?** It may, since only the clock that's due first goes on climbing, even if the other was nearer a rung. And a rung that's inherited makes the survivor's person responsible with no "Escalated to" entry. The alternative is to keep the earlier time of each rung, and list each handover.
 - **Are there business hours?** None are mentioned, so clocks run day and night unless the ticket is paused.
 - **May a ticket be paused before anyone has answered it?** It may, and the first-reply clock pauses with the others.
 - **Does a reopened ticket get fresh clocks?** No. They go on with the time that they had left, so closing and reopening buys nothing. The time that it lay resolved counts as paused.
@@ -31,8 +35,8 @@ SPEC.md is a brief. These are the choices that its owner is most likely to want 
 - The clock that a merge supersedes stops there. It counts as broken only if it was already late.
 - After a merge the survivor runs if either ticket did. Merging an open ticket into a resolved one reopens that, and merging a resolved ticket brings no clocks.
 - A reply to a merged ticket, or a merge into it, goes to its survivor. Any other event on it is refused.
-- Events at the same moment are replayed in the order written, except that openings go first.
-- Events after the report's time are left out, and the command says how many on standard error.
+- Events in the same microsecond are replayed in the order written, except that openings go first.
+- Events after the report's time are left out, and the command says how many on standard error. Their lines have to be well formed, but their tickets, teams and priorities aren't checked.
 - One bad line, unknown field, or unknown ticket, team or priority refuses the whole history. Names are matched exactly.
 - Targets and rungs are whole numbers from 1 to 2,147,483,647.
 - The report lists tickets by next deadline, and then the rest in order of opening.
