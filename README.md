@@ -73,7 +73,7 @@ To follow a live desk, make one with `escalation.Desk.new(policy)` and pass each
 ## What's proved, and what's tested
 [src/rulebook.stet](src/rulebook.stet) says what a history means, apart from the code, and the desk is proved to agree with it. [src/harms.stet](src/harms.stet) says what must never happen, from the events alone, in case the rulebook is wrong too. Neither is built into the program.
 
-**Proved for every policy and history,** of `Desk.apply`, `desks.replay` and `reports.report`. The library's `replay` and `report` just call those two.
+**Proved for every policy and history,** of `Desk.apply`, `desks.replay` and `reports.report`. The library's `replay` and `report` just call the last two.
 - A replay applies each event up to its time once, in order of time. At one moment openings go first, and the rest as written.
 - An event is accepted exactly when it makes sense, and one that's refused changes no ticket.
 - A report lists each ticket once, with the status, team, age, next deadline and minutes by team that the rulebook gives it. That includes following replies through merges, and what pauses, resolutions and reopenings do to a deadline.
@@ -90,7 +90,7 @@ To follow a live desk, make one with `escalation.Desk.new(policy)` and pass each
 
 **Only tested:**
 - When tickets escalate, the responsible person, the order of a report's tickets, each one's priority and `merged_into`, each listed promise's minutes, and its state beyond the rule above. Whole reports are compared with a minute-by-minute model, on generated policies and histories. Those are applied live, and also shuffled and replayed up to various moments.
-- The reason given for a refusal, reading the two files, the command and printing a report. These are tested mostly by examples.
+- The reason given for a refusal, reading the two files, the command, printing a report and using the library from another project. These are tested mostly by examples.
 - That a call returns. The proofs are about calls that do, and overflow and indexes that aren't proved safe are checked at run time. So is the rule that a report's time is no earlier than the desk's last event.
 
 The whole history is held in memory. A million events on 100,000 tickets took about 2 seconds and 500 MB.
