@@ -1,0 +1,124 @@
+// The desk lead's worked examples, which all use the demo's policy.
+import time
+import ./clocks { Breach }
+import ./desks
+import ./history { Event }
+import ./minutes { Minute }
+import ./policy
+import ./reports { Deadline, Report, Responsible, TicketReport }
+import ./samples { event, merge, moment, open, reply }
+import ./text_report
+
+const demo_policy: [u8] = embed "../demo/policy.json"
+
+fn minute_at(stamp: Str) -> Minute {
+  minutes.containing(time.parse(stamp) else panic("not a time"))
+}
+
+// These take a time of day on 4 January and 4 February.
+fn jan(clock: Str) -> Minute { minute_at("2027-01-04T{clock}:00Z") }
+fn feb(clock: Str) -> Minute { minute_at("2027-02-04T{clock}:00Z") }
+
+fn report_at(minute: Minute, events: [Event]) -> Report {
+  reports.report(desks.replay(policy.parse(demo_policy), events, moment(minute)), moment(minute))
+}
+
+fn Report.ticket(self, id: Str) -> TicketReport {
+  @tickets.first_where(ticket => ticket.id == id) else panic("no such ticket")
+}
+
+// A customer comes back about a problem that was resolved, late, a month ago.
+fn comeback() -> List<Event> {
+  [
+    event(jan("09:00"), "A", open("urgent", "support")),
+    event(jan("09:10"), "A", reply(:agent)),
+    event(jan("14:00"), "A", :resolve),
+    event(feb("09:00"), "B", open("urgent", "billing")),
+    event(feb("09:05"), "B", merge("A")),
+  ]
+}
+
+test "a ticket that's merged into a resolved one isn't overdue since last month" {
+  found = report_at(feb("09:10"), comeback())
+  expect text_report.render(found) == """
+    As of 2027-02-04T09:10:00Z: 2 tickets, 2 broken promises
+
+    A (urgent): running, with support
+      Next deadline: first reply by 2027-02-04T09:30:00Z, in 20m
+      Responsible: Sam
+      Age: 44650m = support 305m + paused 44345m
+      - first reply: 10m of 30m, fulfilled
+      ! update: 290m of 60m, dropped on resolving; BROKEN at 2027-01-04T10:10:00Z with support
+      ! fix: 300m of 240m, fulfilled; BROKEN at 2027-01-04T13:00:00Z with support
+      - first reply from B: 10m of 30m, running
+      - fix from B: 10m of 240m, running
+      Escalated to Lee at 2027-01-04T09:55:00Z, for the update
+      Escalated to Max at 2027-01-04T10:10:00Z, for the update
+      Escalated to Lee at 2027-01-04T12:00:00Z, for the fix
+      Escalated to Max at 2027-01-04T13:00:00Z, for the fix
+
+    B (urgent): merged into A
+      Age: 5m = billing 5m + paused 0m
+
+    Team     Minutes  Broken promises
+    support      305                2
+    billing        5                0
+
+    """
+  expect found.ticket("A").promises.map(listed => listed.state) == [
+    :fulfilled(jan("09:10")),
+    :dropped(jan("14:00")),
+    :fulfilled(jan("14:00")),
+    :running(feb("09:30")),
+    :running(feb("13:00")),
+  ]
+}
+
+test "the promises that a merge brings to a resolved ticket can be broken" {
+  found = report_at(feb("13:30"), comeback() + [event(feb("09:20"), "B", reply(:agent))])
+  promises = found.ticket("A").promises
+  expect promises[3..].map(it => (it.promise, it.made_on, it.used, it.state, it.breach)) == [
+    (:first_reply, "B", 20, :fulfilled(feb("09:20")), none),
+    (:update, "A", 250, :running(feb("10:20")), Breach { due: feb("10:20"), team: "support" }),
+    (:fix, "B", 270, :running(feb("13:00")), Breach { due: feb("13:00"), team: "support" }),
+  ]
+  expect found.teams["support"].broken_promises == 4 and found.teams["billing"].broken_promises == 0
+}
+
+// A paused ticket is merged into one that was resolved unanswered.
+fn paused_comeback() -> List<Event> {
+  [
+    event(jan("09:00"), "A", open("urgent", "support")),
+    event(jan("09:20"), "A", :resolve),
+    event(jan("10:00"), "B", open("normal", "billing")),
+    event(jan("10:02"), "B", reply(:agent)),
+    event(jan("10:03"), "B", :pause),
+    event(jan("10:05"), "B", merge("A")),
+  ]
+}
+
+test "a resolved ticket takes the status and the clocks of a paused one" {
+  ticket = report_at(jan("10:10"), paused_comeback()).ticket("A")
+  expect ticket.status == :paused and ticket.next_deadline is none
+  expect ticket.promises.map(it => (it.promise, it.made_on, it.used, it.target, it.state)) == [
+    (:first_reply, "A", 20, 30, :dropped(jan("09:20"))),
+    (:fix, "A", 20, 240, :fulfilled(jan("09:20"))),
+    (:update, "B", 1, 480, :paused),
+    (:fix, "B", 3, 1440, :paused),
+  ]
+  expect ticket.age == 70 and ticket.paused == 50
+  expect ticket.charged == Map.of_pairs([("support", 20)])
+}
+
+test "a reopened ticket's old clocks count in a later merge" {
+  found = report_at(jan("10:10"), paused_comeback() + [event(jan("10:04"), "A", :reopen)])
+  ticket = found.ticket("A")
+  expect ticket.status == :running
+  expect ticket.next_deadline == Deadline { promise: :first_reply, due: jan("10:14") }
+  expect ticket.responsible == Responsible { person: "Lee", rung: 1 }
+  expect ticket.escalations.map(step => (step.at, step.person)) == [(jan("10:07"), "Lee")]
+  expect ticket.promises.last() is some(fix)
+    and (fix.promise, fix.made_on, fix.state) == (:fix, "A", :running(jan("13:44")))
+  expect found.ticket("B").promises.last() is some(lost)
+    and (lost.promise, lost.state) == (:fix, :superseded(jan("10:05")))
+}
