@@ -87,6 +87,10 @@ internal spec fn Desk.due(self, id: Text, promise: Promise, at: Int) -> Int? {
   (try @standing(id, at)).due(promise)
 }
 
+spec fn Desk.outstanding(self, id: Text, promise: Promise, at: Int) -> Int? {
+  harms.outstanding(@standing(id, at), promise)
+}
+
 spec fn standing_in(by_id: Tickets, id: Text, at: Int) -> Standing? {
   opaque
 
@@ -185,6 +189,27 @@ pub fn Desk.apply(edit self, event: Event) fails Refusal {
       ours = before.due(into, promise, minute)
       @due(into, promise, minute)
         == rulebook.earlier(ours, before.due(event.ticket, promise, minute))
+    }
+  }
+
+  // A merge leaves its survivor with the earlier outstanding deadline of each promise, whichever
+  // way it goes.
+  claim if succeeds and event.action.value is :merge(merge) {
+    into = rulebook.survivor(before.history, merge.into)
+    every promise: Promise {
+      ours = before.outstanding(into, promise, minute)
+      @outstanding(into, promise, minute)
+        == rulebook.earlier(ours, before.outstanding(event.ticket, promise, minute))
+    }
+  }
+
+  // Nothing but a reopening brings back a resolved ticket's deadline.
+  claim if succeeds {
+    every id: Text, promise: Promise {
+      if @outstanding(id, promise, minute) is some(due) and not harms.may_start(event, promise) {
+        before.outstanding(id, promise, minute) == due
+          or before.outstanding(event.ticket, promise, minute) == due
+      }
     }
   }
 

@@ -60,6 +60,20 @@ proof fn waits_later(policy: Policy, history: [Event], id: Text, from: Int, to: 
   claim standing(policy, history, id, from)?.waited(to) == standing(policy, history, id, to)
 }
 
+// Returns a ticket's outstanding deadline for a promise. A resolved or merged ticket has none.
+pub spec fn outstanding(ticket: Standing?, promise: Promise) -> Int? {
+  if ticket is some(it) and it.status is :running | :paused { it.due(promise) } else { none }
+}
+
+// Says whether an event may give a promise a deadline that wasn't outstanding just before it.
+pub spec fn may_start(event: Event, promise: Promise) -> Bool {
+  match event.action.value {
+    :open(_) | :reopen => true
+    :reply(reply) => reply.from is :agent and promise is :update
+    else => false
+  }
+}
+
 // Says whether an agent replied in the minute `at`, to a ticket or one that it's been merged with.
 pub spec fn agent_replied(history: [Event], id: Text, at: Int) -> Bool {
   opaque

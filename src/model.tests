@@ -370,6 +370,25 @@ test "reports match the model under any policy" (terms: Terms, steps: [Step; 40]
   check_steps(terms, steps)
 }
 
+// The model only makes the events here, so this doesn't share its mistakes.
+test "a resolved ticket's promises stay as listed until a reopening or an agent's reply" (
+  terms: Terms,
+  steps: [Step; 40],
+) {
+  var desk = Desk.new(policy_of(terms)), model = Model { rules: policy_of(terms) }
+  for step in steps {
+    next = model.event_for(step)
+    before = reports.report(desk, next.at).tickets
+    if model.apply(next.ticket, next.action.value) { desk.apply(next) }
+    for _ in 0..step.wait { model.tick() }
+    if step.move is :reopens | :replies(:agent) { continue }
+    for ticket in reports.report(desk, moment(model.now)).tickets {
+      was = before.first_where(it => it.id == ticket.id and it.status is :resolved) else continue
+      expect ticket.promises.first_items(was.promises.size) == was.promises
+    }
+  }
+}
+
 table Gap      | span: Duration {
   same_moment  | 0s
   one_tick     | 1us
