@@ -3,19 +3,18 @@
 ## Open questions
 SPEC.md is a brief. These are the choices that its owner is most likely to want otherwise.
 
-- **Should a resolved ticket's old deadlines win when an open one is merged into it?** They do, since the merge reopens it. So a new ticket that's merged into one resolved late last month is overdue since last month, and its own promises are superseded and can't be broken. Merging the other way keeps the new deadlines. If "outstanding" leaves out a resolved ticket's promises, both ways should keep the new ones.
 - **Should closing a merged ticket refuse the whole history?** It does, so there's no report for a help desk that logs a `resolve` on each duplicate after its merge. The alternative is to ignore that event.
 - **Does a reply after the resolution keep a promise?** It does. A ticket that's resolved unanswered after 10 minutes, and answered a month later, shows a first reply fulfilled in 10 minutes. The alternative is to leave that promise dropped.
 - **May a merge delay an escalation?** It may, since only the clock that's due first goes on climbing, even if the other was nearer a rung. And a rung that's inherited makes the survivor's person responsible with no "Escalated to" entry. The alternative is to keep the earlier time of each rung, and list each handover.
 - **Are there business hours?** None are mentioned, so clocks run day and night unless the ticket is paused.
 - **May a ticket be paused before anyone has answered it?** It may, and the first-reply clock pauses with the others.
 - **Does a reopened ticket get fresh clocks?** No. They go on with the time that they had left, so closing and reopening buys nothing. The time that it lay resolved counts as paused.
-- **What is a paused or resolved ticket's deadline in a merge?** The one that it would have if it went on at that minute. So a merge can bring a deadline forward, but never puts one off.
+- **What is a paused ticket's deadline in a merge?** The one that it would have if it went on at that minute. So a merge can bring a deadline forward, but never puts one off.
 - **Can a ticket's priority change?** The spec lists no such event, so there is none.
 
 ## Rules that must always hold
 1. An automatic reply never counts as an answer. Only an agent's reply keeps a promise of a first reply or an update.
-2. Merging tickets keeps the earliest outstanding deadline of each promise.
+2. Merging tickets keeps the earliest outstanding deadline of each promise, and never brings back a resolved ticket's deadline, whichever way the merge goes.
 3. Transferring, pausing, resolving or reopening a ticket never resets a clock.
 4. Minutes charged to teams plus minutes paused equal the ticket's age exactly.
 5. A promise is broken only when its clock runs past its target, and the blame goes to the team that held the ticket as the time ran out.
@@ -33,7 +32,8 @@ SPEC.md is a brief. These are the choices that its owner is most likely to want 
 - A ticket's age runs from its opening until it's resolved or merged, or else until the report's time. A merged ticket keeps its own minutes.
 - In a merge, the survivor keeps its team, assignee and priority, but takes the shorter update interval and the higher rung. It keeps its own clock in a tie.
 - The clock that a merge supersedes stops there. It counts as broken only if it was already late.
-- After a merge the survivor runs if either ticket did. Merging an open ticket into a resolved one reopens that, and merging a resolved ticket brings no clocks.
+- After a merge the survivor runs if either ticket did. Merging a resolved ticket brings no clocks.
+- When a running or paused ticket is merged into a resolved one, that one's own promises end for good, and stay listed as they were while it lay resolved. It goes on with just the other's status, clocks and rungs. It keeps its past escalations, and the time that it lay resolved counts as paused.
 - A reply to a merged ticket, or a merge into it, goes to its survivor. Any other event on it is refused.
 - Events in the same microsecond are replayed in the order written, except that openings go first.
 - Events after the report's time are left out, and the command says how many on standard error. Their lines have to be well formed, but their tickets, teams and priorities aren't checked.

@@ -51,7 +51,7 @@ See [demo/history.jsonl](demo/history.jsonl). Each line is an object with `at` (
 | `assign` | `person` | Names an assignee, until the ticket goes to another team. |
 | `pause`, `resume` | | Pauses all the clocks, as when waiting on the customer, and lets them go on. |
 | `resolve`, `reopen` | | Stops all the clocks, and lets them go on from where they stood. |
-| `merge` | `into` | Ends this ticket. For each promise, `into` keeps the clock that's due first. |
+| `merge` | `into` | Ends this ticket. For each promise, `into` keeps the outstanding clock that's due first. A resolved ticket has none. |
 
 [NOTES.md](NOTES.md) has the finer rules.
 
@@ -79,14 +79,15 @@ To follow a live desk, make one with `escalation.Desk.new(policy)` and pass each
 - A report lists each ticket once, with the status, team, age, next deadline and minutes by team that the rulebook gives it. That includes following replies through merges, and what pauses, resolutions and reopenings do to a deadline.
 - A report never calls a first reply or an update fulfilled unless an agent replied in that minute, to that ticket or one that it's been merged with.
 - Striking every automatic reply and transfer from a history would change no deadline, status or age.
-- Merging an open ticket leaves its survivor with the earlier deadline of each promise. No chain of merges loses or puts off the fix that an opening promised, if none of the tickets that were merged together was ever paused or resolved. The same goes for the first reply, if no agent has replied to any of them either.
+- A merge leaves its survivor with the earlier outstanding deadline of each promise, whichever way it goes. No event but a reopening brings back a resolved ticket's deadline.
+- No chain of merges loses or puts off the fix that an opening promised, if none of the tickets that were merged together was ever paused or resolved. The same goes for the first reply, if no agent has replied to any of them either.
 - A ticket's charged and paused minutes add up to its age. That runs from its `open` event until the report's time, or until the event that resolved or merged it.
 - No event loses, repeats or invents a broken promise, or changes its time or its team. The time between events only adds those that fall due in it. A report lists just the ones on the record, and each team's totals are those of the tickets listed.
 
 **Proved for each step of a clock or a ticket,** but not compared with the whole history:
 - A clock is in breach exactly when it has used more than its target. The blame goes to the team that held the ticket in the target's last minute, and never moves.
 - A transfer, pause, resolution or reopening leaves every clock as it was.
-- Merging an open ticket keeps the higher rung. Apart from that, each clock that goes on is one of the two tickets' own, unchanged.
+- Merging two open tickets keeps the higher rung. Apart from that, each clock that goes on is one of the two tickets' own, unchanged. A resolved survivor goes on with exactly the open ticket's status, clocks and rungs.
 
 **Only tested:**
 - When tickets escalate, the responsible person, the order of a report's tickets, each one's priority and `merged_into`, each listed promise's minutes, and its state beyond the rule above. Whole reports are compared with a minute-by-minute model, on generated policies and histories. Those are applied live, and also shuffled and replayed up to various moments.

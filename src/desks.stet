@@ -180,18 +180,6 @@ pub fn Desk.apply(edit self, event: Event) fails Refusal {
     }
   }
 
-  // Merging an open ticket leaves its survivor with the earlier deadline of each promise.
-  claim if succeeds
-      and event.action.value is :merge(merge)
-      and before.tickets[event.ticket].is_open() {
-    into = rulebook.survivor(before.history, merge.into)
-    every promise: Promise {
-      ours = before.due(into, promise, minute)
-      @due(into, promise, minute)
-        == rulebook.earlier(ours, before.due(event.ticket, promise, minute))
-    }
-  }
-
   // A merge leaves its survivor with the earlier outstanding deadline of each promise, whichever
   // way it goes.
   claim if succeeds and event.action.value is :merge(merge) {

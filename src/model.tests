@@ -76,6 +76,15 @@ fn ModelTicket.tick(edit self, rules: Policy, now: Int) {
   }
 }
 
+fn ModelTicket.state_of(self, promise: Promise, clock: ModelClock) -> ClockState {
+  match @status {
+    :running => :running(clock.due)
+    :paused => :paused
+    _ if promise == :fix => :fulfilled(@closed_at)
+    else => :dropped(max(@closed_at, clock.started_at))
+  }
+}
+
 fn ModelTicket.stop(edit self, promise: Promise, state: ClockState) {
   if @clocks.swap_remove(promise) is some(clock) { @stopped.push(clock.report(promise, state)) }
 }
@@ -91,6 +100,12 @@ fn ModelTicket.revive(edit self, status: Status, now: Int) {
 fn ModelTicket.absorb(edit self, edit other: ModelTicket, now: Int) {
   other.merged_into = @id
   if other.status == :resolved { return }
+  if @status == :resolved {
+    for promise in Promise.all {
+      if @clocks.get(promise) is some(clock) { @stop(promise, @state_of(promise, clock)) }
+    }
+  }
+
   @revive(if @status == :running or other.status == :running { :running } else { :paused }, now)
   other.status = :merged
   @update_target = min(@update_target, other.update_target)
@@ -112,13 +127,7 @@ fn ModelTicket.report(self, rules: Policy) -> TicketReport {
   var promises = @stopped, next_deadline: Deadline? = none, rung = 0
   for promise in Promise.all {
     clock = @clocks.get(promise) else continue
-    promises.push(clock.report(promise, match @status {
-      :running => :running(clock.due)
-      :paused => :paused
-      _ if promise == :fix => :fulfilled(@closed_at)
-      else => :dropped(max(@closed_at, clock.started_at))
-    }))
-
+    promises.push(clock.report(promise, @state_of(promise, clock)))
     rung = max(rung, clock.rung)
     if @status == :running and clock.due < (next_deadline?.due else Int.max_value()) {
       next_deadline = Deadline { promise, due: clock.due }

@@ -240,6 +240,7 @@ fn report_promises(ticket: Ticket) -> List<PromiseReport> {
     done => report_promise(done.promise, done.clock, match done.ending {
       :answered => :fulfilled(done.at)
       :superseded => :superseded(done.at)
+      :resolved => resolved_state(done.promise, done.at)
     })
   )
 
@@ -252,14 +253,16 @@ fn report_promises(ticket: Ticket) -> List<PromiseReport> {
 }
 
 fn state_of(ticket: Ticket, promise: Promise, clock: PromiseClock) -> ClockState {
-  // A reply after the ticket was resolved starts an update clock that never runs.
-  stopped_at = max(ticket.ledger.until, clock.started_at)
   match ticket.status {
     :running => :running(clock.deadline(ticket.now))
     :paused => :paused
-    :resolved => if promise is :fix { :fulfilled(stopped_at) } else { :dropped(stopped_at) }
+    :resolved => resolved_state(promise, ticket.stopped_at(clock))
     :merged => panic("a merged ticket has given up its clocks")
   }
+}
+
+fn resolved_state(promise: Promise, stopped_at: Minute) -> ClockState {
+  if promise is :fix { :fulfilled(stopped_at) } else { :dropped(stopped_at) }
 }
 
 fn report_promise(promise: Promise, clock: PromiseClock, state: ClockState) -> PromiseReport {

@@ -98,19 +98,20 @@ pub spec fn Standing.changed(self, change: Change) -> Standing {
   }
 }
 
-// Returns the survivor of a merge.
+// Returns the survivor of a merge. A resolved ticket has no outstanding deadlines, on either side.
 pub spec fn Standing.absorbed(self, other: Standing) -> Standing {
   opaque
 
   if other.status is :resolved | :merged { return self }
+  is_open = @status is :running | :paused
   Standing {
     ..self,
     status: if @status is :running or other.status is :running { :running } else { :paused },
     aged_until: @now,
     update_target: min(@update_target, other.update_target),
-    first_reply: earlier(@first_reply, other.first_reply),
-    update: earlier(@update, other.update),
-    fix: earlier(@fix, other.fix),
+    first_reply: if is_open { earlier(@first_reply, other.first_reply) } else { other.first_reply },
+    update: if is_open { earlier(@update, other.update) } else { other.update },
+    fix: if is_open { earlier(@fix, other.fix) } else { other.fix },
   }
 }
 

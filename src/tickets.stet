@@ -30,8 +30,9 @@ table status_after(status: Status, change: Change) -> Status {
   _         | _                            => status
 }
 
-// A clock stops for good when an agent answers, or when a merge brings one that's due sooner.
-pub type Ending = answered | superseded
+// A clock stops for good when an agent answers, when a merge brings one that's due sooner, or when
+// its ticket was resolved and a merge gives that another's clocks.
+pub type Ending = answered | superseded | resolved
 
 pub data Finished { promise: Promise, clock: PromiseClock, ending: Ending, at: Minute }
 
@@ -87,6 +88,12 @@ pub fn Ticket.clock(self, promise: Promise) -> PromiseClock? { @clocks[Int(promi
 
 // Returns when an outstanding promise is due, if its clock runs from now on.
 pub fn Ticket.deadline(self, promise: Promise) -> Int? { (try @clock(promise)).deadline(@now) }
+
+// Returns when one of a resolved ticket's clocks stopped. A reply after the resolution starts an
+// update clock that never runs.
+pub fn Ticket.stopped_at(self, clock: PromiseClock) -> Minute {
+  max(@ledger.until, clock.started_at)
+}
 
 // Returns the highest rung that an outstanding promise has reached, or 0 if none has escalated.
 pub fn Ticket.rung(self) -> Size {
@@ -289,12 +296,14 @@ pub fn Ticket.absorb(edit self, edit other: Ticket) {
   claim @standing() == ours.standing().absorbed(theirs.standing())
   claim other.standing() == theirs.standing().merged_away()
   claim @now == ours.now and other.merged_into == @id and not other.is_open()
-  claim if theirs.is_open() {
-    every promise: Promise {
+  claim if not theirs.is_open() {
+    identical(self, ours)
+  } else if ours.is_open() {
+    @rung() == max(ours.rung(), theirs.rung()) and every promise: Promise {
       @deadline(promise) == earlier(ours.deadline(promise), theirs.deadline(promise))
     }
   } else {
-    identical(self, ours)
+    @status == theirs.status and every promise: Promise { @clock(promise) == theirs.clock(promise) }
   }
 
   // Each clock that goes on is one of the two, so no merge restarts one or moves its blame.
@@ -302,9 +311,9 @@ pub fn Ticket.absorb(edit self, edit other: Ticket) {
     @has_clock_of(ours, promise) or @has_clock_of(theirs, promise)
   }
 
-  // A merge doesn't stop a ticket, lower its rung, or hide a promise that's already broken.
+  // A merge doesn't stop a ticket, or hide a promise that's already broken.
   claim if ours.status is :running or theirs.status is :running { @status is :running }
-  claim if theirs.is_open() { @is_open() and @rung() == max(ours.rung(), theirs.rung()) }
+  claim if theirs.is_open() { @is_open() }
   claim @broken_count() + other.broken_count() == ours.broken_count() + theirs.broken_count()
   claim every entry: BrokenPromise {
     @times_recorded(entry) + other.times_recorded(entry)
@@ -322,6 +331,7 @@ pub fn Ticket.absorb(edit self, edit other: Ticket) {
   other.merged_into = @id
   if not other.is_open() { return }  // A resolved ticket has no deadlines to bring.
 
+  if not @is_open() { @end_resolved_clocks() }  // Nor has it any to keep.
   @set_status(if @status is :running { :running } else { other.status })
   @update_target = min(@update_target, other.update_target)
   @carry(:first_reply, edit other)
@@ -358,9 +368,9 @@ fn Ticket.carry(edit self, promise: Promise, edit other: Ticket) {
   theirs = other.clock(promise) else return
   rung = max(@rung_of(promise), theirs.rung)
   if @deadline(promise) is some(due) and due <= theirs.deadline(@now) {
-    other.finish(promise, :superseded)
+    other.finish(promise, :superseded, @now)
   } else {
-    @finish(promise, :superseded)
+    @finish(promise, :superseded, @now)
     @clocks[Int(promise)] = other.clocks[Int(promise)].take()
   }
 
@@ -374,14 +384,20 @@ fn Ticket.set_status(edit self, status: Status) {
 }
 
 fn Ticket.answer(edit self) {
-  @finish(:first_reply, :answered)
-  @finish(:update, :answered)
+  @finish(:first_reply, :answered, @now)
+  @finish(:update, :answered, @now)
   @clocks[Int(Promise.update)] = PromiseClock.new(@id, @now, @update_target)
 }
 
-fn Ticket.finish(edit self, promise: Promise, ending: Ending) {
+fn Ticket.end_resolved_clocks(edit self) {
+  for promise in Promise.all {
+    if @clock(promise) is some(clock) { @finish(promise, :resolved, @stopped_at(clock)) }
+  }
+}
+
+fn Ticket.finish(edit self, promise: Promise, ending: Ending, at: Minute) {
   clock = @clocks[Int(promise)].take() else return
-  @finished.push(Finished { promise, clock, ending, at: @now })
+  @finished.push(Finished { promise, clock, ending, at })
 }
 
 fn Ticket.transfer(edit self, team: Str) {

@@ -147,6 +147,18 @@ test "a paused or resolved ticket runs again when a running one is merged into i
   expect survivor.ledger.paused == 95
 }
 
+test "a resolved survivor gives up its deadlines and its rung, but not its update interval" {
+  var survivor = Ticket.new("T-0", "high", high, "support", -100)
+  var duplicate = Ticket.new("T-1", "low", low, "billing", 0)
+  survivor.at(-50, :resolve)
+  survivor.merge_at(5, edit duplicate)
+  expect survivor.deadlines() == [120, none, 300] and survivor.rung() == 0
+  survivor.at(10, :reply(:agent))
+  survivor.at(10, :resolve)
+  survivor.at(20, :reopen)
+  expect survivor.deadlines() == [none, 80, 310]
+}
+
 test "a resolved ticket brings nothing to a merge" {
   var survivor = opened(), duplicate = older()
   duplicate.at(0, :resolve)
