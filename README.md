@@ -50,7 +50,7 @@ See [demo/history.jsonl](demo/history.jsonl). Each line is an object with `at` (
 | `transfer` | `team` | Hands the ticket over, with its clocks as they are. |
 | `assign` | `person` | Names an assignee, until the ticket goes to another team. |
 | `pause`, `resume` | | Pauses all the clocks, as when waiting on the customer, and lets them go on. |
-| `resolve`, `reopen` | | Stops all the clocks, and lets them go on from where they stood. |
+| `resolve`, `reopen` | | Stops all the clocks, and lets them go on from where they stood. A `resolve` on a ticket that was merged away changes nothing. |
 | `merge` | `into` | Ends this ticket. For each promise, `into` keeps the outstanding clock that's due first. A resolved ticket has none. |
 
 [NOTES.md](NOTES.md) has the finer rules.
@@ -75,7 +75,7 @@ To follow a live desk, make one with `escalation.Desk.new(policy)` and pass each
 
 **Proved for every policy and history,** of `Desk.apply`, `desks.replay` and `reports.report`. The library's `replay` and `report` just call the last two.
 - A replay applies each event up to its time once, in order of time. At one moment openings go first, and the rest as written.
-- An event is accepted exactly when it makes sense, and one that's refused changes no ticket.
+- An event is accepted exactly when it makes sense, and one that's refused changes no ticket. Nor does closing a merged duplicate, which is accepted.
 - A report lists each ticket once, with the status, team, age, next deadline and minutes by team that the rulebook gives it. That includes following replies through merges, and what pauses, resolutions and reopenings do to a deadline.
 - A report never calls a first reply or an update fulfilled unless an agent replied in that minute, to that ticket or one that it's been merged with.
 - Striking every automatic reply and transfer from a history would change no deadline, status or age.

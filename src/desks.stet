@@ -26,7 +26,10 @@ pub fn Refusal.message(self) -> Text {
     :unknown_team(name) => "the policy has no team {name}"
     :not_opened(id) => "ticket {id} hasn't been opened by then"
     :opened_twice(id) => "ticket {id} was already opened"
-    :already_merged(id, into) => "ticket {id} was merged into {into}, and only takes replies"
+    :already_merged(id, into) => {
+      "ticket {id} was merged into {into}, and can't be transferred, assigned, paused, resumed, "
+        + "reopened or merged again"
+    }
     :merged_with_itself(id) => "ticket {id} can't be merged into itself"
   }
 }
@@ -169,6 +172,9 @@ pub fn Desk.apply(edit self, event: Event) fails Refusal {
   // A caller can skip an event that's refused, and carry on.
   claim if fails { identical(@tickets, old @tickets) and @latest == old @latest }
 
+  // Closing a merged duplicate changes no ticket.
+  claim if harms.closes_duplicate(before.history, event) { identical(@tickets, old @tickets) }
+
   // An automatic reply leaves every ticket where it stood, and a transfer moves no deadline.
   claim if succeeds and event.action.value is :reply(reply) and reply.from is :automation {
     every id: Text { @standing(id, minute) == before.standing(id, minute) }
@@ -213,8 +219,7 @@ pub fn Desk.apply(edit self, event: Event) fails Refusal {
   now = minutes.containing(event.at)
   match event.action.value {
     :open(opening) => open_ticket(edit @tickets, @policy, id, opening, now)
-    // People go on writing to a merged ticket. Its other events aren't forwarded, since a help desk
-    // that closes the duplicate doesn't mean to resolve the survivor.
+    // People go on writing to a merged ticket.
     :reply(reply) =>
       change_ticket(edit @tickets, @policy, @forwards.follow(id), :reply(reply.from), now)
     :transfer(transfer) => {
@@ -230,6 +235,8 @@ pub fn Desk.apply(edit self, event: Event) fails Refusal {
     }
     :pause => change_ticket(edit @tickets, @policy, id, :pause, now)
     :resume => change_ticket(edit @tickets, @policy, id, :resume, now)
+    // A help desk that closes a merged duplicate doesn't mean to resolve the survivor.
+    :resolve if @tickets.get(id)?.merged_into is not none => {}
     :resolve => change_ticket(edit @tickets, @policy, id, :resolve, now)
     :reopen => change_ticket(edit @tickets, @policy, id, :reopen, now)
   }

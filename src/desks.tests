@@ -1,3 +1,5 @@
+import ./history { Action, Assignment }
+import ./reports
 import ./samples { event, merge, moment, open, reply, sample_policy, transfer }
 
 // Returns a desk with the tickets A, B, C and D, where A has been merged into B at minute 5.
@@ -18,8 +20,32 @@ test "an event that makes no sense is refused" {
   expect desk.apply(event(9, "E", reply(:agent))) fails :not_opened("E")
   expect desk.apply(event(9, "B", merge("E"))) fails :not_opened("E")
   expect desk.apply(event(9, "B", merge(each("A", "B")))) fails :merged_with_itself("B")
-  expect desk.apply(event(9, "A", each(merge("C"), :resolve))) fails :already_merged("A", "B")
+  expect desk.apply(event(9, "E", :resolve)) fails :not_opened("E")
   desk.apply(event(5, "B", :pause))
+}
+
+// Merges C, resolved or not, into A's survivor, which is then merged into D.
+fn desk_with_duplicate(was_resolved: Bool) -> Desk {
+  var desk = sample_desk()
+  if was_resolved { desk.apply(event(6, "C", :resolve)) }
+  desk.apply(event(7, "C", merge("A")))
+  desk.apply(event(8, "B", merge("D")))
+  desk
+}
+
+test "closing a merged duplicate changes nothing, however often" {
+  var desk = desk_with_duplicate(each(false, true))
+  before = reports.report(desk, moment(500))
+  for id in ["C", "C", "A", "B"] { desk.apply(event(9, id, :resolve)) }
+  expect reports.report(desk, moment(500)) == before
+}
+
+test "a merged duplicate refuses other changes, even once it's closed" {
+  var desk = desk_with_duplicate(each(false, true))
+  if each(false, true) { desk.apply(event(9, "C", :resolve)) }
+  assign = Action.assign(Assignment { person: "Ann" })
+  action = each(transfer("billing"), assign, :pause, :resume, :reopen, merge("D"))
+  expect desk.apply(event(9, "C", action)) fails :already_merged("C", "B")
 }
 
 test "a refusal's message names what's at fault" {
@@ -30,7 +56,8 @@ test "a refusal's message names what's at fault" {
   expect Refusal.not_opened("E").message() == "ticket E hasn't been opened by then"
   expect Refusal.merged_with_itself("B").message() == "ticket B can't be merged into itself"
   expect Refusal.already_merged("A", "B").message()
-    == "ticket A was merged into B, and only takes replies"
+    == "ticket A was merged into B, and can't be transferred, assigned, paused, resumed, "
+      + "reopened or merged again"
 }
 
 test "replies and merges follow a chain of merges to its survivor" {

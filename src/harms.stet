@@ -74,6 +74,11 @@ pub spec fn may_start(event: Event, promise: Promise) -> Bool {
   }
 }
 
+// Says whether an event resolves a ticket that `history` has merged away.
+pub spec fn closes_duplicate(history: [Event], event: Event) -> Bool {
+  event.action.value is :resolve and survivor(history, event.ticket) != event.ticket
+}
+
 // Says whether an agent replied in the minute `at`, to a ticket or one that it's been merged with.
 pub spec fn agent_replied(history: [Event], id: Text, at: Int) -> Bool {
   opaque
@@ -145,10 +150,11 @@ spec fn promised(policy: Policy, event: Event, promise: Promise) -> Int? {
   }
 }
 
-// Says whether an event may put off or end a promise that was made at an opening.
-spec fn excuses(event: Event, promise: Promise) -> Bool {
+// Says whether the event that follows `before` may put off or end a promise made at an opening.
+spec fn excuses(before: [Event], event: Event, promise: Promise) -> Bool {
   match event.action.value {
-    :pause | :resolve => true
+    :pause => true
+    :resolve => not closes_duplicate(before, event)
     :reply(reply) => reply.from is :agent and promise is not :fix
     else => false
   }
@@ -165,7 +171,9 @@ pub spec fn is_upheld(
 ) -> Bool {
   limit = promised(policy, opening, promise) else return true
   into = survivor(history, opening.ticket)
-  history.any(event => excuses(event, promise) and survivor(history, event.ticket) == into)
+  (any index, event in history {
+    excuses(history[..index], event, promise) and survivor(history, event.ticket) == into
+  })
     or (heir is some(it)
       and it.status is :running
       and it.due(promise) is some(due)

@@ -221,7 +221,7 @@ fn Model.apply(edit self, named: Text, action: Action) -> Bool {
   }
 
   var ticket = @tickets.get(id) else return false
-  if ticket.merged_into is not none { return false }
+  if ticket.merged_into is not none { return action is :resolve }
   match action {
     :open(_) => {}
     :reply(message) if message.from == :agent => {

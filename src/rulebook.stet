@@ -153,11 +153,11 @@ pub spec fn allows(policy: Policy, history: [Event], event: Event) -> Bool {
         and policy.priorities.has(opening.priority)
         and policy.teams.has(opening.team)
     }
-    :reply(_) => is_opened(history, id)
+    :reply(_) | :resolve => is_opened(history, id)
     :transfer(transfer) => is_live and policy.teams.has(transfer.team)
     :merge(merge) =>
       is_live and is_opened(history, merge.into) and survivor(history, merge.into) != id
-    :assign(_) | :pause | :resume | :resolve | :reopen => is_live
+    :assign(_) | :pause | :resume | :reopen => is_live
   }
 }
 
@@ -224,6 +224,7 @@ pub spec fn after_event(
       opened(try policy.priorities.get(opening.priority), opening.team, minute_of(event.at))
     :merge(_) if is_addressed => (try was).merged_away()
     :merge(merge) if id == survivor(history, merge.into) => (try was).absorbed(try named)
+    :resolve if survivor(history, event.ticket) != event.ticket => was
     else => if is_addressed and change_of(event.action.value) is some(change) {
       (try was).changed(change)
     } else {

@@ -68,6 +68,27 @@ test "each mistake gets a message and an exit code, and no report" with scenario
   })
 }
 
+test "closing a merged duplicate leaves the report as it was, and reopening it is refused"
+    with scenarios {
+  merged = """
+    \{"at":"2027-01-04T09:00:00Z","ticket":"A","event":"open","priority":"normal","team":"support"}
+    \{"at":"2027-01-04T09:05:00Z","ticket":"B","event":"open","priority":"urgent","team":"billing"}
+    \{"at":"2027-01-04T09:10:00Z","ticket":"B","event":"merge","into":"A"}
+
+    """
+  on_duplicate = merged + `{"at":"2027-01-04T09:10:00Z","ticket":"B","event":`
+  command = "policy - --at 2027-01-04T09:20:00Z"
+  with_tool(() => {
+    closed = run_command(command, input: on_duplicate + `"resolve"}`)
+    expect closed == run_command(command, input: merged) and closed.exit_code == 0
+    expect closed.stdout.contains("A (normal): running, with support\n")
+    expect closed.stdout.contains("Next deadline: first reply by 2027-01-04T09:35:00Z, in 15m\n")
+    expect closed.stdout.contains("B (urgent): merged into A\n")
+    expect run_command(command, input: on_duplicate + `"reopen"}`)
+      == failure(1, "history line 4: {escalation.Refusal.already_merged("B", "A").message()}")
+  })
+}
+
 test "damaged input is reported on or refused, and never panics" (
   is_policy: Bool,
   position: u16,
