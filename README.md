@@ -49,7 +49,7 @@ See [demo/history.jsonl](demo/history.jsonl). Each line is an object with `at` (
 | `reply` | `from`: `agent`, `customer` or `automation` | An agent's stops the first-reply and update clocks, and starts a new update clock. A customer's ends a pause. An automatic one does nothing. |
 | `transfer` | `team` | Hands the ticket over, with its clocks as they are. |
 | `assign` | `person` | Names an assignee, until the ticket goes to another team. |
-| `pause`, `resume` | | Pauses all the clocks, as when waiting on the customer, and lets them go on. |
+| `pause`, `resume` | | Pauses the update and fix clocks, as when waiting on the customer, and lets them go on. The first-reply clock runs through a pause. |
 | `resolve`, `reopen` | | Stops all the clocks, and lets them go on from where they stood. A `resolve` on a ticket that was merged away changes nothing. |
 | `merge` | `into` | Ends this ticket. For each promise, `into` keeps the outstanding clock that's due first. A resolved ticket has none. |
 
@@ -80,7 +80,7 @@ To follow a live desk, make one with `escalation.Desk.new(policy)` and pass each
 - A report never calls a first reply or an update fulfilled unless an agent replied in that minute, to that ticket or one that it's been merged with.
 - Striking every automatic reply and transfer from a history would change no deadline, status or age.
 - A merge leaves its survivor with the earlier outstanding deadline of each promise, whichever way it goes. No event but a reopening brings back a resolved ticket's deadline.
-- No chain of merges loses or puts off the fix that an opening promised, if none of the tickets that were merged together was ever paused or resolved. The same goes for the first reply, if no agent has replied to any of them either.
+- No chain of merges loses or puts off the fix that an opening promised, if none of the tickets that were merged together was ever paused or resolved. No pause or merge loses or puts off the first reply, if none of them was resolved or had an agent's reply. Closing a merged duplicate doesn't count as resolving it.
 - A ticket's charged and paused minutes add up to its age. That runs from its `open` event until the report's time, or until the event that resolved or merged it.
 - No event loses, repeats or invents a broken promise, or changes its time or its team. The time between events only adds those that fall due in it. A report lists just the ones on the record, and each team's totals are those of the tickets listed.
 

@@ -6,7 +6,7 @@ import ./history { Event }
 import ./minutes { Minute }
 import ./policy
 import ./reports { Deadline, Report, Responsible, TicketReport }
-import ./samples { event, merge, moment, open, reply }
+import ./samples { event, merge, moment, open, reply, transfer }
 import ./text_report
 
 const demo_policy: [u8] = embed "../demo/policy.json"
@@ -121,4 +121,67 @@ test "a reopened ticket's old clocks count in a later merge" {
     and (fix.promise, fix.made_on, fix.state) == (:fix, "A", :running(jan("13:44")))
   expect found.ticket("B").promises.last() is some(lost)
     and (lost.promise, lost.state) == (:fix, :superseded(jan("10:05")))
+}
+
+// A ticket gets an automatic reply, and is paused.
+fn brushed_off() -> List<Event> {
+  [
+    event(jan("09:00"), "A", open("urgent", "support")),
+    event(jan("09:01"), "A", reply(:automation)),
+    event(jan("09:01"), "A", :pause),
+  ]
+}
+
+test "a paused ticket's first reply escalates, and is broken with the team that holds it" {
+  found = report_at(jan("10:00"), brushed_off() + [event(jan("09:25"), "A", transfer("billing"))])
+  expect text_report.render(found) == """
+    As of 2027-01-04T10:00:00Z: 1 ticket, 1 broken promise
+
+    A (urgent): paused, with billing
+      Next deadline: first reply by 2027-01-04T09:30:00Z, overdue
+      Responsible: Max (rung 2)
+      Age: 60m = support 1m + paused 59m
+      ! first reply: 60m of 30m, running; BROKEN at 2027-01-04T09:30:00Z with billing
+      - fix: 1m of 240m, paused
+      Escalated to Lee at 2027-01-04T09:23:00Z, for the first reply
+      Escalated to Max at 2027-01-04T09:30:00Z, for the first reply
+
+    Team     Minutes  Broken promises
+    support        1                0
+    billing        0                1
+
+    """
+}
+
+test "a paused ticket that's been answered has no next deadline" {
+  found = report_at(jan("10:00"), brushed_off() + [event(jan("09:30"), "A", reply(:agent))])
+  ticket = found.ticket("A")
+  expect ticket.status == :paused and ticket.next_deadline is none
+  expect ticket.responsible == Responsible { person: "Sam", rung: 0 }
+  expect ticket.promises.map(it => (it.promise, it.used, it.target, it.state, it.breach)) == [
+    (:first_reply, 30, 30, :fulfilled(jan("09:30")), none),
+    (:update, 0, 60, :paused, none),
+    (:fix, 1, 240, :paused, none),
+  ]
+}
+
+test "resolving a paused ticket stops its first-reply clock" {
+  closing = [event(jan("09:10"), "A", :resolve), event(jan("09:55"), "A", :reopen)]
+  ticket = report_at(jan("10:00"), brushed_off() + closing).ticket("A")
+  expect ticket.promises.map(it => (it.promise, it.used, it.state))
+    == [(:first_reply, 15, :running(jan("10:15"))), (:fix, 6, :running(jan("13:54")))]
+  expect ticket.age == 60 and ticket.paused == 54
+  expect ticket.charged == Map.of_pairs([("support", 6)])
+}
+
+test "a paused ticket's next deadline is its first reply, even if a merge brought an overdue fix" {
+  events = [
+    event(jan("04:00"), "B", open("urgent", "billing")),
+    event(jan("04:10"), "B", reply(:agent)),
+    event(jan("08:30"), "B", :pause),
+    event(jan("09:05"), "B", merge("A")),
+  ]
+  ticket = report_at(jan("09:10"), brushed_off() + events).ticket("A")
+  expect ticket.status == :paused
+  expect ticket.next_deadline == Deadline { promise: :first_reply, due: jan("09:30") }
 }

@@ -153,7 +153,7 @@ spec fn promised(policy: Policy, event: Event, promise: Promise) -> Int? {
 // Says whether the event that follows `before` may put off or end a promise made at an opening.
 spec fn excuses(before: [Event], event: Event, promise: Promise) -> Bool {
   match event.action.value {
-    :pause => true
+    :pause => promise is not :first_reply
     :resolve => not closes_duplicate(before, event)
     :reply(reply) => reply.from is :agent and promise is not :fix
     else => false
@@ -175,12 +175,13 @@ pub spec fn is_upheld(
     excuses(history[..index], event, promise) and survivor(history, event.ticket) == into
   })
     or (heir is some(it)
-      and it.status is :running
+      and (it.status is :running or (it.status is :paused and promise is :first_reply))
       and it.due(promise) is some(due)
       and due <= limit)
 }
 
-// Without an excuse, no chain of merges loses or puts off what a customer was promised.
+// Without an excuse, no chain of merges loses or puts off what a customer was promised. A pause is
+// no excuse for a first reply.
 pub proof fn merges_buy_nothing(
   policy: Policy,
   history: [Event],

@@ -54,7 +54,8 @@ test "a promise that isn't running has no due time, and only a reply or a fix fu
   expect output.count(`"state":"dropped",` + stopped + `10:00Z"`) == 1
   expect output.count(`"state":"fulfilled",` + stopped + `10:00Z"`) == 1
   expect output.count(`"state":"superseded",` + stopped + `05:00Z"`) == 2
-  expect output.count(`"state":"paused","due":null,"stopped_at":null`) == 2
+  expect output.count(`"state":"paused","due":null,"stopped_at":null`) == 1
+  expect output.count(`"state":"running","due":"1970-01-01T02:00:00Z","stopped_at":null`) == 1
   expect output.count(`"status":"merged","merged_into":"B"`) == 1
 }
 

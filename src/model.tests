@@ -53,6 +53,10 @@ fn ModelClock.report(self, promise: Promise, state: ClockState) -> PromiseReport
 
 fn ModelTicket.is_open(self) -> Bool { @status == :running or @status == :paused }
 
+fn ModelTicket.holds(self, promise: Promise) -> Bool {
+  if promise == :first_reply { not @is_open() } else { @status != :running }
+}
+
 // Lives through the minute that ends at `now`.
 fn ModelTicket.tick(edit self, rules: Policy, now: Int) {
   if @is_open() {
@@ -60,8 +64,9 @@ fn ModelTicket.tick(edit self, rules: Policy, now: Int) {
   }
 
   for promise in Promise.all {
+    is_held = @holds(promise)
     edit clock = @clocks.get(promise) else continue
-    if @status != :running {
+    if is_held {
       if not clock.is_late() { clock.due += 1 }
       continue
     }
@@ -79,6 +84,7 @@ fn ModelTicket.tick(edit self, rules: Policy, now: Int) {
 fn ModelTicket.state_of(self, promise: Promise, clock: ModelClock) -> ClockState {
   match @status {
     :running => :running(clock.due)
+    :paused if promise == :first_reply => :running(clock.due)
     :paused => :paused
     _ if promise == :fix => :fulfilled(@closed_at)
     else => :dropped(max(@closed_at, clock.started_at))
@@ -129,7 +135,7 @@ fn ModelTicket.report(self, rules: Policy) -> TicketReport {
     clock = @clocks.get(promise) else continue
     promises.push(clock.report(promise, @state_of(promise, clock)))
     rung = max(rung, clock.rung)
-    if @status == :running and clock.due < (next_deadline?.due else Int.max_value()) {
+    if not @holds(promise) and clock.due < (next_deadline?.due else Int.max_value()) {
       next_deadline = Deadline { promise, due: clock.due }
     }
   }

@@ -22,7 +22,7 @@ pub data TicketReport {
   merged_into: Text?,
   team: Text,
   responsible: Responsible?,  // Nobody is, once the ticket is resolved or merged.
-  next_deadline: Deadline?,   // Only a running ticket has one. It's in the past if it was missed.
+  next_deadline: Deadline?,   // Of the clocks that are running. It's in the past if it was missed.
   age: Int,
   charged: Map<Text, Int>,
   paused: Int,
@@ -134,19 +134,25 @@ spec fn adds_up(ticket: TicketReport) -> Bool {
   ticket.charged.values().sum() + ticket.paused == ticket.age
 }
 
-// The next deadline is the earliest that's outstanding, and only a running ticket has one.
+// A running ticket's next deadline is its earliest, and a paused one's is its first reply, if any.
 spec fn tells(ticket: TicketReport, standing: Standing) -> Bool {
   opaque
 
-  earliest = rulebook.earlier(standing.first_reply, rulebook.earlier(standing.update, standing.fix))
+  soonest: Int? = match standing.status {
+    :running =>
+      rulebook.earlier(standing.first_reply, rulebook.earlier(standing.update, standing.fix))
+    :paused => standing.first_reply
+    :resolved | :merged => none
+  }
+
   ticket.status == standing.status
     and ticket.team == standing.team
     and ticket.age == standing.age()
     and match ticket.next_deadline {
-      some(next) => standing.status is :running
-        and next.due == earliest
+      some(next) => next.due == soonest
         and next.due == standing.due(next.promise)
-      none => standing.status is not :running or earliest is none
+        and (standing.status is :running or next.promise is :first_reply)
+      none => soonest is none
     }
 }
 
@@ -215,17 +221,21 @@ fn report_ticket(take ticket: Ticket, policy: Policy, now: Minute) -> TicketRepo
 }
 
 fn next_deadline(ticket: Ticket) -> Deadline? {
-  claim if ticket.status is not :running { result is none }
-  claim if result is some(next) { ticket.deadline(next.promise) == next.due }
+  claim if result is some(next) {
+    ticket.runs(next.promise) and ticket.deadline(next.promise) == next.due
+  }
+
   claim every promise: Promise {
-    if ticket.status is :running and ticket.deadline(promise) is some(due) {
+    if ticket.runs(promise) and ticket.deadline(promise) is some(due) {
       result is some(next) and next.due <= due
     }
   }
 
-  if ticket.status is not :running { return none }
-  deadlines =
-    Promise.all.filter_map(promise => Deadline { promise, due: try ticket.deadline(promise) })
+  deadlines = Promise.all.filter_map(promise => {
+    if not ticket.runs(promise) { return none }
+    Deadline { promise, due: try ticket.deadline(promise) }
+  })
+
   deadlines.min_by(deadline => deadline.due)
 }
 
@@ -254,8 +264,8 @@ fn report_promises(ticket: Ticket) -> List<PromiseReport> {
 
 fn state_of(ticket: Ticket, promise: Promise, clock: PromiseClock) -> ClockState {
   match ticket.status {
-    :running => :running(clock.deadline(ticket.now))
-    :paused => :paused
+    :paused if not ticket.runs(promise) => :paused
+    :running | :paused => :running(clock.deadline(ticket.now))
     :resolved => resolved_state(promise, ticket.stopped_at(clock))
     :merged => panic("a merged ticket has given up its clocks")
   }

@@ -30,14 +30,17 @@ test "an automatic reply and a resolution don't add up to a first reply" {
 test "the most pressing ticket comes first" {
   events = [
     event(0, "paused", open("high", "support")),
+    event(0, "unanswered", open("high", "support")),
     event(0, "merged", open("low", "support")),
     event(0, "low", open("low", "support")),
     event(1, "high", open("high", "support")),
+    event(2, "paused", reply(:agent)),
     event(2, "paused", :pause),
+    event(2, "unanswered", :pause),
     event(2, "merged", merge("low")),
   ]
   expect report_at(5, events).tickets.map(ticket => ticket.id)
-    == ["high", "low", "paused", "merged"]
+    == ["unanswered", "high", "low", "paused", "merged"]
 }
 
 test "seconds never add up to a stray minute" {

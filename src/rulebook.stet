@@ -45,6 +45,7 @@ pub spec fn opened(targets: Targets, team: Text, now: Int) -> Standing {
   }
 }
 
+// A pause doesn't hold the first reply.
 pub spec fn Standing.waited(self, to: Int) -> Standing {
   opaque
 
@@ -52,7 +53,7 @@ pub spec fn Standing.waited(self, to: Int) -> Standing {
     ..self,
     now: to,
     aged_until: if @status is :running | :paused { to } else { @aged_until },
-    first_reply: @put_off(@first_reply, to),
+    first_reply: if @status is :paused { @first_reply } else { @put_off(@first_reply, to) },
     update: @put_off(@update, to),
     fix: @put_off(@fix, to),
   }

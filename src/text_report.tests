@@ -50,16 +50,17 @@ test "a report shows what a pause and a resolution do to each promise" {
   expect render_at(50, events) == """
     As of 1970-01-01T00:50:00Z: 2 tickets, 0 broken promises
 
+    B (low): paused, with billing
+      Next deadline: first reply by 1970-01-01T02:00:00Z, in 70m
+      Responsible: Bea
+      Age: 50m = billing 15m + paused 35m
+      - first reply: 50m of 120m, running
+      - fix: 15m of 300m, paused
+
     A (high): resolved, then merged into B
       Age: 10m = support 10m + paused 0m
       - first reply: 10m of 30m, dropped on resolving
       - fix: 10m of 240m, fulfilled
-
-    B (low): paused, with billing
-      Responsible: Bea
-      Age: 50m = billing 15m + paused 35m
-      - first reply: 15m of 120m, paused
-      - fix: 15m of 300m, paused
 
     Team     Minutes  Broken promises
     support       10                0

@@ -84,6 +84,12 @@ pub fn Ticket.new(id: Str, priority: Str, targets: Targets, team: Str, now: Minu
 
 pub fn Ticket.is_open(self) -> Bool { @status is :running | :paused }
 
+// Says whether time counts against a promise. A pause doesn't hold the first reply, or it could
+// hide a customer whom nobody has answered.
+pub fn Ticket.runs(self, promise: Promise) -> Bool {
+  @status is :running or (@status is :paused and promise is :first_reply)
+}
+
 pub fn Ticket.clock(self, promise: Promise) -> PromiseClock? { @clocks[Int(promise)] }
 
 // Returns when an outstanding promise is due, if its clock runs from now on.
@@ -146,7 +152,7 @@ spec fn Ticket.outstanding(self, promise: Promise, entry: BrokenPromise) -> Int 
 }
 
 spec fn Ticket.breaks(self, entry: BrokenPromise, at: Int) -> Bool {
-  @status is :running
+  @runs(entry.promise)
     and @clock(entry.promise) is some(clock)
     and clock.will_show(entry.promise, entry, @now, at, @team)
 }
@@ -193,11 +199,13 @@ pub fn Ticket.advance(edit self, to: Minute, ladder: [Percent]) {
   claim @broken_count() >= before.broken_count()
   claim every entry: BrokenPromise { @times_recorded(entry) == before.times_broken(entry, to) }
 
-  // Deadlines stand still while a ticket runs, and its clocks do while it doesn't.
-  claim if @status is :running {
-    every promise: Promise { @deadline(promise) == before.deadline(promise) }
-  } else {
-    identical(@clocks, before.clocks)
+  // A deadline stands still while its clock runs, and the clock does while it doesn't.
+  claim every promise: Promise {
+    if @runs(promise) {
+      @deadline(promise) == before.deadline(promise)
+    } else {
+      @clock(promise) == before.clock(promise)
+    }
   }
 
   // Only the team that holds the ticket can come to be blamed or charged.
@@ -219,24 +227,23 @@ pub fn Ticket.advance(edit self, to: Minute, ladder: [Percent]) {
     else => identical(@ledger, before.ledger)
   }
 
-  match @status {
-    :running => {
-      for done, promise in Promise.all {
-        // The record is followed one clock at a time, which keeps the search short.
-        invariant every entry: BrokenPromise, each: Promise {
-          is_new = Int(each) < done and each == entry.promise and before.breaks(entry, to)
-          @outstanding(each, entry) == before.outstanding(each, entry) + if is_new { 1 } else { 0 }
-        }
-
-        edit clock = @clocks[Int(promise)] else continue
-        clock.run(@now, to, @team)
-        for climb in clock.climb(ladder, to) {
-          @escalations.push(Escalation { at: climb.at, promise, rung: climb.rung, team: @team })
-        }
-      }
-
-      @ledger.charge(@team, to)
+  for done, promise in Promise.all {
+    // The record is followed one clock at a time, which keeps the search short.
+    invariant every entry: BrokenPromise, each: Promise {
+      is_new = Int(each) < done and each == entry.promise and before.breaks(entry, to)
+      @outstanding(each, entry) == before.outstanding(each, entry) + if is_new { 1 } else { 0 }
     }
+
+    if not @runs(promise) { continue }
+    edit clock = @clocks[Int(promise)] else continue
+    clock.run(@now, to, @team)
+    for climb in clock.climb(ladder, to) {
+      @escalations.push(Escalation { at: climb.at, promise, rung: climb.rung, team: @team })
+    }
+  }
+
+  match @status {
+    :running => @ledger.charge(@team, to)
     :paused => @ledger.pause(to)
     :resolved | :merged => {}
   }

@@ -51,14 +51,22 @@ test "an assignment lasts until the ticket goes to another team" {
   expect ticket.assignee is none
 }
 
-test "a pause puts off every deadline, and is charged to no team" {
+test "a pause puts off the fix but not the first reply, and is charged to no team" {
   var ticket = opened()
   ticket.at(10, :pause)
   ticket.at(20, :reply(:automation))
   ticket.at(110, each(Change.resume, Change.reply(:customer)))
   ticket.advance(115, ladder)
-  expect ticket.deadlines() == [130, none, 340]
+  expect ticket.deadlines() == [30, none, 340]
   expect ticket.ledger.charged["support"] == 15 and ticket.ledger.paused == 100
+}
+
+test "a pause puts off an update" {
+  var ticket = opened()
+  ticket.at(5, :reply(:agent))
+  ticket.at(10, :pause)
+  ticket.at(110, :resume)
+  expect ticket.deadlines() == [none, 165, 340]
 }
 
 test "a resolved ticket stops aging, and only a reopening revives it" {
@@ -141,9 +149,10 @@ test "an unanswered customer is still owed a first reply after a merge" {
 
 test "a paused or resolved ticket runs again when a running one is merged into it" {
   var survivor = older(), duplicate = opened()
-  survivor.at(-90, each(Change.pause, Change.resolve))
+  (change, first_reply) = each((Change.pause, 20), (Change.resolve, 30))
+  survivor.at(-90, change)
   survivor.merge_at(5, edit duplicate)
-  expect survivor.status == :running and survivor.deadlines() == [30, none, 240]
+  expect survivor.status == :running and survivor.deadlines() == [first_reply, none, 240]
   expect survivor.ledger.paused == 95
 }
 
