@@ -222,17 +222,17 @@ fn report_ticket(take ticket: Ticket, policy: Policy, now: Minute) -> TicketRepo
 
 fn next_deadline(ticket: Ticket) -> Deadline? {
   claim if result is some(next) {
-    ticket.runs(next.promise) and ticket.deadline(next.promise) == next.due
+    ticket.status.runs(next.promise) and ticket.deadline(next.promise) == next.due
   }
 
   claim every promise: Promise {
-    if ticket.runs(promise) and ticket.deadline(promise) is some(due) {
+    if ticket.status.runs(promise) and ticket.deadline(promise) is some(due) {
       result is some(next) and next.due <= due
     }
   }
 
   deadlines = Promise.all.filter_map(promise => {
-    if not ticket.runs(promise) { return none }
+    if not ticket.status.runs(promise) { return none }
     Deadline { promise, due: try ticket.deadline(promise) }
   })
 
@@ -264,7 +264,7 @@ fn report_promises(ticket: Ticket) -> List<PromiseReport> {
 
 fn state_of(ticket: Ticket, promise: Promise, clock: PromiseClock) -> ClockState {
   match ticket.status {
-    :paused if not ticket.runs(promise) => :paused
+    :paused if not ticket.status.runs(promise) => :paused
     :running | :paused => :running(clock.deadline(ticket.now))
     :resolved => resolved_state(promise, ticket.stopped_at(clock))
     :merged => panic("a merged ticket has given up its clocks")

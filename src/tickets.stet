@@ -20,6 +20,12 @@ pub type Change =
 // A merged one has given them up.
 pub type Status = running | paused | resolved | merged
 
+// Says whether time counts against a promise. A pause doesn't hold the first reply, or it could
+// hide a customer whom nobody has answered.
+pub fn Status.runs(self, promise: Promise) -> Bool {
+  self is :running or (self is :paused and promise is :first_reply)
+}
+
 // A customer's reply ends a pause. It doesn't reopen a ticket, since it may only say thanks.
 table status_after(status: Status, change: Change) -> Status {
   :merged   | _                            => :merged
@@ -84,12 +90,6 @@ pub fn Ticket.new(id: Str, priority: Str, targets: Targets, team: Str, now: Minu
 
 pub fn Ticket.is_open(self) -> Bool { @status is :running | :paused }
 
-// Says whether time counts against a promise. A pause doesn't hold the first reply, or it could
-// hide a customer whom nobody has answered.
-pub fn Ticket.runs(self, promise: Promise) -> Bool {
-  @status is :running or (@status is :paused and promise is :first_reply)
-}
-
 pub fn Ticket.clock(self, promise: Promise) -> PromiseClock? { @clocks[Int(promise)] }
 
 // Returns when an outstanding promise is due, if its clock runs from now on.
@@ -152,7 +152,7 @@ spec fn Ticket.outstanding(self, promise: Promise, entry: BrokenPromise) -> Int 
 }
 
 spec fn Ticket.breaks(self, entry: BrokenPromise, at: Int) -> Bool {
-  @runs(entry.promise)
+  @status.runs(entry.promise)
     and @clock(entry.promise) is some(clock)
     and clock.will_show(entry.promise, entry, @now, at, @team)
 }
@@ -201,7 +201,7 @@ pub fn Ticket.advance(edit self, to: Minute, ladder: [Percent]) {
 
   // A deadline stands still while its clock runs, and the clock does while it doesn't.
   claim every promise: Promise {
-    if @runs(promise) {
+    if @status.runs(promise) {
       @deadline(promise) == before.deadline(promise)
     } else {
       @clock(promise) == before.clock(promise)
@@ -234,7 +234,7 @@ pub fn Ticket.advance(edit self, to: Minute, ladder: [Percent]) {
       @outstanding(each, entry) == before.outstanding(each, entry) + if is_new { 1 } else { 0 }
     }
 
-    if not @runs(promise) { continue }
+    if not @status.runs(promise) { continue }
     edit clock = @clocks[Int(promise)] else continue
     clock.run(@now, to, @team)
     for climb in clock.climb(ladder, to) {
