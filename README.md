@@ -90,7 +90,7 @@ To follow a live desk, make one with `escalation.Desk.new(policy)` and pass each
 - Merging two open tickets keeps the higher rung. Apart from that, each clock that goes on is one of the two tickets' own, unchanged. A resolved survivor goes on with exactly the open ticket's status, clocks and rungs.
 
 **Only tested:**
-- When tickets escalate, the responsible person, the order of a report's tickets, each one's priority and `merged_into`, each listed promise's minutes, and its state beyond the rule above. Whole reports are compared with a minute-by-minute model, on generated policies and histories. Those are applied live, and also shuffled and replayed up to various moments.
+- When tickets escalate, the responsible person, the order of a report's tickets, each one's priority and `merged_into`, each listed promise's minutes, and its state beyond the rule above. That includes how a resolved ticket's promises are listed once a merge has ended them. Whole reports are compared with a minute-by-minute model, on generated policies and histories. Those are applied live, and also shuffled and replayed up to various moments.
 - The reason given for a refusal, reading the two files, the command, printing a report and using the library from another project. These are tested mostly by examples.
 - That a call returns. The proofs are about calls that do, and overflow and indexes that aren't proved safe are checked at run time. So is the rule that a report's time is no earlier than the desk's last event.
 
