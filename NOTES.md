@@ -5,16 +5,24 @@ None.
 
 ## Rules that must always hold
 1. An automatic reply never counts as an answer. Only an agent's reply keeps a promise of a first reply or an update.
-2. Merging tickets keeps the earliest outstanding deadline of each promise, and never brings back a resolved ticket's deadline, whichever way the merge goes.
-3. Transferring, pausing, resolving or reopening a ticket never resets a clock.
-4. Minutes charged to teams plus minutes paused equal the ticket's age exactly.
-5. A promise is broken only when its clock runs past its target, and the blame goes to the team that held the ticket in the target's last minute, paused or not.
+2. Merging tickets keeps the earliest outstanding deadline of each promise, however each is counted, and never brings back a resolved ticket's deadline, whichever way the merge goes.
+3. Transferring, pausing, resolving or reopening a ticket never resets a clock, and no transfer moves a deadline.
+4. Minutes charged to teams plus minutes paused equal the ticket's age exactly, in real minutes.
+5. A promise is broken only when its clock runs past its target, and the blame goes to the team that held the ticket in the last minute that counted toward the target, paused or not.
 6. A broken promise stays on the record, once, whatever happens to the ticket afterward.
 7. No pause puts off a first reply.
 8. Closing a merged duplicate changes nothing.
+9. A working-hours promise never uses a minute in which the desk is closed.
+10. A running promise is broken exactly when its reported deadline has passed.
 
 ## Other rules
-- Clocks run day and night, and a ticket's priority doesn't change.
+- A ticket's priority doesn't change, and nor does a clock's way of counting, even in a merge.
+- A working-hours clock counts only working minutes, toward its target and the ladder. That goes for a first reply during a pause too, and for a clock that goes on after a reopening.
+- A working-hours deadline is the first working minute beyond the target, so a target that's used up at closing is due at the next opening. A rung that's reached in the day's last minute is dated at closing.
+- Events out of hours take effect at once. Closing time changes no status, deadline or responsible person.
+- A running ticket's minute is charged to its team if one of its outstanding clocks counts it, even a broken one. Otherwise it's paused and out of hours. Minutes spent paused or resolved are never out of hours.
+- A day with an empty list of spans is closed. Holidays may be in any order, and may repeat. A policy's `hours` are checked, and set the text's time zone, even if no priority uses them.
+- With `hours`, the text always gives an offset, so UTC is `+00:00`. An old offset with seconds is rounded down to its minute. After the year 9999, a zone keeps its last offset.
 - Every time is rounded down to its minute. A reply in the deadline's own minute is on time.
 - If a ticket is transferred exactly at its deadline, the blame stays with the team that used the last minute.
 - A rung is reached at the first whole minute that meets its percentage. So a rung at 100 is reached even by a promise that's kept in its last minute.
@@ -27,8 +35,8 @@ None.
 - A customer's reply doesn't reopen a ticket.
 - A pause, resumption, resolution or reopening that doesn't apply, such as pausing a resolved ticket, changes nothing.
 - A ticket's age runs from its opening until it's resolved or merged, or else until the report's time. A merged ticket keeps its own minutes.
-- In a merge, the survivor keeps its team, assignee and priority, but takes the shorter update interval. If both tickets are open, it takes the higher rung, and keeps its own clock in a tie.
-- In a merge, a paused update or fix is due when it would be if it went on at that minute.
+- In a merge, the survivor keeps its team, assignee and priority, but takes the update interval with fewer minutes, and its way of counting. With equal minutes, round the clock wins. If both tickets are open, it takes the higher rung, and keeps its own clock in a tie.
+- A merge compares deadlines as real times. A paused update or fix is due when it would be if it went on at that minute.
 - A merge may delay a rung that hasn't been reached, since only the clock that's due first goes on climbing. An inherited rung gets no "Escalated to" entry.
 - The clock that a merge supersedes stops there. It counts as broken only if it was already late.
 - After a merge the survivor runs if either ticket did. Merging a resolved ticket brings no clocks.
