@@ -7,6 +7,7 @@ import json
 import ./src/clocks
 import ./src/desks
 import ./src/history
+import ./src/hours
 import ./src/json_report
 import ./src/minutes
 import ./src/policy
@@ -22,6 +23,13 @@ pub type Ladder = policy.Ladder
 pub type Percent = policy.Percent
 pub type Team = policy.Team
 pub type Name = policy.Name
+
+// When the desk is open.
+pub type Hours = hours.Hours
+pub type ZoneName = hours.ZoneName
+pub type Week = hours.Week
+pub type Day = hours.Day
+pub type SpanText = hours.SpanText
 
 // Reads a policy from JSON.
 pub fn parse_policy(source: [u8]) -> Policy fails json.Error { policy.parse(source) }

@@ -4,7 +4,7 @@ import time
 // Minutes since the start of 1970, in UTC. The range holds any Moment, with any target added to it.
 pub type Minute = Int where -(1 << 40) <= it <= 1 << 40
 
-const minutes_per_day = 24 * 60
+pub const minutes_per_day = 24 * 60
 const days_per_400_years = 146_097
 
 // Returns the minute that a moment falls in. Rounding the moments, and not the spans between them,

@@ -1,5 +1,6 @@
 // What the desk promises, and who answers for it. The desk's lead writes this, as JSON.
 import json { Json }
+import ./hours { Hours, Week }
 
 // Targets and rungs fit in 32 bits, so that their product can't overflow.
 pub type Target = Int where 1 <= it <= 2_147_483_647
@@ -8,7 +9,18 @@ pub type Percent = Int where 1 <= it <= 2_147_483_647
 pub type Name = Text where it.size > 0, "can't be empty"
 
 // The minutes that one priority allows for each promise.
-pub data Targets { first_reply_minutes: Target, update_minutes: Target, fix_minutes: Target }
+pub data Targets {
+  first_reply_minutes: Target,
+  update_minutes: Target,
+  fix_minutes: Target,
+  working_hours: Bool = false,  // Otherwise its clocks run round the clock.
+}
+
+// Says whether the targets are within ten years or so of working time, if that's what they count.
+fn Targets.fit(self, week: Week) -> Bool {
+  longest = max(@first_reply_minutes, max(@update_minutes, @fix_minutes))
+  not @working_hours or longest <= 520 * week.working_minutes().size
+}
 
 // Each rung is the share of a target that's been used when a clock reaches it.
 pub type Ladder = List<Percent> where every i in 1..it.size { it[i - 1] < it[i] }, "must rise"
@@ -18,9 +30,18 @@ pub data Team {
   escalates_to: List<Name> = [],  // One person for each rung of the ladder.
 }
 
-pub data Policy { priorities: Map<Text, Targets>, ladder: Ladder = [], teams: Map<Text, Team> }
+pub data Policy {
+  priorities: Map<Text, Targets>,
+  ladder: Ladder = [],
+  teams: Map<Text, Team>,
+  hours: Hours? = none,
+}
   where every _, team in teams { team.escalates_to.size == ladder.size },
-    "each team's escalates_to must name one person for each rung of the ladder"
+    "each team's escalates_to must name one person for each rung of the ladder",
+    hours is not none or priorities.all((_, targets) => not targets.working_hours),
+    "a priority with working_hours needs the desk's hours",
+    if hours is some(open) { priorities.all((_, targets) => targets.fit(open.week)) },
+    "a working-hours target can't be above 520 times the week's working minutes"
 
 pub Policy is Json
 
