@@ -4,6 +4,7 @@
 pub module
 
 import json
+import ./src/calendars
 import ./src/clocks
 import ./src/desks
 import ./src/history
@@ -24,7 +25,8 @@ pub type Percent = policy.Percent
 pub type Team = policy.Team
 pub type Name = policy.Name
 
-// When the desk is open.
+// When the desk is open. A policy holds its hours as `Calendar.new(hours)`.
+pub type Calendar = calendars.Calendar
 pub type Hours = hours.Hours
 pub type ZoneName = hours.ZoneName
 pub type Week = hours.Week

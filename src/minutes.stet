@@ -1,5 +1,6 @@
 // Time in whole minutes, which is the unit of every clock and every charge.
 import time
+import zone { Zone }
 
 // Minutes since the start of 1970, in UTC. The range holds any Moment, with any target added to it.
 pub type Minute = Int where -(1 << 40) <= it <= 1 << 40
@@ -13,6 +14,20 @@ pub fn containing(moment: Moment) -> Minute {
   claim result * 60_000_000 <= moment.micros() < (result + 1) * 60_000_000
 
   moment.micros().floor_div(60_000_000)
+}
+
+// The last minute of the year 9999, after which a zone's changes aren't listed.
+const last_listed = time.max_millis / 60_000
+
+// Returns how many minutes a zone's clocks are ahead of UTC at the start of a minute. Some old
+// offsets have seconds, and rounding those down gives the minute that the clocks showed.
+pub fn offset_at(local: Zone, minute: Minute) -> Int {
+  local.offset_at(Moment.from_seconds(min(minute, last_listed) * 60)).seconds.floor_div(60)
+}
+
+// Returns the first minute after `minute` that may start with another offset.
+pub fn next_change(local: Zone, minute: Minute) -> Minute? {
+  (try local.next_change(Moment.from_seconds(minute * 60))).micros().ceil_div(60_000_000)
 }
 
 // Formats a minute as RFC 3339 does, such as 2027-01-04T09:30:00Z.

@@ -1,6 +1,6 @@
 // What the desk promises, and who answers for it. The desk's lead writes this, as JSON.
 import json { Json }
-import ./hours { Hours, Week }
+import ./calendars { Calendar }
 
 // Targets and rungs fit in 32 bits, so that their product can't overflow.
 pub type Target = Int where 1 <= it <= 2_147_483_647
@@ -17,9 +17,9 @@ pub data Targets {
 }
 
 // Says whether the targets are within ten years or so of working time, if that's what they count.
-fn Targets.fit(self, week: Week) -> Bool {
+fn Targets.fit(self, calendar: Calendar) -> Bool {
   longest = max(@first_reply_minutes, max(@update_minutes, @fix_minutes))
-  not @working_hours or longest <= 520 * week.working_minutes().size
+  not @working_hours or longest <= 520 * calendar.minutes_per_week()
 }
 
 // Each rung is the share of a target that's been used when a clock reaches it.
@@ -34,13 +34,13 @@ pub data Policy {
   priorities: Map<Text, Targets>,
   ladder: Ladder = [],
   teams: Map<Text, Team>,
-  hours: Hours? = none,
+  hours: Calendar? = none,
 }
   where every _, team in teams { team.escalates_to.size == ladder.size },
     "each team's escalates_to must name one person for each rung of the ladder",
     hours is not none or priorities.all((_, targets) => not targets.working_hours),
     "a priority with working_hours needs the desk's hours",
-    if hours is some(open) { priorities.all((_, targets) => targets.fit(open.week)) },
+    if hours is some(calendar) { priorities.all((_, targets) => targets.fit(calendar)) },
     "a working-hours target can't be above 520 times the week's working minutes"
 
 pub Policy is Json

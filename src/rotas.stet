@@ -1,0 +1,104 @@
+// A week's working minutes, repeated forever. Times here are minutes since the start of some
+// Monday, on a clock that never changes. The working minutes are numbered from 0 at that Monday.
+import ./minutes { minutes_per_day }
+
+const minutes_per_week = 7 * minutes_per_day
+
+pub type Rota { working: List<Int> }
+  where working.size > 0,
+    every minute in working { 0 <= minute < minutes_per_week },
+    every i in 1..working.size { working[i - 1] < working[i] }
+
+pub Rota is Equal
+
+pub fn Rota.new(take working: List<Int>) -> Rota { Rota { working } }
+
+pub fn Rota.minutes_per_week(self) -> Int { @working.size }
+
+pub spec fn Rota.works(self, minute: Int) -> Bool {
+  opaque
+
+  @working.has(minute.floor_mod(minutes_per_week))
+}
+
+// Counts the working minutes before `minute`.
+pub spec fn Rota.tally(self, minute: Int) -> Int {
+  opaque
+
+  of_week = minute.floor_mod(minutes_per_week)
+  minute.floor_div(minutes_per_week) * @working.size + @working.count(each => each < of_week)
+}
+
+// Returns the working minute that has `number` others before it.
+pub spec fn Rota.numbered(self, number: Int) -> Int {
+  opaque
+
+  number.floor_div(@working.size) * minutes_per_week + @working[number.floor_mod(@working.size)]
+}
+
+pub proof fn counts_working_minutes(rota: Rota, minute: Int) {
+  claim rota.tally(minute + 1) == rota.tally(minute) + if rota.works(minute) { 1 } else { 0 }
+
+  counts_once(rota.working, minute.floor_mod(minutes_per_week))
+}
+
+pub proof fn never_falls(rota: Rota, from: Int, to: Int) {
+  require from <= to
+  decreases to - from
+
+  claim rota.tally(from) <= rota.tally(to)
+
+  if from < to {
+    never_falls(rota, from, to - 1)
+    counts_working_minutes(rota, to - 1)
+  }
+}
+
+pub proof fn finds_working_minutes(rota: Rota, number: Int) {
+  claim rota.tally(rota.numbered(number)) == number and rota.works(rota.numbered(number))
+
+  index = number.floor_mod(rota.working.size)
+  counts_up_to(rota.working, rota.working[index], index)
+}
+
+spec fn rises(items: [Int]) -> Bool {
+  every i in 1..items.size { items[i - 1] < items[i] }
+}
+
+proof fn counts_once(items: [Int], limit: Int) {
+  require rises(items)
+
+  claim items.count(item => item < limit + 1)
+    == items.count(item => item < limit) + if items.has(limit) { 1 } else { 0 }
+}
+
+proof fn counts_up_to(items: [Int], limit: Int, index: Int) {
+  require rises(items) and 0 <= index <= items.size
+  require index == 0 or items[index - 1] < limit
+  require index == items.size or items[index] >= limit
+
+  claim items.count(item => item < limit) == index
+}
+
+pub fn Rota.count_before(self, minute: Int) -> Int {
+  claim result == @tally(minute)
+
+  of_week = minute.floor_mod(minutes_per_week)
+  this_week = @working.partition_point(each => each < of_week)
+  proof counts_up_to(@working, of_week, this_week)
+  minute.floor_div(minutes_per_week) * @working.size + this_week
+}
+
+pub fn Rota.find(self, number: Int) -> Int {
+  claim result == @numbered(number)
+
+  number.floor_div(@working.size) * minutes_per_week + @working[number.floor_mod(@working.size)]
+}
+
+test "working minutes are counted and found across weeks, in both directions" {
+  rota = Rota.new([0, 540, 10_079])
+  expect [-1, 0, 1, 540, 541, 10_079, 10_080, 10_081].map(minute => rota.count_before(minute))
+    == [-1, 0, 1, 1, 2, 2, 3, 4]
+  expect [-3, -1, 0, 1, 2, 3, 7].map(number => rota.find(number))
+    == [-10_080, -1, 0, 540, 10_079, 10_080, 20_700]
+}
