@@ -1,5 +1,6 @@
 // The clock of one promise. It only knows the minutes that it was made to run, so pausing a clock
 // is simply not running it.
+import ./calendars { Calendar, beyond, counted }
 import ./minutes { Minute }
 import ./policy { Percent, Target }
 
@@ -23,6 +24,7 @@ pub type PromiseClock {
   pub readonly ticket: Text,  // The ticket that the promise was made on.
   pub readonly started_at: Minute,
   pub readonly target: Target,
+  pub readonly working_hours: Bool,  // It counts only the minutes in which the desk is open.
   pub readonly used: Size = 0,
   // The team that used the target's last minute. It gets the blame even if it hands the ticket over
   // exactly at the deadline, since the next team had no time at all.
@@ -32,18 +34,33 @@ pub type PromiseClock {
 }
   claim (@ran_out_with is not none) == (@used >= @target)
   claim (@missed_at is not none) == (@used > @target)
-  // Nothing winds a clock back, or moves the blame once its time has run out.
+  // Nothing winds a clock back, changes how it counts, or moves the blame once its time has run
+  // out.
   claim every method { @used >= old @used and @target == old @target }
+  claim every method { @working_hours == old @working_hours }
   claim every method {
     old @ran_out_with is none or @ran_out_with == old @ran_out_with
   }
 
-pub fn PromiseClock.new(ticket: Str, started_at: Minute, target: Target) -> PromiseClock {
-  PromiseClock { ticket, started_at, target }
+pub fn PromiseClock.new(
+  ticket: Str,
+  started_at: Minute,
+  target: Target,
+  working_hours: Bool,
+) -> PromiseClock {
+  PromiseClock { ticket, started_at, target, working_hours }
 }
 
 // Returns when the promise is due if the clock runs from `now` on, or else when it was missed.
-pub fn PromiseClock.deadline(self, now: Minute) -> Int { @missed_at else (now + @target - @used) }
+pub fn PromiseClock.deadline(self, now: Minute, calendar: Calendar?) -> Int {
+  claim result == @due(now, calendar)
+
+  @missed_at else calendars.find_beyond(calendar, @working_hours, now, @target - @used)
+}
+
+pub spec fn PromiseClock.due(self, now: Int, calendar: Calendar?) -> Int {
+  @missed_at else beyond(calendar, @working_hours, now, @target - @used)
+}
 
 pub fn PromiseClock.breach(self) -> Breach? {
   claim (result is not none) == (@used > @target)
@@ -65,8 +82,9 @@ pub spec fn PromiseClock.will_show(
   from: Int,
   to: Int,
   team: Text,
+  calendar: Calendar?,
 ) -> Bool {
-  due = from + @target - @used
+  due = beyond(calendar, @working_hours, from, @target - @used)
   @is_for(promise, entry)
     and from <= due < to
     and entry.breach.due == due
@@ -80,26 +98,32 @@ spec fn PromiseClock.is_for(self, promise: Promise, entry: BrokenPromise) -> Boo
 pub spec fn PromiseClock.without_rung(self) -> PromiseClock { PromiseClock { ..self, rung: 0 } }
 
 // Runs the clock from one minute to another, while `team` holds the ticket.
-pub fn PromiseClock.run(edit self, from: Minute, to: Minute, team: Str) {
+pub fn PromiseClock.run(edit self, from: Minute, to: Minute, team: Str, calendar: Calendar?) {
   require from <= to
 
-  spec due = (old self).deadline(from)
   spec had_time = old @used < old @target
+  spec last_minute = beyond(calendar, old @working_hours, from, old @target - old @used - 1)
 
-  claim @used == old @used + (to - from) and @target == old @target
-  claim @deadline(to) == due
-  claim @ran_out_with == if had_time and due <= to { some(team) } else { old @ran_out_with }
+  claim @used == old @used + counted(calendar, @working_hours, from, to) and @target == old @target
+  claim @due(to, calendar) == (old self).due(from, calendar)
+  claim @ran_out_with == if had_time and last_minute < to { some(team) } else { old @ran_out_with }
   claim if old @missed_at is not none { @missed_at == old @missed_at }
   claim @ticket == old @ticket and @started_at == old @started_at
 
   left = @target - @used
-  if 0 < left <= to - from { @ran_out_with = team }
-  if 0 <= left < to - from { @missed_at = from + left }
-  @used += to - from
+  spent = calendars.count_minutes(calendar, @working_hours, from, to)
+  if 0 < left <= spent { @ran_out_with = team }
+  if 0 <= left < spent { @missed_at = @deadline(from, calendar) }
+  @used += spent
 }
 
 // Climbs each rung that the clock has reached, having just run until `now`.
-pub fn PromiseClock.climb(edit self, ladder: [Percent], now: Minute) -> List<Climb> {
+pub fn PromiseClock.climb(
+  edit self,
+  ladder: [Percent],
+  now: Minute,
+  calendar: Calendar?,
+) -> List<Climb> {
   // It climbs no rung early, and leaves none that's due.
   claim @rung >= old @rung and result.size == @rung - old @rung
   claim every i in old @rung..@rung { @used * 100 >= @target * ladder[i] }
@@ -111,7 +135,10 @@ pub fn PromiseClock.climb(edit self, ladder: [Percent], now: Minute) -> List<Cli
     needed = (@target * ladder[@rung]).ceil_div(100)
     if @used < needed { break }
     @rung += 1
-    climbs.push(Climb { rung: @rung, at: now - (@used - needed) })
+
+    // A rung is reached as the last minute that it needs ends, which may be closing time.
+    last_minute = calendars.find_beyond(calendar, @working_hours, now, needed - @used - 1)
+    climbs.push(Climb { rung: @rung, at: last_minute + 1 })
   }
 
   climbs

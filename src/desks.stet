@@ -1,6 +1,7 @@
 // All of a desk's tickets. It checks each event, and passes it to the ticket that it's for.
 part proofs/desks
 
+import ./calendars { Calendar }
 import ./clocks { BrokenPromise, Promise }
 import ./forwards { Forwards }
 import ./harms
@@ -83,7 +84,7 @@ pub fn Desk.new(take policy: Policy) -> Desk {
 
 // Returns where a ticket stands at the minute `at`, if no event comes until then.
 internal spec fn Desk.standing(self, id: Text, at: Int) -> Standing? {
-  standing_in(@tickets, id, at)
+  standing_in(@tickets, id, at, @policy.hours)
 }
 
 internal spec fn Desk.due(self, id: Text, promise: Promise, at: Int) -> Int? {
@@ -94,25 +95,25 @@ spec fn Desk.outstanding(self, id: Text, promise: Promise, at: Int) -> Int? {
   harms.outstanding(@standing(id, at), promise)
 }
 
-spec fn standing_in(by_id: Tickets, id: Text, at: Int) -> Standing? {
+spec fn standing_in(by_id: Tickets, id: Text, at: Int, calendar: Calendar?) -> Standing? {
   opaque
 
-  (try by_id.get(id)).standing().waited(at)
+  (try by_id.get(id)).standing(calendar).waited(at, calendar)
 }
 
 internal spec fn Desk.charged(self, id: Text, team: Text, at: Int) -> Int {
-  charged_in(@tickets, id, team, at)
+  charged_in(@tickets, id, team, at, @policy.hours)
 }
 
-spec fn charged_in(by_id: Tickets, id: Text, team: Text, at: Int) -> Int {
+spec fn charged_in(by_id: Tickets, id: Text, team: Text, at: Int, calendar: Calendar?) -> Int {
   opaque
 
-  by_id.get(id)?.charged_by(team, at) else 0
+  by_id.get(id)?.charged_by(team, at, calendar) else 0
 }
 
-spec fn same_charges(before: Tickets, after: Tickets, at: Int) -> Bool {
+spec fn same_charges(before: Tickets, after: Tickets, at: Int, calendar: Calendar?) -> Bool {
   every id: Text, team: Text {
-    charged_in(after, id, team, at) == charged_in(before, id, team, at)
+    charged_in(after, id, team, at, calendar) == charged_in(before, id, team, at, calendar)
   }
 }
 
@@ -138,17 +139,19 @@ spec fn none_past(by_id: Tickets, at: Int) -> Bool {
 // Counts how often a broken promise is on the desk's record at the minute `at`, if no event comes
 // until then.
 internal spec fn Desk.times_broken(self, entry: BrokenPromise, at: Int) -> Int {
-  times_in(@tickets, entry, at)
+  times_in(@tickets, entry, at, @policy.hours)
 }
 
-spec fn times_in(by_id: Tickets, entry: BrokenPromise, at: Int) -> Int {
+spec fn times_in(by_id: Tickets, entry: BrokenPromise, at: Int, calendar: Calendar?) -> Int {
   opaque
 
-  by_id.values().sum(ticket => ticket.times_broken(entry, at))
+  by_id.values().sum(ticket => ticket.times_broken(entry, at, calendar))
 }
 
-spec fn same_record(before: Tickets, after: Tickets, at: Int) -> Bool {
-  every entry: BrokenPromise { times_in(after, entry, at) == times_in(before, entry, at) }
+spec fn same_record(before: Tickets, after: Tickets, at: Int, calendar: Calendar?) -> Bool {
+  every entry: BrokenPromise {
+    times_in(after, entry, at, calendar) == times_in(before, entry, at, calendar)
+  }
 }
 
 // The time between events changes nothing on the record, except to add what falls due in it.
@@ -244,7 +247,7 @@ pub fn Desk.apply(edit self, event: Event) fails Refusal {
   prove now == minute and none_past(@tickets, now)
   prove every other: Text {
     was = before.standing(other, now)
-    standing_in(@tickets, other, now)
+    standing_in(@tickets, other, now, @policy.hours)
       == rulebook.after_event(@policy, @history, event, other, was, before.standing(id, now))
   } by {
     cases event.action.value
@@ -262,15 +265,19 @@ fn open_ticket(edit by_id: Tickets, policy: Policy, id: Text, opening: Opening, 
     fails Refusal {
   claim if succeeds {
     policy.priorities.get(opening.priority) is some(targets)
-      and standing_in(by_id, id, now) == rulebook.opened(targets, opening.team, now)
+      and standing_in(by_id, id, now, policy.hours)
+        == rulebook.opened(targets, opening.team, now, policy.hours)
   }
 
   claim every other: Text {
-    other == id or standing_in(by_id, other, now) == standing_in(old by_id, other, now)
+    other == id
+      or standing_in(by_id, other, now, policy.hours)
+        == standing_in(old by_id, other, now, policy.hours)
   }
 
   claim if succeeds {
-    same_record(old by_id, by_id, now) and same_charges(old by_id, by_id, now)
+    same_record(old by_id, by_id, now, policy.hours)
+      and same_charges(old by_id, by_id, now, policy.hours)
   }
 
   claim same_answers(old by_id, by_id)
@@ -285,13 +292,15 @@ fn change_ticket(edit by_id: Tickets, policy: Policy, id: Text, change: Change, 
     fails Refusal {
   claim if succeeds {
     every other: Text {
-      was = standing_in(old by_id, other, now)
-      standing_in(by_id, other, now) == if other == id { was?.changed(change) } else { was }
+      was = standing_in(old by_id, other, now, policy.hours)
+      standing_in(by_id, other, now, policy.hours)
+        == if other == id { was?.changed(change, policy.hours) } else { was }
     }
   }
 
   claim if succeeds {
-    same_record(old by_id, by_id, now) and same_charges(old by_id, by_id, now)
+    same_record(old by_id, by_id, now, policy.hours)
+      and same_charges(old by_id, by_id, now, policy.hours)
   }
 
   claim every other: Text, at: Int {
@@ -302,27 +311,29 @@ fn change_ticket(edit by_id: Tickets, policy: Policy, id: Text, change: Change, 
 
   check_unmerged(by_id, id)
   edit ticket = by_id[id]
-  ticket.advance(now, policy.ladder)
+  ticket.advance(now, policy.ladder, policy.hours)
   ticket.apply(change)
 }
 
 fn merge_tickets(edit by_id: Tickets, policy: Policy, id: Text, into: Text, now: Minute)
     fails Refusal {
   claim if succeeds {
-    standing_in(old by_id, into, now) is some(ours)
-      and standing_in(old by_id, id, now) is some(theirs)
-      and standing_in(by_id, into, now) == ours.absorbed(theirs)
-      and standing_in(by_id, id, now) == theirs.merged_away()
+    standing_in(old by_id, into, now, policy.hours) is some(ours)
+      and standing_in(old by_id, id, now, policy.hours) is some(theirs)
+      and standing_in(by_id, into, now, policy.hours) == ours.absorbed(theirs)
+      and standing_in(by_id, id, now, policy.hours) == theirs.merged_away()
   }
 
   claim every other: Text {
     other == id
       or other == into
-      or standing_in(by_id, other, now) == standing_in(old by_id, other, now)
+      or standing_in(by_id, other, now, policy.hours)
+        == standing_in(old by_id, other, now, policy.hours)
   }
 
   claim if succeeds {
-    same_record(old by_id, by_id, now) and same_charges(old by_id, by_id, now)
+    same_record(old by_id, by_id, now, policy.hours)
+      and same_charges(old by_id, by_id, now, policy.hours)
   }
 
   claim same_answers(old by_id, by_id)
@@ -331,15 +342,15 @@ fn merge_tickets(edit by_id: Tickets, policy: Policy, id: Text, into: Text, now:
   check_unmerged(by_id, into)
   if id == into { fail :merged_with_itself(id) }
   by_id.edit_two(into, id, (survivor, duplicate) => {
-    survivor.advance(now, policy.ladder)
-    duplicate.advance(now, policy.ladder)
-    survivor.absorb(edit duplicate)
+    survivor.advance(now, policy.ladder, policy.hours)
+    duplicate.advance(now, policy.ladder, policy.hours)
+    survivor.absorb(edit duplicate, policy.hours)
   })
 
   prove every entry: BrokenPromise {
-    times_in(by_id, entry, now) == times_in(old by_id, entry, now)
+    times_in(by_id, entry, now, policy.hours) == times_in(old by_id, entry, now, policy.hours)
   } by {
-    two_keep_their_sum(old by_id, by_id, into, id, entry, now)
+    two_keep_their_sum(old by_id, by_id, into, id, entry, now, policy.hours)
   }
 }
 

@@ -66,7 +66,7 @@ test "replies and merges follow a chain of merges to its survivor" {
   desk.apply(event(7, "D", merge("A")))
   desk.apply(event(8, "A", reply(:agent)))
   expect desk.tickets["D"].merged_into == "C"
-  expect desk.tickets["C"].deadline(:update) == 68
+  expect desk.tickets["C"].deadline(:update, none) == 68
 }
 
 test "a history may be listed ticket by ticket" {
@@ -79,7 +79,7 @@ test "a history may be listed ticket by ticket" {
     event(21, "B", :pause),
   ]
   survivor = replay(sample_policy(), events, moment(20)).tickets["B"]
-  expect survivor.status == :running and survivor.deadline(:first_reply) == 30
+  expect survivor.status == :running and survivor.deadline(:first_reply, none) == 30
 }
 
 test "a replay says which event it refused" {

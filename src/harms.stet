@@ -1,5 +1,6 @@
 // What must never happen, whatever the history. A mistake in the rulebook would be in the desk too,
 // so these are worded from the events alone, and the rulebook is proved to keep them.
+import ./calendars { beyond }
 import ./clocks { Promise }
 import ./history { Event }
 import ./policy { Policy }
@@ -57,7 +58,8 @@ proof fn same_survivor(history: [Event], id: Text) {
 proof fn waits_later(policy: Policy, history: [Event], id: Text, from: Int, to: Int) {
   require ends_by(history, from) and from <= to
 
-  claim standing(policy, history, id, from)?.waited(to) == standing(policy, history, id, to)
+  claim standing(policy, history, id, from)?.waited(to, policy.hours)
+    == standing(policy, history, id, to)
 }
 
 // Returns a ticket's outstanding deadline for a promise. A resolved or merged ticket has none.
@@ -143,11 +145,13 @@ proof fn starts_when_opened(policy: Policy, history: [Event], id: Text, at: Int)
 spec fn promised(policy: Policy, event: Event, promise: Promise) -> Int? {
   :open(opening) = event.action.value else return none
   targets = try policy.priorities.get(opening.priority)
-  match promise {
-    :first_reply => minute_of(event.at) + targets.first_reply_minutes
-    :update => none
-    :fix => minute_of(event.at) + targets.fix_minutes
+  target = match promise {
+    :first_reply => targets.first_reply_minutes
+    :update => return none
+    :fix => targets.fix_minutes
   }
+
+  beyond(policy.hours, targets.working_hours, minute_of(event.at), target)
 }
 
 // Says whether the event that follows `before` may put off or end a promise made at an opening.

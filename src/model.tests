@@ -1,8 +1,11 @@
 // Checks whole reports against a slow model, which ticks one minute at a time. It follows the words
 // of SPEC.md and NOTES.md, and shares only data types with the library.
+import time
+import ./calendars { Calendar }
 import ./clocks { Breach, Promise }
 import ./desks { Desk }
 import ./history { Action, Assignment, Event }
+import ./hours { Hours, SpanText, Week }
 import ./policy { Percent, Policy, Targets, Team }
 import ./reports { ClockState, Deadline, EscalationReport, PromiseReport, Responsible }
 import ./reports { TeamReport, TicketReport }
@@ -13,8 +16,9 @@ data ModelClock {
   made_on: Text,
   started_at: Int,
   target: Int,
-  due: Int,
-  holders: List<Text> = [],  // The team in each minute that it ran.
+  working_hours: Bool,
+  missed_at: Int? = none,
+  holders: List<Text> = [],  // The team in each minute that it counted.
   rung: Int = 0,
 }
 
@@ -23,21 +27,47 @@ data ModelTicket {
   priority: Text,
   team: Text,
   update_target: Int,
+  updates_in_working_hours: Bool,
   clocks: Map<Promise, ModelClock>,
   assignee: Text? = none,
   status: Status = :running,
   merged_into: Text? = none,
   closed_at: Int = 0,
   life: List<Text?> = [],  // The team charged for each minute of its age, or none if it was paused.
+  out_of_hours: Int = 0,
   stopped: List<PromiseReport> = [],
   escalations: List<EscalationReport> = [],
 }
 
-fn start_clock(made_on: Str, now: Int, target: Int) -> ModelClock {
-  ModelClock { made_on, started_at: now, target, due: now + target }
+fn start_clock(made_on: Str, now: Int, target: Int, working_hours: Bool) -> ModelClock {
+  ModelClock { made_on, started_at: now, target, working_hours }
 }
 
-fn ModelClock.is_late(self) -> Bool { @holders.size > @target }
+// The model's desk is in UTC. Other zones are in calendars.tests.
+fn is_working(rules: Policy, minute: Int) -> Bool {
+  written = (rules.hours else panic("the policy has no hours")).hours
+  week = written.week
+  date = time.date(moment(minute))
+  days = [week.mon[..], week.tue, week.wed, week.thu, week.fri, week.sat, week.sun]
+  shown = "{time.time_of_day(moment(minute))}"
+  not written.holidays.has(date)
+    and days[date.weekday() - 1].any(span => span[..5] <= shown[..5] < span[6..])
+}
+
+fn ModelClock.counts(self, rules: Policy, minute: Int) -> Bool {
+  not @working_hours or is_working(rules, minute)
+}
+
+// Runs the clock ahead, to the first minute that would make it late.
+fn ModelClock.due(self, rules: Policy, now: Int) -> Int {
+  if @missed_at is some(minute) { return minute }
+  var minute = now, used = @holders.size
+  loop {
+    if @counts(rules, minute) { used += 1 }
+    if used > @target { return minute }
+    minute += 1
+  }
+}
 
 fn ModelClock.report(self, promise: Promise, state: ClockState) -> PromiseReport {
   PromiseReport {
@@ -46,8 +76,9 @@ fn ModelClock.report(self, promise: Promise, state: ClockState) -> PromiseReport
     started_at: @started_at,
     target: @target,
     used: @holders.size,
+    working_hours: @working_hours,
     state,
-    breach: if @is_late() { Breach { due: @due, team: @holders[@target - 1] } } else { none },
+    breach: @missed_at.map(due => Breach { due, team: @holders[@target - 1] }),
   }
 }
 
@@ -59,18 +90,17 @@ fn ModelTicket.holds(self, promise: Promise) -> Bool {
 
 // Lives through the minute that ends at `now`.
 fn ModelTicket.tick(edit self, rules: Policy, now: Int) {
+  is_counted = @clocks.any((_, clock) => clock.counts(rules, now - 1))
+  if @status == :running and not is_counted { @out_of_hours += 1 }
   if @is_open() {
-    @life.push(if @status == :running { some(@team) } else { none })
+    @life.push(if @status == :running and is_counted { some(@team) } else { none })
   }
 
   for promise in Promise.all {
     is_held = @holds(promise)
     edit clock = @clocks.get(promise) else continue
-    if is_held {
-      if not clock.is_late() { clock.due += 1 }
-      continue
-    }
-
+    if is_held or not clock.counts(rules, now - 1) { continue }
+    if clock.holders.size == clock.target { clock.missed_at = now - 1 }
     clock.holders.push(@team)
     for index, percent in rules.ladder {
       if index < clock.rung or clock.holders.size * 100 < clock.target * percent { continue }
@@ -81,10 +111,10 @@ fn ModelTicket.tick(edit self, rules: Policy, now: Int) {
   }
 }
 
-fn ModelTicket.state_of(self, promise: Promise, clock: ModelClock) -> ClockState {
+fn ModelTicket.state_of(self, promise: Promise, clock: ModelClock, due: Int) -> ClockState {
   match @status {
-    :running => :running(clock.due)
-    :paused if promise == :first_reply => :running(clock.due)
+    :running => :running(due)
+    :paused if promise == :first_reply => :running(due)
     :paused => :paused
     _ if promise == :fix => :fulfilled(@closed_at)
     else => :dropped(max(@closed_at, clock.started_at))
@@ -103,22 +133,29 @@ fn ModelTicket.revive(edit self, status: Status, now: Int) {
   @status = status
 }
 
-fn ModelTicket.absorb(edit self, edit other: ModelTicket, now: Int) {
+fn ModelTicket.absorb(edit self, edit other: ModelTicket, rules: Policy, now: Int) {
   other.merged_into = @id
   if other.status == :resolved { return }
   if @status == :resolved {
     for promise in Promise.all {
-      if @clocks.get(promise) is some(clock) { @stop(promise, @state_of(promise, clock)) }
+      if @clocks.get(promise) is some(clock) {
+        @stop(promise, @state_of(promise, clock, clock.due(rules, now)))
+      }
     }
   }
 
   @revive(if @status == :running or other.status == :running { :running } else { :paused }, now)
   other.status = :merged
-  @update_target = min(@update_target, other.update_target)
+  intervals = [
+    (@update_target, @updates_in_working_hours),
+    (other.update_target, other.updates_in_working_hours),
+  ].sorted()
+  @update_target = intervals[0].0
+  @updates_in_working_hours = intervals[0].1
   for promise in Promise.all {
     theirs = copy (other.clocks.get(promise) else continue)
     ours = copy @clocks.get(promise)
-    if ours is none or theirs.due < (ours?.due else 0) {
+    if ours is none or theirs.due(rules, now) < (ours?.due(rules, now) else 0) {
       @stop(promise, :superseded(now))
       @clocks[promise] = theirs
       other.clocks.swap_remove(promise)
@@ -129,14 +166,15 @@ fn ModelTicket.absorb(edit self, edit other: ModelTicket, now: Int) {
   }
 }
 
-fn ModelTicket.report(self, rules: Policy) -> TicketReport {
+fn ModelTicket.report(self, rules: Policy, now: Int) -> TicketReport {
   var promises = @stopped, next_deadline: Deadline? = none, rung = 0
   for promise in Promise.all {
     clock = @clocks.get(promise) else continue
-    promises.push(clock.report(promise, @state_of(promise, clock)))
+    due = clock.due(rules, now)
+    promises.push(clock.report(promise, @state_of(promise, clock, due)))
     rung = max(rung, clock.rung)
-    if not @holds(promise) and clock.due < (next_deadline?.due else Int.max_value()) {
-      next_deadline = Deadline { promise, due: clock.due }
+    if not @holds(promise) and due < (next_deadline?.due else Int.max_value()) {
+      next_deadline = Deadline { promise, due }
     }
   }
 
@@ -159,6 +197,7 @@ fn ModelTicket.report(self, rules: Policy) -> TicketReport {
     age: @life.size,
     charged,
     paused: @life.count(holder => holder is none),
+    out_of_hours: @out_of_hours,
     promises,
     escalations: @escalations,
   }
@@ -219,9 +258,13 @@ fn Model.apply(edit self, named: Text, action: Action) -> Bool {
       priority: opening.priority,
       team: opening.team,
       update_target: targets.update_minutes,
+      updates_in_working_hours: targets.working_hours,
       clocks: Map.of_pairs([
-        (Promise.first_reply, start_clock(id, now, targets.first_reply_minutes)),
-        (Promise.fix, start_clock(id, now, targets.fix_minutes)),
+        (
+          Promise.first_reply,
+          start_clock(id, now, targets.first_reply_minutes, targets.working_hours),
+        ),
+        (Promise.fix, start_clock(id, now, targets.fix_minutes, targets.working_hours)),
       ]),
     }
   }
@@ -233,7 +276,8 @@ fn Model.apply(edit self, named: Text, action: Action) -> Bool {
     :reply(message) if message.from == :agent => {
       ticket.stop(:first_reply, :fulfilled(now))
       ticket.stop(:update, :fulfilled(now))
-      ticket.clocks[:update] = start_clock(id, now, ticket.update_target)
+      ticket.clocks[:update] =
+        start_clock(id, now, ticket.update_target, ticket.updates_in_working_hours)
     }
     :reply(message) if message.from == :automation => {}
     :reply(_) | :resume => if ticket.status == :paused { ticket.status = :running }
@@ -252,7 +296,7 @@ fn Model.apply(edit self, named: Text, action: Action) -> Bool {
     :merge(to) => {
       into = @survivor(to.into)
       if into == id or not @tickets.has(into) { return false }
-      @tickets[into].absorb(edit ticket, now)
+      @tickets[into].absorb(edit ticket, @rules, now)
     }
   }
 
@@ -298,6 +342,31 @@ fn policy_of(terms: Terms) -> Policy {
       ),
     ),
   }
+}
+
+// The desk opens and closes every few minutes around the start of 1970, which was a Thursday. Each
+// of `is_open` stands for three minutes, from a quarter to midnight on.
+data Timetable { is_open: [Bool; 25], high_too: Bool, eve_is_holiday: Bool }
+
+fn time_text(of_day: Int) -> Text { "{(of_day / 60).zero_pad(2)}:{(of_day % 60).zero_pad(2)}" }
+
+// The low priority counts working hours, and the high one may.
+fn policy_with_hours(terms: Terms, timetable: Timetable) -> Policy {
+  var wed = List<SpanText>(), thu = List<SpanText>()
+  for slot, is_open in timetable.is_open {
+    if not is_open { continue }
+    start = (3 * slot - 15).floor_mod(24 * 60)
+    span = "{time_text(start)}-{time_text(start + 3)}"
+    if slot < 5 { wed.push(span) } else { thu.push(span) }
+  }
+
+  thu.push("01:10-24:00")  // So the model never has to look far for a deadline.
+  holidays: List<time.Date> = if timetable.eve_is_holiday { [time.date(moment(-1))] } else { [] }
+  calendar = Calendar.new(Hours { time_zone: "UTC", week: Week { wed, thu }, holidays })
+  var rules = Policy { ..policy_of(terms), hours: calendar }
+  rules.priorities["low"].working_hours = true
+  rules.priorities["high"].working_hours = timetable.high_too
+  rules
 }
 
 type Id = a | b | c | d
@@ -350,7 +419,7 @@ fn Model.event_for(self, step: Step) -> Event {
 fn expect_same_report(desk: Desk, model: Model, as_of: Moment) {
   found = reports.report(desk, as_of)
   expect found.as_of == model.now
-  expected = model.tickets.map((_, ticket) => ticket.report(model.rules))
+  expected = model.tickets.map((_, ticket) => ticket.report(model.rules, model.now))
   expect found.tickets
     == expected.sorted_by(ticket => ticket.next_deadline?.due else Int.max_value())
   expect found.teams.keys() == model.rules.teams.keys()
@@ -362,8 +431,8 @@ fn expect_same_report(desk: Desk, model: Model, as_of: Moment) {
   }
 }
 
-fn check_steps(terms: Terms, steps: [Step]) {
-  var desk = Desk.new(policy_of(terms)), model = Model { rules: policy_of(terms) }
+fn check_steps(rules: Policy, steps: [Step]) {
+  var desk = Desk.new(rules), model = Model { rules }
   for step in steps {
     next = model.event_for(step)
     var is_accepted = true
@@ -374,15 +443,38 @@ fn check_steps(terms: Terms, steps: [Step]) {
   }
 }
 
-test "reports match the model" (steps: List<Step>) { check_steps(usual_terms, steps) }
+test "reports match the model" (steps: List<Step>) { check_steps(policy_of(usual_terms), steps) }
 
 // Generated lists are mostly short, so this makes sure that tickets also get long lives.
 test "reports match the model over long histories" (steps: [Step; 40]) {
-  check_steps(usual_terms, steps)
+  check_steps(policy_of(usual_terms), steps)
 }
 
 test "reports match the model under any policy" (terms: Terms, steps: [Step; 40]) {
-  check_steps(terms, steps)
+  check_steps(policy_of(terms), steps)
+}
+
+test "reports match the model in working hours" (
+  terms: Terms,
+  timetable: Timetable,
+  steps: [Step; 40],
+) {
+  check_steps(policy_with_hours(terms, timetable), steps)
+}
+
+// Equal targets make for ties between the two ways of counting.
+test "reports match the model when priorities differ only in how they count" (
+  terms: Terms,
+  timetable: Timetable,
+  steps: [Step; 40],
+) {
+  check_steps(
+    policy_with_hours(
+      Terms { ..terms, high: terms.low },
+      Timetable { ..timetable, high_too: false },
+    ),
+    steps,
+  )
 }
 
 // The model only makes the events here, so this doesn't share its mistakes.
@@ -460,4 +552,15 @@ test "a shuffled history is replayed as the model does, up to any moment" (
   events = write_history(rules, lines, has_mistakes)
   for index in 0..events.size by 4 { check_replay(rules, events, events[index].at + 1us * nudge) }
   check_replay(rules, events, moment(first_minute + 2 * lines.size))
+}
+
+// The reports are far apart, so that one wait spans several openings and closings.
+test "a shuffled history is replayed as the model does in working hours" (
+  terms: Terms,
+  timetable: Timetable,
+  lines: [Line; 40],
+) {
+  rules = policy_with_hours(terms, timetable)
+  events = write_history(rules, lines, false)
+  for minute in first_minute..100 by 25 { check_replay(rules, events, moment(minute)) }
 }

@@ -1,4 +1,5 @@
 // What a desk's lead wants to know, as plain data.
+import ./calendars { Calendar }
 import ./clocks { Breach, BrokenPromise, Promise, PromiseClock }
 import ./desks { Desk }
 import ./harms
@@ -26,6 +27,7 @@ pub data TicketReport {
   age: Int,
   charged: Map<Text, Int>,
   paused: Int,
+  out_of_hours: Int,  // The paused minutes in which it was running, but no clock counted.
   promises: List<PromiseReport>,
   escalations: List<EscalationReport>,
 }
@@ -48,6 +50,7 @@ pub data PromiseReport {
   started_at: Minute,
   target: Int,
   used: Int,
+  working_hours: Bool,  // Its target and its use are in working minutes.
   state: ClockState,
   breach: Breach?,
 }
@@ -139,15 +142,18 @@ spec fn tells(ticket: TicketReport, standing: Standing) -> Bool {
   opaque
 
   soonest: Int? = match standing.status {
-    :running =>
-      rulebook.earlier(standing.first_reply, rulebook.earlier(standing.update, standing.fix))
-    :paused => standing.first_reply
+    :running => rulebook.earlier(
+      standing.due(:first_reply),
+      rulebook.earlier(standing.due(:update), standing.due(:fix)),
+    )
+    :paused => standing.due(:first_reply)
     :resolved | :merged => none
   }
 
   ticket.status == standing.status
     and ticket.team == standing.team
     and ticket.age == standing.age()
+    and ticket.out_of_hours == standing.out_of_hours
     and match ticket.next_deadline {
       some(next) => next.due == soonest
         and next.due == standing.due(next.promise)
@@ -189,20 +195,20 @@ fn report_ticket(take ticket: Ticket, policy: Policy, now: Minute) -> TicketRepo
 
   claim adds_up(result)
   claim every team: Text {
-    (result.charged.get(team) else 0) == was.charged_by(team, now)
+    (result.charged.get(team) else 0) == was.charged_by(team, now, policy.hours)
   }
 
-  claim result.id == was.id and tells(result, was.standing().waited(now))
+  claim result.id == was.id and tells(result, was.standing(policy.hours).waited(now, policy.hours))
   claim result.age == (if was.is_open() { now } else { was.ledger.until }) - was.ledger.opened_at
   claim every entry: BrokenPromise {
-    times_listed(result.promises, entry) == was.times_broken(entry, now)
+    times_listed(result.promises, entry) == was.times_broken(entry, now, policy.hours)
   }
 
   claim every at: Int {
     if lists_answer(result.promises, at) { was.was_answered(at) }
   }
 
-  ticket.advance(now, policy.ladder)
+  ticket.advance(now, policy.ladder, policy.hours)
   person = ticket.responsible(policy.teams[ticket.team])
   TicketReport {
     id: ticket.id,
@@ -211,36 +217,37 @@ fn report_ticket(take ticket: Ticket, policy: Policy, now: Minute) -> TicketRepo
     merged_into: ticket.merged_into,
     team: ticket.team,
     responsible: if ticket.is_open() { Responsible { person, rung: ticket.rung() } } else { none },
-    next_deadline: next_deadline(ticket),
+    next_deadline: next_deadline(ticket, policy.hours),
     age: ticket.ledger.age(),
     charged: ticket.ledger.charged,
     paused: ticket.ledger.paused,
-    promises: report_promises(ticket),
+    out_of_hours: ticket.ledger.out_of_hours,
+    promises: report_promises(ticket, policy.hours),
     escalations: report_escalations(ticket.escalations, policy),
   }
 }
 
-fn next_deadline(ticket: Ticket) -> Deadline? {
+fn next_deadline(ticket: Ticket, calendar: Calendar?) -> Deadline? {
   claim if result is some(next) {
-    ticket.status.runs(next.promise) and ticket.deadline(next.promise) == next.due
+    ticket.status.runs(next.promise) and ticket.due(next.promise, calendar) == next.due
   }
 
   claim every promise: Promise {
-    if ticket.status.runs(promise) and ticket.deadline(promise) is some(due) {
+    if ticket.status.runs(promise) and ticket.due(promise, calendar) is some(due) {
       result is some(next) and next.due <= due
     }
   }
 
   deadlines = Promise.all.filter_map(promise => {
     if not ticket.status.runs(promise) { return none }
-    Deadline { promise, due: try ticket.deadline(promise) }
+    Deadline { promise, due: try ticket.deadline(promise, calendar) }
   })
 
   deadlines.min_by(deadline => deadline.due)
 }
 
 // Lists the clocks that have stopped for good, and then the others.
-fn report_promises(ticket: Ticket) -> List<PromiseReport> {
+fn report_promises(ticket: Ticket, calendar: Calendar?) -> List<PromiseReport> {
   claim every entry: BrokenPromise { times_listed(result, entry) == ticket.times_recorded(entry) }
   claim every at: Int {
     if lists_answer(result, at) { ticket.was_answered(at) }
@@ -256,16 +263,21 @@ fn report_promises(ticket: Ticket) -> List<PromiseReport> {
 
   for promise in Promise.all {
     clock = ticket.clock(promise) else continue
-    promises.push(report_promise(promise, clock, state_of(ticket, promise, clock)))
+    promises.push(report_promise(promise, clock, state_of(ticket, promise, clock, calendar)))
   }
 
   promises
 }
 
-fn state_of(ticket: Ticket, promise: Promise, clock: PromiseClock) -> ClockState {
+fn state_of(
+  ticket: Ticket,
+  promise: Promise,
+  clock: PromiseClock,
+  calendar: Calendar?,
+) -> ClockState {
   match ticket.status {
     :paused if not ticket.status.runs(promise) => :paused
-    :running | :paused => :running(clock.deadline(ticket.now))
+    :running | :paused => :running(clock.deadline(ticket.now, calendar))
     :resolved => resolved_state(promise, ticket.stopped_at(clock))
     :merged => panic("a merged ticket has given up its clocks")
   }
@@ -282,6 +294,7 @@ fn report_promise(promise: Promise, clock: PromiseClock, state: ClockState) -> P
     started_at: clock.started_at,
     target: clock.target,
     used: clock.used,
+    working_hours: clock.working_hours,
     state,
     breach: clock.breach(),
   }

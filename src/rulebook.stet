@@ -1,11 +1,20 @@
 // What a history means, in the words of SPEC.md and NOTES.md. None of this is built: the desk is
 // proved to agree with it. So it shares only data types with the code, and has to stay that way.
+// What it takes from calendars.stet is that module's spec, which isn't built either.
 //
 // A history here is the list of events that a desk has accepted, oldest first.
+import ./calendars { Calendar, beyond, counted }
 import ./clocks { Promise }
 import ./history { Action, Event }
 import ./policy { Policy, Targets }
 import ./tickets { Change, Status }
+
+// When an outstanding promise is due if its ticket runs from now on, and which minutes it counts.
+pub spec data Owed { due: Int, working_hours: Bool }
+
+spec fn owed(minutes: Int, working_hours: Bool, now: Int, calendar: Calendar?) -> Owed {
+  Owed { due: beyond(calendar, working_hours, now, minutes), working_hours }
+}
 
 // Where a ticket stands at the minute `now`.
 pub spec data Standing {
@@ -14,70 +23,93 @@ pub spec data Standing {
   team: Text,
   opened_at: Int,
   aged_until: Int,  // This is `now`, or the minute at which it was resolved or merged.
+  out_of_hours: Int,
   update_target: Int,
-  // When each outstanding promise is due, if the ticket runs from now on.
-  first_reply: Int?,
-  update: Int?,
-  fix: Int?,
+  updates_in_working_hours: Bool,
+  first_reply: Owed?,
+  update: Owed?,
+  fix: Owed?,
 }
 
 pub spec fn Standing.due(self, promise: Promise) -> Int? {
   match promise {
-    :first_reply => @first_reply
-    :update => @update
-    :fix => @fix
+    :first_reply => @first_reply?.due
+    :update => @update?.due
+    :fix => @fix?.due
   }
 }
 
 pub spec fn Standing.age(self) -> Int { @aged_until - @opened_at }
 
-pub spec fn opened(targets: Targets, team: Text, now: Int) -> Standing {
+pub spec fn opened(targets: Targets, team: Text, now: Int, calendar: Calendar?) -> Standing {
   Standing {
     now,
     status: :running,
     team,
     opened_at: now,
     aged_until: now,
+    out_of_hours: 0,
     update_target: targets.update_minutes,
-    first_reply: now + targets.first_reply_minutes,
+    updates_in_working_hours: targets.working_hours,
+    first_reply: owed(targets.first_reply_minutes, targets.working_hours, now, calendar),
     update: none,
-    fix: now + targets.fix_minutes,
+    fix: owed(targets.fix_minutes, targets.working_hours, now, calendar),
   }
 }
 
+// Counts the minutes until `to` in which the ticket runs, and that one of its promises counts.
+pub spec fn Standing.charges(self, to: Int, calendar: Calendar?) -> Int {
+  never_rests = @first_reply?.working_hours == false
+    or @update?.working_hours == false
+    or @fix?.working_hours == false
+  if @status is :running { counted(calendar, not never_rests, @now, to) } else { 0 }
+}
+
 // A pause doesn't hold the first reply.
-pub spec fn Standing.waited(self, to: Int) -> Standing {
+pub spec fn Standing.waited(self, to: Int, calendar: Calendar?) -> Standing {
   opaque
 
   Standing {
     ..self,
     now: to,
     aged_until: if @status is :running | :paused { to } else { @aged_until },
-    first_reply: if @status is :paused { @first_reply } else { @put_off(@first_reply, to) },
-    update: @put_off(@update, to),
-    fix: @put_off(@fix, to),
+    out_of_hours: @out_of_hours
+      + if @status is :running { to - @now - @charges(to, calendar) } else { 0 },
+    first_reply: if @status is :paused {
+      @first_reply
+    } else {
+      @put_off(@first_reply, to, calendar)
+    },
+    update: @put_off(@update, to, calendar),
+    fix: @put_off(@fix, to, calendar),
   }
 }
 
-pub proof fn waits_add_up(start: Standing, first: Int, second: Int) {
-  about start.waited(first).waited(second)
+pub proof fn waits_add_up(start: Standing, first: Int, second: Int, calendar: Calendar?) {
+  about start.waited(first, calendar).waited(second, calendar)
 
   claim if start.now <= first <= second {
-    start.waited(first).waited(second) == start.waited(second)
+    start.waited(first, calendar).waited(second, calendar) == start.waited(second, calendar)
   }
 }
 
-// A deadline only moves while its ticket isn't running, and not once it has been missed.
-spec fn Standing.put_off(self, deadline: Int?, to: Int) -> Int? {
-  due = try deadline
-  if @status is :running or due < @now { due } else { due + to - @now }
+// A deadline only moves while its ticket isn't running, and not once it has been missed. The
+// promise keeps the minutes that it had left.
+spec fn Standing.put_off(self, promise: Owed?, to: Int, calendar: Calendar?) -> Owed? {
+  was = try promise
+  if @status is :running or was.due < @now { return was }
+  owed(counted(calendar, was.working_hours, @now, was.due), was.working_hours, to, calendar)
 }
 
-pub spec fn Standing.changed(self, change: Change) -> Standing {
+pub spec fn Standing.changed(self, change: Change, calendar: Calendar?) -> Standing {
   opaque
 
   match change {
-    :reply(:agent) => Standing { ..self, first_reply: none, update: @now + @update_target }
+    :reply(:agent) => Standing {
+      ..self,
+      first_reply: none,
+      update: owed(@update_target, @updates_in_working_hours, @now, calendar),
+    }
     :reply(:automation) | :assign(_) => self
     :transfer(team) => Standing { ..self, team }
     :pause => if @status is :running { Standing { ..self, status: :paused } } else { self }
@@ -110,9 +142,15 @@ pub spec fn Standing.absorbed(self, other: Standing) -> Standing {
     status: if @status is :running or other.status is :running { :running } else { :paused },
     aged_until: @now,
     update_target: min(@update_target, other.update_target),
-    first_reply: if is_open { earlier(@first_reply, other.first_reply) } else { other.first_reply },
-    update: if is_open { earlier(@update, other.update) } else { other.update },
-    fix: if is_open { earlier(@fix, other.fix) } else { other.fix },
+    updates_in_working_hours: (@updates_in_working_hours or other.update_target < @update_target)
+      and (other.updates_in_working_hours or @update_target < other.update_target),
+    first_reply: if is_open {
+      due_first(@first_reply, other.first_reply)
+    } else {
+      other.first_reply
+    },
+    update: if is_open { due_first(@update, other.update) } else { other.update },
+    fix: if is_open { due_first(@fix, other.fix) } else { other.fix },
   }
 }
 
@@ -122,6 +160,11 @@ pub spec fn Standing.merged_away(self) -> Standing {
 
   if @status is :resolved | :merged { return self }
   Standing { ..self, status: :merged, first_reply: none, update: none, fix: none }
+}
+
+// The survivor keeps its own promise in a tie.
+pub spec fn due_first(ours: Owed?, theirs: Owed?) -> Owed? {
+  if ours?.due == earlier(ours?.due, theirs?.due) { ours } else { theirs }
 }
 
 pub spec fn earlier(a: Int?, b: Int?) -> Int? {
@@ -194,19 +237,20 @@ pub spec fn standing(policy: Policy, history: [Event], id: Text, at: Int) -> Sta
   now = minute_of(last.at)
   was = standing(policy, before, id, now)
   named = standing(policy, before, last.ticket, now)
-  (try after_event(policy, before, last, id, was, named)).waited(at)
+  (try after_event(policy, before, last, id, was, named)).waited(at, policy.hours)
 }
 
-// Counts the minutes until `at` in which a ticket was running and a team held it.
+// Counts the minutes until `at` in which a ticket was running, a promise of its counted, and a team
+// held it.
 pub spec fn minutes_held(policy: Policy, history: [Event], id: Text, team: Text, at: Int) -> Int {
   last = history.last() else return 0
   now = minute_of(last.at)
   minutes_held(policy, history[..history.size - 1], id, team, now)
-    + if runs_with(standing(policy, history, id, now), team) { at - now } else { 0 }
+    + charged_to(team, standing(policy, history, id, now), at, policy.hours)
 }
 
-pub spec fn runs_with(ticket: Standing?, team: Text) -> Bool {
-  ticket is some(it) and it.status is :running and it.team == team
+spec fn charged_to(team: Text, ticket: Standing?, to: Int, calendar: Calendar?) -> Int {
+  if ticket is some(it) and it.team == team { it.charges(to, calendar) } else { 0 }
 }
 
 // Returns what an event does to the ticket `id`, given where that and the ticket which the event
@@ -221,13 +265,17 @@ pub spec fn after_event(
 ) -> Standing? {
   is_addressed = id == addressee(history, event)
   match event.action.value {
-    :open(opening) if is_addressed =>
-      opened(try policy.priorities.get(opening.priority), opening.team, minute_of(event.at))
+    :open(opening) if is_addressed => opened(
+      try policy.priorities.get(opening.priority),
+      opening.team,
+      minute_of(event.at),
+      policy.hours,
+    )
     :merge(_) if is_addressed => (try was).merged_away()
     :merge(merge) if id == survivor(history, merge.into) => (try was).absorbed(try named)
     :resolve if survivor(history, event.ticket) != event.ticket => was
     else => if is_addressed and change_of(event.action.value) is some(change) {
-      (try was).changed(change)
+      (try was).changed(change, policy.hours)
     } else {
       was
     }

@@ -1,9 +1,10 @@
 // One ticket: its clocks, who holds it, and what each change does to them.
+import ./calendars { Calendar, beyond }
 import ./clocks { BrokenPromise, Promise, PromiseClock }
 import ./ledger { Ledger }
 import ./minutes { Minute }
 import ./policy { Percent, Target, Targets, Team }
-import ./rulebook { Standing, earlier }
+import ./rulebook { Owed, Standing, earlier }
 
 pub type Author = agent | customer | automation
 
@@ -55,6 +56,7 @@ pub type Ticket {
   pub readonly now: Minute,  // How far the ticket has been replayed.
   pub readonly ledger: Ledger,
   pub readonly update_target: Target,
+  pub readonly updates_in_working_hours: Bool,
   pub readonly clocks: [PromiseClock?; 3],  // The outstanding promises, in Promise's order.
   pub readonly finished: List<Finished> = [],
   pub readonly escalations: List<Escalation> = [],
@@ -67,16 +69,23 @@ pub type Ticket {
   claim every method { @ledger.opened_at == old @ledger.opened_at }
 
 pub fn Ticket.new(id: Str, priority: Str, targets: Targets, team: Str, now: Minute) -> Ticket {
-  claim result.standing() == rulebook.opened(targets, team, now)
+  claim every calendar: Calendar? {
+    result.standing(calendar) == rulebook.opened(targets, team, now, calendar)
+  }
+
   claim result.ledger.charged.is_empty()
   claim every entry: BrokenPromise { result.times_recorded(entry) == 0 }
   claim result.now == now and result.ledger.opened_at == now and result.status == :running
-  claim result.deadline(:first_reply) == now + targets.first_reply_minutes
-  claim result.deadline(:update) is none
-  claim result.deadline(:fix) == now + targets.fix_minutes
+  claim result.clock(:update) is none
+  claim every calendar: Calendar? {
+    result.due(:first_reply, calendar)
+        == beyond(calendar, targets.working_hours, now, targets.first_reply_minutes)
+      and result.due(:fix, calendar)
+        == beyond(calendar, targets.working_hours, now, targets.fix_minutes)
+  }
 
-  first_reply = PromiseClock.new(id, now, targets.first_reply_minutes)
-  fix = PromiseClock.new(id, now, targets.fix_minutes)
+  first_reply = PromiseClock.new(id, now, targets.first_reply_minutes, targets.working_hours)
+  fix = PromiseClock.new(id, now, targets.fix_minutes, targets.working_hours)
   Ticket {
     id,
     priority,
@@ -84,6 +93,7 @@ pub fn Ticket.new(id: Str, priority: Str, targets: Targets, team: Str, now: Minu
     now,
     ledger: Ledger.new(now),
     update_target: targets.update_minutes,
+    updates_in_working_hours: targets.working_hours,
     clocks: [first_reply, none, fix],
   }
 }
@@ -93,7 +103,25 @@ pub fn Ticket.is_open(self) -> Bool { @status is :running | :paused }
 pub fn Ticket.clock(self, promise: Promise) -> PromiseClock? { @clocks[Int(promise)] }
 
 // Returns when an outstanding promise is due, if its clock runs from now on.
-pub fn Ticket.deadline(self, promise: Promise) -> Int? { (try @clock(promise)).deadline(@now) }
+pub fn Ticket.deadline(self, promise: Promise, calendar: Calendar?) -> Int? {
+  claim result == @due(promise, calendar)
+
+  (try @clock(promise)).deadline(@now, calendar)
+}
+
+pub spec fn Ticket.due(self, promise: Promise, calendar: Calendar?) -> Int? {
+  @owed(promise, calendar)?.due
+}
+
+spec fn Ticket.owed(self, promise: Promise, calendar: Calendar?) -> Owed? {
+  clock = try @clock(promise)
+  Owed { due: clock.due(@now, calendar), working_hours: clock.working_hours }
+}
+
+// Says whether none of the outstanding clocks counts a minute in which the desk is closed.
+fn Ticket.rests_out_of_hours(self) -> Bool {
+  Promise.all.all(promise => @clock(promise)?.working_hours != false)
+}
 
 // Returns when one of a resolved ticket's clocks stopped. A reply after the resolution starts an
 // update clock that never runs.
@@ -139,22 +167,22 @@ pub spec fn Ticket.times_recorded(self, entry: BrokenPromise) -> Int {
 }
 
 // Counts how often it will be at the minute `at`, if nothing happens to the ticket until then.
-pub spec fn Ticket.times_broken(self, entry: BrokenPromise, at: Int) -> Int {
+pub spec fn Ticket.times_broken(self, entry: BrokenPromise, at: Int, calendar: Calendar?) -> Int {
   opaque
 
   claim if at == @now { result == @times_recorded(entry) }
 
-  @times_recorded(entry) + if @breaks(entry, at) { 1 } else { 0 }
+  @times_recorded(entry) + if @breaks(entry, at, calendar) { 1 } else { 0 }
 }
 
 spec fn Ticket.outstanding(self, promise: Promise, entry: BrokenPromise) -> Int {
   if @clock(promise) is some(clock) and clock.shows(promise, entry) { 1 } else { 0 }
 }
 
-spec fn Ticket.breaks(self, entry: BrokenPromise, at: Int) -> Bool {
+spec fn Ticket.breaks(self, entry: BrokenPromise, at: Int, calendar: Calendar?) -> Bool {
   @status.runs(entry.promise)
     and @clock(entry.promise) is some(clock)
-    and clock.will_show(entry.promise, entry, @now, at, @team)
+    and clock.will_show(entry.promise, entry, @now, at, @team, calendar)
 }
 
 // Says whether the ticket's record has a promise that was answered in the minute `at`.
@@ -168,41 +196,46 @@ spec fn Ticket.has_clock_of(self, other: Ticket, promise: Promise) -> Bool {
   @clock(promise)?.without_rung() == other.clock(promise)?.without_rung()
 }
 
-pub spec fn Ticket.standing(self) -> Standing {
+pub spec fn Ticket.standing(self, calendar: Calendar?) -> Standing {
   Standing {
     now: @now,
     status: @status,
     team: @team,
     opened_at: @ledger.opened_at,
     aged_until: @ledger.until,
+    out_of_hours: @ledger.out_of_hours,
     update_target: @update_target,
-    first_reply: @deadline(:first_reply),
-    update: @deadline(:update),
-    fix: @deadline(:fix),
+    updates_in_working_hours: @updates_in_working_hours,
+    first_reply: @owed(:first_reply, calendar),
+    update: @owed(:update, calendar),
+    fix: @owed(:fix, calendar),
   }
 }
 
 // Returns what a team will have been charged at the minute `at`, if nothing happens until then.
-pub spec fn Ticket.charged_by(self, team: Text, at: Int) -> Int {
-  @ledger.charged_to(team) + if @status is :running and @team == team { at - @now } else { 0 }
+pub spec fn Ticket.charged_by(self, team: Text, at: Int, calendar: Calendar?) -> Int {
+  @ledger.charged_to(team)
+    + if @team == team { @standing(calendar).charges(at, calendar) } else { 0 }
 }
 
 // Lets the time until `to` pass, with nothing happening to the ticket.
-pub fn Ticket.advance(edit self, to: Minute, ladder: [Percent]) {
+pub fn Ticket.advance(edit self, to: Minute, ladder: [Percent], calendar: Calendar?) {
   require to >= @now
 
   spec before = old self
 
-  claim @standing() == before.standing().waited(to)
+  claim @standing(calendar) == before.standing(calendar).waited(to, calendar)
   claim @now == to and @status == before.status and identical(@finished, before.finished)
 
   claim @broken_count() >= before.broken_count()
-  claim every entry: BrokenPromise { @times_recorded(entry) == before.times_broken(entry, to) }
+  claim every entry: BrokenPromise {
+    @times_recorded(entry) == before.times_broken(entry, to, calendar)
+  }
 
   // A deadline stands still while its clock runs, and the clock does while it doesn't.
   claim every promise: Promise {
     if @status.runs(promise) {
-      @deadline(promise) == before.deadline(promise)
+      @due(promise, calendar) == before.due(promise, calendar)
     } else {
       @clock(promise) == before.clock(promise)
     }
@@ -218,11 +251,14 @@ pub fn Ticket.advance(edit self, to: Minute, ladder: [Percent]) {
     team == before.team or @ledger.charged_to(team) == before.ledger.charged_to(team)
   }
 
-  claim every team: Text { @ledger.charged_to(team) == before.charged_by(team, to) }
+  claim every team: Text {
+    @ledger.charged_to(team) == before.charged_by(team, to, calendar)
+  }
 
-  // The minutes go to the team that holds the ticket, unless it's paused.
+  // The minutes go to the team that holds the ticket, unless it's paused or they're out of hours.
   claim match @status {
-    :running => @ledger.charged_to(@team) == before.ledger.charged_to(@team) + to - before.now
+    :running => @ledger.charged_to(@team) + @ledger.out_of_hours
+      == before.ledger.charged_to(@team) + before.ledger.out_of_hours + to - before.now
     :paused => @ledger.paused == before.ledger.paused + to - before.now
     else => identical(@ledger, before.ledger)
   }
@@ -230,20 +266,23 @@ pub fn Ticket.advance(edit self, to: Minute, ladder: [Percent]) {
   for done, promise in Promise.all {
     // The record is followed one clock at a time, which keeps the search short.
     invariant every entry: BrokenPromise, each: Promise {
-      is_new = Int(each) < done and each == entry.promise and before.breaks(entry, to)
+      is_new = Int(each) < done and each == entry.promise and before.breaks(entry, to, calendar)
       @outstanding(each, entry) == before.outstanding(each, entry) + if is_new { 1 } else { 0 }
     }
 
     if not @status.runs(promise) { continue }
     edit clock = @clocks[Int(promise)] else continue
-    clock.run(@now, to, @team)
-    for climb in clock.climb(ladder, to) {
+    clock.run(@now, to, @team, calendar)
+    for climb in clock.climb(ladder, to, calendar) {
       @escalations.push(Escalation { at: climb.at, promise, rung: climb.rung, team: @team })
     }
   }
 
   match @status {
-    :running => @ledger.charge(@team, to)
+    :running => {
+      spent = calendars.count_minutes(calendar, @rests_out_of_hours(), @now, to)
+      @ledger.charge(@team, spent, to)
+    }
     :paused => @ledger.pause(to)
     :resolved | :merged => {}
   }
@@ -253,7 +292,9 @@ pub fn Ticket.advance(edit self, to: Minute, ladder: [Percent]) {
 
 // Makes a change at the ticket's current minute.
 pub fn Ticket.apply(edit self, change: Change) {
-  claim @standing() == (old self).standing().changed(change)
+  claim every calendar: Calendar? {
+    @standing(calendar) == (old self).standing(calendar).changed(change, calendar)
+  }
 
   // Nothing but an agent's reply stops, restarts or winds back a clock.
   claim if change is not :reply(:agent) {
@@ -275,7 +316,9 @@ pub fn Ticket.apply(edit self, change: Change) {
 
   // An agent's reply does keep both response promises, and leaves the fix as it was.
   claim if change is :reply(:agent) {
-    @deadline(:first_reply) is none and @deadline(:update) == @now + @update_target
+    @clock(:first_reply) is none and every calendar: Calendar? {
+      @due(:update, calendar) == beyond(calendar, @updates_in_working_hours, @now, @update_target)
+    }
   }
 
   claim @clock(:fix) == (old self).clock(:fix)
@@ -294,20 +337,20 @@ pub fn Ticket.apply(edit self, change: Change) {
 }
 
 // Merges `other` into this ticket. Each keeps its own ledger, so no minute is charged twice.
-pub fn Ticket.absorb(edit self, edit other: Ticket) {
+pub fn Ticket.absorb(edit self, edit other: Ticket, calendar: Calendar?) {
   require @now == other.now and @merged_into is none and other.merged_into is none
 
   spec ours = old self
   spec theirs = old other
 
-  claim @standing() == ours.standing().absorbed(theirs.standing())
-  claim other.standing() == theirs.standing().merged_away()
+  claim @standing(calendar) == ours.standing(calendar).absorbed(theirs.standing(calendar))
+  claim other.standing(calendar) == theirs.standing(calendar).merged_away()
   claim @now == ours.now and other.merged_into == @id and not other.is_open()
   claim if not theirs.is_open() {
     identical(self, ours)
   } else if ours.is_open() {
     @rung() == max(ours.rung(), theirs.rung()) and every promise: Promise {
-      @deadline(promise) == earlier(ours.deadline(promise), theirs.deadline(promise))
+      @due(promise, calendar) == earlier(ours.due(promise, calendar), theirs.due(promise, calendar))
     }
   } else {
     @status == theirs.status and every promise: Promise { @clock(promise) == theirs.clock(promise) }
@@ -340,19 +383,20 @@ pub fn Ticket.absorb(edit self, edit other: Ticket) {
 
   if not @is_open() { @end_resolved_clocks() }  // Nor has it any to keep.
   @set_status(if @status is :running { :running } else { other.status })
-  @update_target = min(@update_target, other.update_target)
-  @carry(:first_reply, edit other)
-  @carry(:update, edit other)
-  @carry(:fix, edit other)
+  @take_shorter_interval(other)
+  @carry(:first_reply, edit other, calendar)
+  @carry(:update, edit other, calendar)
+  @carry(:fix, edit other, calendar)
   other.status = :merged
 }
 
 // Keeps whichever ticket's clock is due first, and its own in a tie. The other clock stays on the
 // record of the ticket that it was on.
-fn Ticket.carry(edit self, promise: Promise, edit other: Ticket) {
+fn Ticket.carry(edit self, promise: Promise, edit other: Ticket, calendar: Calendar?) {
   proved require @now == other.now
 
-  claim @deadline(promise) == earlier((old self).deadline(promise), (old other).deadline(promise))
+  claim @owed(promise, calendar)
+    == rulebook.due_first((old self).owed(promise, calendar), (old other).owed(promise, calendar))
   claim @rung_of(promise) == max((old self).rung_of(promise), (old other).rung_of(promise))
   claim @has_clock_of(old self, promise) or @has_clock_of(old other, promise)
   claim every rest: Promise {
@@ -374,7 +418,7 @@ fn Ticket.carry(edit self, promise: Promise, edit other: Ticket) {
 
   theirs = other.clock(promise) else return
   rung = max(@rung_of(promise), theirs.rung)
-  if @deadline(promise) is some(due) and due <= theirs.deadline(@now) {
+  if @deadline(promise, calendar) is some(due) and due <= theirs.deadline(@now, calendar) {
     other.finish(promise, :superseded, @now)
   } else {
     @finish(promise, :superseded, @now)
@@ -382,6 +426,16 @@ fn Ticket.carry(edit self, promise: Promise, edit other: Ticket) {
   }
 
   if edit @clocks[Int(promise)] is some(kept) { kept.raise_to(rung) }
+}
+
+// Only the minutes are compared, however they're counted. In a tie, round the clock wins.
+fn Ticket.take_shorter_interval(edit self, other: Ticket) {
+  if other.update_target < @update_target {
+    @update_target = other.update_target
+    @updates_in_working_hours = other.updates_in_working_hours
+  } else if other.update_target == @update_target and not other.updates_in_working_hours {
+    @updates_in_working_hours = false
+  }
 }
 
 fn Ticket.set_status(edit self, status: Status) {
@@ -393,7 +447,8 @@ fn Ticket.set_status(edit self, status: Status) {
 fn Ticket.answer(edit self) {
   @finish(:first_reply, :answered, @now)
   @finish(:update, :answered, @now)
-  @clocks[Int(Promise.update)] = PromiseClock.new(@id, @now, @update_target)
+  @clocks[Int(Promise.update)] =
+    PromiseClock.new(@id, @now, @update_target, @updates_in_working_hours)
 }
 
 fn Ticket.end_resolved_clocks(edit self) {

@@ -6,11 +6,11 @@ const ladder: List<Percent> = [75, 100]
 fn opened() -> Ticket { Ticket.new("T-1", "high", high, "support", 0) }
 
 fn Ticket.at(edit self, minute: Minute, change: Change) {
-  @advance(minute, ladder)
+  @advance(minute, ladder, none)
   @apply(change)
 }
 
-fn Ticket.deadlines(self) -> List<Int?> { Promise.all.map(promise => @deadline(promise)) }
+fn Ticket.deadlines(self) -> List<Int?> { Promise.all.map(promise => @deadline(promise, none)) }
 
 test "an agent's reply stops the first-reply clock, and each one restarts the update clock" {
   var ticket = opened()
@@ -36,7 +36,7 @@ test "nobody else's reply is an answer" {
 test "a transfer keeps the deadlines, and starts charging the new team" {
   var ticket = opened()
   ticket.at(25, :transfer("billing"))
-  ticket.advance(40, ladder)
+  ticket.advance(40, ladder, none)
   expect ticket.deadlines() == [30, none, 240]
   expect ticket.clock(:first_reply)?.breach() == Breach { due: 30, team: "billing" }
   expect ticket.ledger.charged == Map.of_pairs([("support", 25), ("billing", 15)])
@@ -56,7 +56,7 @@ test "a pause puts off the fix but not the first reply, and is charged to no tea
   ticket.at(10, :pause)
   ticket.at(20, :reply(:automation))
   ticket.at(110, each(Change.resume, Change.reply(:customer)))
-  ticket.advance(115, ladder)
+  ticket.advance(115, ladder, none)
   expect ticket.deadlines() == [30, none, 340]
   expect ticket.ledger.charged["support"] == 15 and ticket.ledger.paused == 100
 }
@@ -73,7 +73,7 @@ test "a resolved ticket stops aging, and only a reopening revives it" {
   var ticket = opened()
   ticket.at(10, :resolve)
   ticket.at(20, each(Change.pause, Change.resume, Change.reply(:customer), Change.resolve))
-  ticket.advance(1000, ladder)
+  ticket.advance(1000, ladder, none)
   expect ticket.status == :resolved and ticket.ledger.age() == 10
 }
 
@@ -90,7 +90,7 @@ test "resolving a ticket doesn't excuse its first reply" {
   var ticket = opened()
   ticket.at(10, :resolve)
   ticket.at(20, :reopen)
-  expect ticket.deadline(:first_reply) == 40
+  expect ticket.deadline(:first_reply, none) == 40
 }
 
 const support = Team { owner: "Sam", escalates_to: ["Lee", "Max"] }
@@ -100,9 +100,9 @@ test "responsibility goes up the ladder, and comes back with a reply" {
   expect ticket.responsible(support) == "Sam"
   ticket.at(22, :assign("Ann"))
   expect ticket.responsible(support) == "Ann"
-  ticket.advance(23, ladder)
+  ticket.advance(23, ladder, none)
   expect ticket.responsible(support) == "Lee"
-  ticket.advance(30, ladder)
+  ticket.advance(30, ladder, none)
   expect ticket.responsible(support) == "Max"
   ticket.at(31, :reply(:agent))
   expect ticket.responsible(support) == "Ann"
@@ -112,7 +112,7 @@ test "a transferred ticket stays on its rung" {
   var ticket = opened()
   ticket.at(25, :transfer("billing"))
   expect ticket.rung() == 1
-  ticket.advance(35, ladder)
+  ticket.advance(35, ladder, none)
   expect ticket.escalations == [
     Escalation { at: 23, promise: :first_reply, rung: 1, team: "support" },
     Escalation { at: 30, promise: :first_reply, rung: 2, team: "billing" },
@@ -125,9 +125,9 @@ const low = Targets { first_reply_minutes: 120, update_minutes: 200, fix_minutes
 fn older() -> Ticket { Ticket.new("T-0", "low", low, "billing", -100) }
 
 fn Ticket.merge_at(edit self, minute: Minute, edit other: Ticket) {
-  @advance(minute, ladder)
-  other.advance(minute, ladder)
-  @absorb(edit other)
+  @advance(minute, ladder, none)
+  other.advance(minute, ladder, none)
+  @absorb(edit other, none)
 }
 
 test "a merge keeps the earlier deadlines and the more frequent updates, in either direction" {
@@ -186,5 +186,5 @@ test "a merge keeps the higher rung, even if its clock is due later" {
   var survivor = Ticket.new("T-2", "high", Targets { ..high, first_reply_minutes: 10 }, "a", 0)
   var duplicate = older()
   survivor.merge_at(0, edit duplicate)
-  expect survivor.deadline(:first_reply) == 10 and survivor.rung() == 1
+  expect survivor.deadline(:first_reply, none) == 10 and survivor.rung() == 1
 }

@@ -8,13 +8,14 @@ proof fn agrees_after(desk: Desk, event: Event, by_id: Tickets) {
   require rulebook.ends_by(desk.history, now) and none_past(by_id, now)
   require every id: Text {
     named = desk.standing(event.ticket, now)
-    standing_in(by_id, id, now)
+    standing_in(by_id, id, now, desk.policy.hours)
       == rulebook.after_event(desk.policy, desk.history, event, id, desk.standing(id, now), named)
   }
 
   claim every id: Text, at: Minute {
     if now <= at {
-      standing_in(by_id, id, at) == rulebook.standing(desk.policy, desk.history + [event], id, at)
+      standing_in(by_id, id, at, desk.policy.hours)
+        == rulebook.standing(desk.policy, desk.history + [event], id, at)
     }
   }
 }
@@ -24,13 +25,16 @@ proof fn charges_agree_after(desk: Desk, event: Event, by_id: Tickets) {
   spec now = rulebook.minute_of(event.at)
   spec events = desk.history + [event]
 
-  require rulebook.ends_by(desk.history, now) and same_charges(desk.tickets, by_id, now)
+  require rulebook.ends_by(desk.history, now)
+    and same_charges(desk.tickets, by_id, now, desk.policy.hours)
   require every id: Text {
-    standing_in(by_id, id, now) == rulebook.standing(desk.policy, events, id, now)
+    standing_in(by_id, id, now, desk.policy.hours)
+      == rulebook.standing(desk.policy, events, id, now)
   }
 
   claim every id: Text, team: Text, at: Minute {
-    charged_in(by_id, id, team, at) == rulebook.minutes_held(desk.policy, events, id, team, at)
+    charged_in(by_id, id, team, at, desk.policy.hours)
+      == rulebook.minutes_held(desk.policy, events, id, team, at)
   }
 }
 
@@ -58,14 +62,15 @@ proof fn two_keep_their_sum(
   b: Text,
   entry: BrokenPromise,
   at: Int,
+  calendar: Calendar?,
 ) {
   require a != b and before.has(a) and before.has(b) and after.has(a) and after.has(b)
   require identical(
     after.entry_list(),
     map_with_entry(map_with_entry(before.entry_list(), a, after[a]), b, after[b]),
   )
-  require after[a].times_broken(entry, at) + after[b].times_broken(entry, at)
-    == before[a].times_broken(entry, at) + before[b].times_broken(entry, at)
+  require after[a].times_broken(entry, at, calendar) + after[b].times_broken(entry, at, calendar)
+    == before[a].times_broken(entry, at, calendar) + before[b].times_broken(entry, at, calendar)
 
-  claim times_in(after, entry, at) == times_in(before, entry, at)
+  claim times_in(after, entry, at, calendar) == times_in(before, entry, at, calendar)
 }
