@@ -33,6 +33,7 @@ fn ticket_json(ticket: TicketReport) -> Text {
     .int("age_minutes", ticket.age)
     .put("charged_minutes", ticket.charged)
     .int("paused_minutes", ticket.paused)
+    .int("out_of_hours_minutes", ticket.out_of_hours)
     .raw_list("promises", ticket.promises.map(promise_json))
     .raw_list("escalations", ticket.escalations.map(escalation_json))
     .finish()
@@ -53,6 +54,7 @@ fn promise_json(promise: PromiseReport) -> Text {
     .text("started_at", timestamp(promise.started_at))
     .int("target_minutes", promise.target)
     .int("used_minutes", promise.used)
+    .put("working_hours", promise.working_hours)
     .text("state", state)
     .opt_text("due", optional_time(due))
     .opt_text("stopped_at", optional_time(stopped_at))

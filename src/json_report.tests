@@ -17,17 +17,18 @@ test "a report has every field" {
        "responsible": "Bea", "rung": 0,
        "next_deadline": "1970-01-01T01:43:00Z", "next_promise": "update",
        "age_minutes": 50, "charged_minutes": {"support": 25, "billing": 22}, "paused_minutes": 3,
+       "out_of_hours_minutes": 0,
        "promises": [
          {"promise": "first_reply", "made_on": "A", "started_at": "1970-01-01T00:00:00Z",
-          "target_minutes": 30, "used_minutes": 40, "state": "fulfilled",
+          "target_minutes": 30, "used_minutes": 40, "working_hours": false, "state": "fulfilled",
           "due": null, "stopped_at": "1970-01-01T00:40:00Z",
           "broken_at": "1970-01-01T00:30:00Z", "broken_with": "billing"},
          {"promise": "update", "made_on": "A", "started_at": "1970-01-01T00:40:00Z",
-          "target_minutes": 60, "used_minutes": 7, "state": "running",
+          "target_minutes": 60, "used_minutes": 7, "working_hours": false, "state": "running",
           "due": "1970-01-01T01:43:00Z", "stopped_at": null,
           "broken_at": null, "broken_with": null},
          {"promise": "fix", "made_on": "A", "started_at": "1970-01-01T00:00:00Z",
-          "target_minutes": 240, "used_minutes": 47, "state": "running",
+          "target_minutes": 240, "used_minutes": 47, "working_hours": false, "state": "running",
           "due": "1970-01-01T04:03:00Z", "stopped_at": null,
           "broken_at": null, "broken_with": null}],
        "escalations": [

@@ -31,7 +31,17 @@ pub fn next_change(local: Zone, minute: Minute) -> Minute? {
 }
 
 // Formats a minute as RFC 3339 does, such as 2027-01-04T09:30:00Z.
-pub fn timestamp(minute: Minute) -> Text {
+pub fn timestamp(minute: Minute) -> Text { date_and_time(minute, "Z") }
+
+// Formats a minute in a zone, such as 2027-01-11T09:10:00-05:00.
+pub fn local_timestamp(minute: Minute, local: Zone) -> Text {
+  offset = offset_at(local, minute)
+  sign = if offset < 0 { "-" } else { "+" }
+  ahead = offset.abs()
+  date_and_time(minute + offset, "{sign}{(ahead / 60).zero_pad(2)}:{(ahead % 60).zero_pad(2)}")
+}
+
+fn date_and_time(minute: Minute, offset: Str) -> Text {
   // A deadline can fall after the year 9999, where time.Date ends. The calendar repeats every 400
   // years, so the date is looked up in the cycle that starts in 1970.
   day = minute.floor_div(minutes_per_day)
@@ -39,5 +49,5 @@ pub fn timestamp(minute: Minute) -> Text {
   year = date.year + 400 * day.floor_div(days_per_400_years)
   of_day = minute.floor_mod(minutes_per_day)
   calendar = "{year.zero_pad(4)}-{date.month.zero_pad(2)}-{date.day.zero_pad(2)}"
-  "{calendar}T{(of_day / 60).zero_pad(2)}:{(of_day % 60).zero_pad(2)}:00Z"
+  "{calendar}T{(of_day / 60).zero_pad(2)}:{(of_day % 60).zero_pad(2)}:00{offset}"
 }

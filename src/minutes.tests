@@ -1,3 +1,5 @@
+import tzdata
+
 fn minute_of(text: Str) -> Minute { containing(time.parse(text) else panic("not a time")) }
 
 expect timestamp(minute_of("2027-01-04T10:30:59+01:00")) == "2027-01-04T09:30:00Z"
@@ -7,4 +9,18 @@ expect timestamp(minute_of("9999-12-31T23:59:00Z") + 1) == "10000-01-01T00:00:00
 test "a timestamp reads back as the same minute" (day: time.DayNumber, of_day: u16) {
   minute = day * minutes_per_day + Int(of_day) % minutes_per_day
   expect minute_of(timestamp(minute)) == minute
+}
+
+fn shown_in(name: Str, text: Str) -> Text {
+  local_timestamp(minute_of(text), tzdata.load(name) else panic("not a zone"))
+}
+
+test "a local timestamp has the offset that its zone had then" {
+  expect shown_in("America/New_York", "2027-11-07T05:59:00Z") == "2027-11-07T01:59:00-04:00"
+  expect shown_in("America/New_York", "2027-11-07T06:00:00Z") == "2027-11-07T01:00:00-05:00"
+  expect shown_in("America/St_Johns", "2027-01-01T00:00:00Z") == "2026-12-31T20:30:00-03:30"
+  expect shown_in("Asia/Kathmandu", "2027-01-01T00:00:00Z") == "2027-01-01T05:45:00+05:45"
+  expect shown_in("Europe/London", "2027-01-01T00:00:00Z") == "2027-01-01T00:00:00+00:00"
+  expect shown_in("Africa/Monrovia", "1970-01-01T12:00:00Z") == "1970-01-01T11:15:00-00:45"
+  expect shown_in("Asia/Tokyo", "9999-12-31T23:59:00Z") == "10000-01-01T08:59:00+09:00"
 }

@@ -3,6 +3,7 @@ import ./calendars { Calendar }
 import ./clocks { Breach, BrokenPromise, Promise, PromiseClock }
 import ./desks { Desk }
 import ./harms
+import ./hours { ZoneName }
 import ./minutes { Minute }
 import ./policy { Policy }
 import ./rulebook { Standing }
@@ -10,6 +11,7 @@ import ./tickets { Escalation, Status, Ticket }
 
 pub data Report {
   as_of: Minute,
+  time_zone: ZoneName?,          // The desk's, if the policy has hours.
   tickets: List<TicketReport>,   // By next deadline. Those with none follow, in order of opening.
   teams: Map<Text, TeamReport>,  // In the policy's order.
 }
@@ -130,7 +132,7 @@ pub fn report(desk: Desk, as_of: Moment) -> Report {
 
   teams = total_by_team(reports, desk.policy)
   reports.sort_by_int(ticket => ticket.next_deadline?.due else Int.max_value())
-  Report { as_of: now, tickets: reports, teams }
+  Report { as_of: now, time_zone: desk.policy.hours?.hours.time_zone, tickets: reports, teams }
 }
 
 spec fn adds_up(ticket: TicketReport) -> Bool {

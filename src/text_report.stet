@@ -1,19 +1,22 @@
 // Writes a report for people to read.
 import printf
+import tzdata
 import unicode
-import ./minutes { Minute, timestamp }
+import zone { Zone }
+import ./minutes { Minute }
 import ./reports { ClockState, Deadline, PromiseReport, Report, TicketReport }
 
 pub fn render(report: Report) -> Text {
+  local = report.time_zone.map(name => tzdata.load(name) else panic("a ZoneName is known"))
   tickets = report.tickets.size.with_noun("ticket", "tickets")
   broken = report.teams.values().sum(team => team.broken_promises)
   promises = broken.with_noun("broken promise", "broken promises")
-  var out = "As of {timestamp(report.as_of)}: {tickets}, {promises}\n"
+  var out = "As of {timestamp(report.as_of, local)}: {tickets}, {promises}\n"
   for ticket in report.tickets {
     out.add("\n")
 
     // Names come from outside, and mustn't be able to forge a line or drive the terminal.
-    for line in ticket_lines(ticket, report.as_of) {
+    for line in ticket_lines(ticket, report.as_of, local) {
       out.add("{printf.replace_control_chars(line)}\n")
     }
   }
@@ -27,21 +30,30 @@ pub fn render(report: Report) -> Text {
   out
 }
 
-fn ticket_lines(ticket: TicketReport, now: Minute) -> List<Text> {
+fn timestamp(minute: Minute, local: Zone?) -> Text {
+  minutes.local_timestamp(minute, local else return minutes.timestamp(minute))
+}
+
+fn ticket_lines(ticket: TicketReport, now: Minute, local: Zone?) -> List<Text> {
   var lines: List<Text> = ["{ticket.id} ({ticket.priority}): {standing(ticket)}"]
-  if ticket.next_deadline is some(next) { lines.push("  Next deadline: {deadline(next, now)}") }
+  if ticket.next_deadline is some(next) {
+    lines.push("  Next deadline: {deadline(next, now, local)}")
+  }
+
   if ticket.responsible is some(responsible) {
     rung = if responsible.rung > 0 { " (rung {responsible.rung})" } else { "" }
     lines.push("  Responsible: {responsible.person}{rung}")
   }
 
   var shares = ticket.charged.map((team, spent) => "{team} {spent}m")
-  shares.push("paused {ticket.paused}m")
+  closed = if ticket.out_of_hours > 0 { " ({ticket.out_of_hours}m out of hours)" } else { "" }
+  shares.push("paused {ticket.paused}m{closed}")
   lines.push("  Age: {ticket.age}m = {shares.join(" + ")}")
 
-  for promise in ticket.promises { lines.push("  {promise_line(promise, ticket.id)}") }
+  for promise in ticket.promises { lines.push("  {promise_line(promise, ticket.id, local)}") }
   for step in ticket.escalations {
-    lines.push("  Escalated to {step.person} at {timestamp(step.at)}, for the {step.promise.title}")
+    when = timestamp(step.at, local)
+    lines.push("  Escalated to {step.person} at {when}, for the {step.promise.title}")
   }
 
   lines
@@ -56,17 +68,18 @@ fn standing(ticket: TicketReport) -> Text {
   }
 }
 
-fn deadline(next: Deadline, now: Minute) -> Text {
+fn deadline(next: Deadline, now: Minute, local: Zone?) -> Text {
   distance = if next.due < now { "overdue" } else { "in {next.due - now}m" }
-  "{next.promise.title} by {timestamp(next.due)}, {distance}"
+  "{next.promise.title} by {timestamp(next.due, local)}, {distance}"
 }
 
-fn promise_line(promise: PromiseReport, ticket: Str) -> Text {
+fn promise_line(promise: PromiseReport, ticket: Str, local: Zone?) -> Text {
   origin = if promise.made_on == ticket { "" } else { " from {promise.made_on}" }
-  usage = "{promise.used}m of {promise.target}m"
+  counting = if promise.working_hours { " in working hours" } else { "" }
+  usage = "{promise.used}m of {promise.target}m{counting}"
   line = "{promise.promise.title}{origin}: {usage}, {describe(promise.state)}"
   breach = promise.breach else return "- {line}"
-  "! {line}; BROKEN at {timestamp(breach.due)} with {breach.team}"
+  "! {line}; BROKEN at {timestamp(breach.due, local)} with {breach.team}"
 }
 
 fn describe(state: ClockState) -> Text {

@@ -4,6 +4,7 @@ import server/scenarios { CommandResult, run_command, start_command, write_file 
 
 const demo_policy: [u8] = embed "../../demo/policy.json"
 const demo_history: [u8] = embed "../../demo/history.jsonl"
+const hours_policy: Str = embed "../../demo/working_hours.json"
 
 fn with_tool(scene: fn()) {
   scenarios.run(main, autostart: false, () => {
@@ -68,6 +69,28 @@ test "each mistake gets a message and an exit code, and no report" with scenario
   })
 }
 
+test "a mistake in the hours is a mistake in the policy" with scenarios {
+  (before_hours, _) = hours_policy.cut_text(",\n  \"hours\"")
+  (before_week, _) = hours_policy.cut_text(`"week"`)
+  mistaken = each(
+    hours_policy.replace("America/New_York", "Mars/Olympus"),
+    hours_policy.replace(`"mon"`, `"monday"`),
+    hours_policy.replace("2027-01-18", "2027-02-30"),
+    hours_policy.replace("09:00-17:00", "17:00-09:00"),
+    hours_policy.replace("09:00-17:00", "09:00-09:00"),
+    hours_policy.replace(`"09:00-17:00"`, `"09:00-13:00", "12:00-17:00"`),
+    before_week + `"week": {}}}`,
+    hours_policy.replace("1440", "1216801"),
+    before_hours + "}",
+  )
+  with_tool(() => {
+    write_file("mistaken", mistaken)
+    refused = run_command("mistaken history")
+    expect refused.exit_code == 1 and refused.stdout == ""
+    expect refused.stderr.starts_with("escalate: policy: ") and not refused.stderr.contains("JSON")
+  })
+}
+
 test "closing a merged duplicate leaves the report as it was, and reopening it is refused"
     with scenarios {
   merged = """
@@ -105,6 +128,20 @@ test "damaged input is reported on or refused, and never panics" (
   }
 
   expect escalation.render_text(report).starts_with("As of 9999-12-31T23:59:00Z")
+}
+
+test "a damaged policy with hours is reported on or refused, and never panics" (
+  position: u16,
+  new_byte: u8,
+) {
+  var input = copy hours_policy.bytes
+  input[Int(position) % input.size] = new_byte
+  report = build_report(input, demo_history, Moment.from_ms(time.max_millis)) catch e {
+    expect e is :invalid_input(_)
+    return
+  }
+
+  expect escalation.render_text(report).starts_with("As of 9999-12-31T18:59:00-05:00")
 }
 
 test "a reader that goes away ends the tool with 141" with scenarios {

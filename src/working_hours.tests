@@ -1,0 +1,209 @@
+// The desk lead's worked examples of working hours, in New York in 2027.
+import time
+import ./clocks { Breach }
+import ./desks
+import ./history { Event }
+import ./json_report
+import ./minutes { Minute }
+import ./policy { Policy }
+import ./reports { Report, TicketReport }
+import ./samples { event, merge, moment, open, reply, transfer }
+import ./text_report
+
+const demo_policy: Str = embed "../demo/working_hours.json"
+
+fn minute_at(stamp: Str) -> Minute {
+  minutes.containing(time.parse(stamp) else panic("not a time"))
+}
+
+fn jan(day: Int, clock: Str) -> Minute { minute_at("2027-01-{day.zero_pad(2)}T{clock}:00-05:00") }
+
+const friday = 8
+const saturday = 9
+const monday = 11
+const tuesday = 12
+
+fn report_under(rules: Policy, minute: Minute, events: [Event]) -> Report {
+  reports.report(desks.replay(rules, events, moment(minute)), moment(minute))
+}
+
+fn report_at(minute: Minute, events: [Event]) -> Report {
+  report_under(policy.parse(demo_policy), minute, events)
+}
+
+fn Report.ticket(self, id: Str) -> TicketReport {
+  @tickets.first_where(ticket => ticket.id == id) else panic("no such ticket")
+}
+
+fn opens_a(minute: Minute) -> Event { event(minute, "A", open("normal", "support")) }
+
+test "a weekend breaks no promise" {
+  events = [opens_a(jan(friday, "16:55")), event(jan(monday, "09:05"), "A", reply(:agent))]
+  found = report_at(jan(monday, "09:10"), events)
+  expect text_report.render(found) == """
+    As of 2027-01-11T09:10:00-05:00: 1 ticket, 0 broken promises
+
+    A (normal): running, with support
+      Next deadline: update by 2027-01-12T09:05:00-05:00, in 1435m
+      Responsible: Sam
+      Age: 3855m = support 15m + paused 3840m (3840m out of hours)
+      - first reply: 10m of 120m in working hours, fulfilled
+      - update: 5m of 480m in working hours, running
+      - fix: 15m of 1440m in working hours, running
+
+    Team     Minutes  Broken promises
+    support       15                0
+    billing        0                0
+
+    """
+  expect found.ticket("A").promises[2].state == :running(jan(13, "16:55"))
+  output = json_report.render(found)
+  expect output.contains(`"as_of":"2027-01-11T14:10:00Z"`)
+  expect output.contains(`"next_deadline":"2027-01-12T14:05:00Z"`)
+  expect output.contains(`"out_of_hours_minutes":3840`)
+  expect output.count(`"working_hours":true`) == 3
+}
+
+test "a ticket that's opened before a holiday waits for the next opening" {
+  ticket = report_at(jan(19, "09:30"), [opens_a(jan(16, "10:00"))]).ticket("A")
+  expect ticket.promises.map(it => it.state)
+    == [:running(jan(19, "11:00")), :running(jan(22, "09:00"))]
+  expect (ticket.age, ticket.paused, ticket.out_of_hours) == (4290, 4260, 4260)
+  expect ticket.charged == Map.of_pairs([("support", 30)])
+}
+
+fn used_up_at_closing() -> List<Event> {
+  [opens_a(jan(friday, "15:00")), event(jan(friday, "18:00"), "A", transfer("billing"))]
+}
+
+test "a target that's used up at closing is due at the next opening" {
+  as_of = each(jan(saturday, "12:00"), jan(monday, "09:00"))
+  ticket = report_at(as_of, used_up_at_closing()).ticket("A")
+  first = ticket.promises[0]
+  expect (first.used, first.state, first.breach) == (120, :running(jan(monday, "09:00")), none)
+  expect ticket.escalations.map(step => (step.at, step.person))
+    == [(jan(friday, "16:30"), "Lee"), (jan(friday, "17:00"), "Max")]
+  expect ticket.status == :running and ticket.responsible?.person == "Max"
+  expect ticket.charged == Map.of_pairs([("support", 120)])
+}
+
+test "a reply in the opening's own minute is on time" {
+  events = used_up_at_closing() + [event(jan(monday, "09:00"), "A", reply(:agent))]
+  expect report_at(jan(monday, "10:00"), events).ticket("A").promises[0].breach is none
+}
+
+test "the team that had the last working minute is blamed" {
+  output = text_report.render(report_at(jan(monday, "09:01"), used_up_at_closing()))
+  expect output.contains("""
+      Next deadline: first reply by 2027-01-11T09:00:00-05:00, overdue
+      Responsible: Max (rung 2)
+      Age: 3961m = support 120m + billing 1m + paused 3840m (3840m out of hours)
+      ! first reply: 121m of 120m in working hours, running; BROKEN at 2027-01-11T09:00:00-05:00 with support
+      - fix: 121m of 1440m in working hours, running
+      Escalated to Lee at 2027-01-08T16:30:00-05:00, for the first reply
+      Escalated to Max at 2027-01-08T17:00:00-05:00, for the first reply
+    """)
+}
+
+test "minutes spent paused or resolved aren't out of hours" {
+  events = [
+    opens_a(jan(friday, "11:30")),
+    event(jan(friday, "11:45"), "A", :pause),
+    event(jan(saturday, "10:00"), "A", reply(:agent)),
+    event(jan(saturday, "11:00"), "A", reply(:customer)),
+    event(jan(monday, "10:00"), "A", :resolve),
+    event(jan(monday, "20:00"), "A", :reopen),
+  ]
+  ticket = report_at(jan(tuesday, "10:00"), events).ticket("A")
+  expect ticket.promises.map(it => (it.used, it.state, it.breach)) == [
+    (
+      270,
+      :fulfilled(jan(saturday, "10:00")),
+      Breach { due: jan(friday, "14:30"), team: "support" },
+    ),
+    (120, :running(jan(tuesday, "16:00")), none),
+    (135, :running(jan(14, "15:45")), none),
+  ]
+  expect (ticket.age, ticket.paused, ticket.out_of_hours) == (5670, 5535, 3540)
+  expect ticket.charged == Map.of_pairs([("support", 135)])
+}
+
+test "a merge keeps the clock that's due first, not the one with fewer minutes left" {
+  events = [
+    opens_a(jan(friday, "15:10")),
+    event(jan(friday, "18:00"), "B", open("urgent", "billing")),
+    event(jan(friday, "18:10"), "B", merge("A")),
+    event(jan(friday, "18:20"), "A", reply(:agent)),
+  ]
+  ticket = report_at(jan(friday, "20:00"), events).ticket("A")
+  expect ticket.promises.map(it => (it.made_on, it.used, it.target, it.working_hours, it.state))
+    == [
+      ("A", 110, 120, true, :superseded(jan(friday, "18:10"))),
+      ("A", 110, 1440, true, :superseded(jan(friday, "18:10"))),
+      ("B", 20, 30, false, :fulfilled(jan(friday, "18:20"))),
+      ("A", 100, 60, false, :running(jan(friday, "19:20"))),
+      ("B", 120, 240, false, :running(jan(friday, "22:00"))),
+    ]
+  expect ticket.promises.filter_map(it => it.breach)
+    == [Breach { due: jan(friday, "19:20"), team: "support" }]
+  expect (ticket.age, ticket.paused, ticket.out_of_hours) == (290, 70, 70)
+  expect ticket.charged == Map.of_pairs([("support", 220)])
+}
+
+test "a clock that a merge carries counts as it did before" {
+  events = [
+    opens_a(jan(friday, "14:50")),
+    event(jan(friday, "16:30"), "B", open("urgent", "billing")),
+    event(jan(friday, "16:35"), "A", merge("B")),
+  ]
+  found = report_at(jan(friday, "18:00"), events)
+  expect text_report.render(found).contains("""
+      Age: 90m = billing 90m + paused 0m
+      - first reply: 5m of 30m, superseded in a merge
+      ! first reply from A: 130m of 120m in working hours, running; BROKEN at 2027-01-08T16:50:00-05:00 with billing
+      - fix: 90m of 240m, running
+    """)
+  expect found.ticket("B").promises.last()?.state == :running(jan(friday, "20:30"))
+}
+
+test "a survivor takes the update interval with fewer minutes, and round the clock in a tie" {
+  (urgent_minutes, target, working_hours) =
+    each((479, 479, false), (480, 480, false), (481, 480, true))
+  (from, into) = each(("A", "B"), ("B", "A"))
+  rules = policy.parse(demo_policy.replace(": 60,", ": {urgent_minutes},"))
+  now = jan(friday, "18:00")
+  events = [
+    opens_a(now),
+    event(now, "B", open("urgent", "billing")),
+    event(now, from, merge(into)),
+    event(now, into, reply(:agent)),
+  ]
+  promises = report_under(rules, now, events).ticket(into).promises
+  expect promises.filter(it => it.promise is :update).map(it => (it.target, it.working_hours))
+    == [(target, working_hours)]
+}
+
+test "a deadline after daylight saving starts is in the new local time" {
+  events = [opens_a(minute_at("2027-03-12T16:00:00-05:00"))]
+  output = text_report.render(report_at(minute_at("2027-03-14T12:00:00-04:00"), events))
+  expect output.contains("Next deadline: first reply by 2027-03-15T10:00:00-04:00, in 1320m\n")
+  expect output.contains("Age: 2580m = support 60m + paused 2520m (2520m out of hours)\n")
+}
+
+test "a skipped hour doesn't count, and a repeated one counts twice" {
+  (before_week, _) = demo_policy.cut_text(`"week"`)
+  rules = policy.parse(before_week + `"week": {"sun": ["01:00-03:00"]}}}`)
+  spring = [opens_a(minute_at("2027-03-14T00:00:00-05:00"))]
+  skipped = report_under(rules, minute_at("2027-03-14T12:00:00-04:00"), spring).ticket("A")
+  expect skipped.promises[0].used == 60
+  autumn = [opens_a(minute_at("2027-11-07T00:00:00-04:00"))]
+  repeated = report_under(rules, minute_at("2027-11-07T12:00:00-05:00"), autumn).ticket("A")
+  expect repeated.promises[0].used == 180
+  expect repeated.promises[0].breach?.due == minute_at("2027-11-07T02:00:00-05:00")
+}
+
+test "the longest target is due in ten years, and a day later for the holiday" {
+  rules = policy.parse(demo_policy.replace("1440", "1216800"))
+  found = report_under(rules, jan(monday, "09:00"), [opens_a(jan(monday, "09:00"))])
+  expect found.ticket("A").promises[1].state == :running(minute_at("2036-12-30T09:00:00-05:00"))
+}
