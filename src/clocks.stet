@@ -113,7 +113,10 @@ pub fn PromiseClock.run(edit self, from: Minute, to: Minute, team: Str, calendar
   left = @target - @used
   spent = calendars.count_minutes(calendar, @working_hours, from, to)
   if 0 < left <= spent { @ran_out_with = team }
-  if 0 <= left < spent { @missed_at = @deadline(from, calendar) }
+  if 0 <= left < spent {
+    @missed_at = calendars.find_beyond(calendar, @working_hours, from, left)
+  }
+
   @used += spent
 }
 

@@ -313,6 +313,7 @@ fn change_ticket(edit by_id: Tickets, policy: Policy, id: Text, change: Change, 
   edit ticket = by_id[id]
   ticket.advance(now, policy.ladder, policy.hours)
   ticket.apply(change)
+  proof tickets.stands_at_its_minute(ticket, policy.hours)
 }
 
 fn merge_tickets(edit by_id: Tickets, policy: Policy, id: Text, into: Text, now: Minute)
@@ -345,6 +346,8 @@ fn merge_tickets(edit by_id: Tickets, policy: Policy, id: Text, into: Text, now:
     survivor.advance(now, policy.ladder, policy.hours)
     duplicate.advance(now, policy.ladder, policy.hours)
     survivor.absorb(edit duplicate, policy.hours)
+    proof tickets.stands_at_its_minute(survivor, policy.hours)
+    proof tickets.stands_at_its_minute(duplicate, policy.hours)
   })
 
   prove every entry: BrokenPromise {

@@ -54,7 +54,7 @@ fn promise_json(promise: PromiseReport) -> Text {
     .text("started_at", timestamp(promise.started_at))
     .int("target_minutes", promise.target)
     .int("used_minutes", promise.used)
-    .put("working_hours", promise.working_hours)
+    .bool("working_hours", promise.working_hours)
     .text("state", state)
     .opt_text("due", optional_time(due))
     .opt_text("stopped_at", optional_time(stopped_at))

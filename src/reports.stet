@@ -88,6 +88,9 @@ pub fn report(desk: Desk, as_of: Moment) -> Report {
       == desk.times_broken(entry, result.as_of)
   }
 
+  // A running promise is broken exactly when the deadline that's reported for it has passed.
+  claim every ticket in result.tickets { breaks_when_due(ticket.promises, result.as_of) }
+
   // It never calls a first reply or an update fulfilled, unless an agent replied in that minute.
   claim every ticket in result.tickets {
     every at: Int {
@@ -128,6 +131,7 @@ pub fn report(desk: Desk, as_of: Moment) -> Report {
     }
   }
 
+  prove every ticket in reports { breaks_when_due(ticket.promises, now) }
   prove every id, _ in desk.tickets { reports.any(ticket => ticket.id == id) }
 
   teams = total_by_team(reports, desk.policy)
@@ -183,6 +187,16 @@ spec fn lists_answer(promises: [PromiseReport], at: Int) -> Bool {
   )
 }
 
+spec fn breaks_when_due(promises: [PromiseReport], now: Int) -> Bool {
+  opaque
+
+  every listed in promises {
+    if listed.state is :running(due) {
+      listed.breach?.due == if due < now { some(due) } else { none }
+    }
+  }
+}
+
 spec fn is_total(name: Text, team: TeamReport, tickets: [TicketReport]) -> Bool {
   team.charged == tickets.sum(ticket => ticket.charged.get(name) else 0)
     and team.broken_promises == tickets.sum(ticket => blamed_on(name, ticket.promises))
@@ -195,7 +209,7 @@ spec fn blamed_on(team: Text, promises: [PromiseReport]) -> Int {
 fn report_ticket(take ticket: Ticket, policy: Policy, now: Minute) -> TicketReport {
   spec was = old ticket
 
-  claim adds_up(result)
+  claim adds_up(result) and breaks_when_due(result.promises, now)
   claim every team: Text {
     (result.charged.get(team) else 0) == was.charged_by(team, now, policy.hours)
   }
@@ -251,6 +265,7 @@ fn next_deadline(ticket: Ticket, calendar: Calendar?) -> Deadline? {
 // Lists the clocks that have stopped for good, and then the others.
 fn report_promises(ticket: Ticket, calendar: Calendar?) -> List<PromiseReport> {
   claim every entry: BrokenPromise { times_listed(result, entry) == ticket.times_recorded(entry) }
+  claim breaks_when_due(result, ticket.now)
   claim every at: Int {
     if lists_answer(result, at) { ticket.was_answered(at) }
   }

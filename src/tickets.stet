@@ -1,5 +1,5 @@
 // One ticket: its clocks, who holds it, and what each change does to them.
-import ./calendars { Calendar, beyond }
+import ./calendars { Calendar, beyond, counted }
 import ./clocks { BrokenPromise, Promise, PromiseClock }
 import ./ledger { Ledger }
 import ./minutes { Minute }
@@ -212,6 +212,11 @@ pub spec fn Ticket.standing(self, calendar: Calendar?) -> Standing {
   }
 }
 
+// No time passes between a ticket's own minute and itself.
+pub proof fn stands_at_its_minute(ticket: Ticket, calendar: Calendar?) {
+  claim ticket.standing(calendar).waited(ticket.now, calendar) == ticket.standing(calendar)
+}
+
 // Returns what a team will have been charged at the minute `at`, if nothing happens until then.
 pub spec fn Ticket.charged_by(self, team: Text, at: Int, calendar: Calendar?) -> Int {
   @ledger.charged_to(team)
@@ -241,6 +246,17 @@ pub fn Ticket.advance(edit self, to: Minute, ladder: [Percent], calendar: Calend
     }
   }
 
+  // A working-hours promise never uses a minute in which the desk is closed, whatever the ticket's
+  // other clocks count.
+  claim every promise: Promise {
+    if before.clock(promise) is some(was) and was.working_hours {
+      @clock(promise) is some(clock)
+        and clock.working_hours
+        and clock.used - was.used
+          == if @status.runs(promise) { counted(calendar, true, before.now, to) } else { 0 }
+    }
+  }
+
   // Only the team that holds the ticket can come to be blamed or charged.
   claim every promise: Promise {
     @clock(promise)?.ran_out_with == before.clock(promise)?.ran_out_with
@@ -263,6 +279,7 @@ pub fn Ticket.advance(edit self, to: Minute, ladder: [Percent], calendar: Calend
     else => identical(@ledger, before.ledger)
   }
 
+  rests = @rests_out_of_hours()
   for done, promise in Promise.all {
     // The record is followed one clock at a time, which keeps the search short.
     invariant every entry: BrokenPromise, each: Promise {
@@ -279,10 +296,7 @@ pub fn Ticket.advance(edit self, to: Minute, ladder: [Percent], calendar: Calend
   }
 
   match @status {
-    :running => {
-      spent = calendars.count_minutes(calendar, @rests_out_of_hours(), @now, to)
-      @ledger.charge(@team, spent, to)
-    }
+    :running => @ledger.charge(@team, calendars.count_minutes(calendar, rests, @now, to), to)
     :paused => @ledger.pause(to)
     :resolved | :merged => {}
   }
@@ -399,6 +413,8 @@ fn Ticket.carry(edit self, promise: Promise, edit other: Ticket, calendar: Calen
     == rulebook.due_first((old self).owed(promise, calendar), (old other).owed(promise, calendar))
   claim @rung_of(promise) == max((old self).rung_of(promise), (old other).rung_of(promise))
   claim @has_clock_of(old self, promise) or @has_clock_of(old other, promise)
+  claim other.clock(promise) is none
+  claim if (old self).clock(promise) is none { @clock(promise) == (old other).clock(promise) }
   claim every rest: Promise {
     rest == promise
       or (@clock(rest) == (old self).clock(rest) and other.clock(rest) == (old other).clock(rest))
@@ -452,6 +468,11 @@ fn Ticket.answer(edit self) {
 }
 
 fn Ticket.end_resolved_clocks(edit self) {
+  claim @clock(:first_reply) is none and @clock(:update) is none and @clock(:fix) is none
+  claim @broken_count() == (old self).broken_count()
+  claim every entry: BrokenPromise { @times_recorded(entry) == (old self).times_recorded(entry) }
+  claim every at: Int { @was_answered(at) == (old self).was_answered(at) }
+
   for promise in Promise.all {
     if @clock(promise) is some(clock) { @finish(promise, :resolved, @stopped_at(clock)) }
   }
