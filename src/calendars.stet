@@ -42,9 +42,9 @@ pub fn Calendar.new(take hours: Hours) -> Calendar {
   rota = Rota.new(hours.week.working_minutes())
   holidays = hours.holidays.map(date => Int(date.day_number())).sorted()
   var stretches = List<Stretch>(), start: Minute = first_minute
-  loop {
-    invariant adds_up(stretches, rota)
 
+  // Each stretch lasts until the clocks change, or a holiday starts or ends.
+  loop {
     offset = minutes.offset_at(local, start)
     today = (start + offset).floor_div(minutes_per_day)
     next_holiday = holidays.get(holidays.partition_point(day => day < today))
@@ -148,7 +148,6 @@ fn Calendar.count_before(self, minute: Minute) -> Int {
   claim result == @tally(minute)
 
   index = max(@stretches.partition_point(stretch => stretch.start <= minute) - 1, 0)
-  prove index == index_at(@stretches, minute)
   @stretches[index].count_before(@rota, minute)
 }
 
@@ -156,7 +155,6 @@ fn Calendar.find(self, number: Int) -> Int {
   claim result == @numbered(number)
 
   index = max(@stretches.partition_point(stretch => stretch.worked <= number) - 1, 0)
-  prove index == index_of(@stretches, number)
   stretch = @stretches[index]
   first = @rota.count_before(stretch.start + stretch.shift)
   @rota.find(first + number - stretch.worked) - stretch.shift

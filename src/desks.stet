@@ -250,6 +250,7 @@ pub fn Desk.apply(edit self, event: Event) fails Refusal {
     standing_in(@tickets, other, now, @policy.hours)
       == rulebook.after_event(@policy, @history, event, other, was, before.standing(id, now))
   } by {
+    // Each kind of event has its own rule.
     cases event.action.value
   }
 

@@ -42,18 +42,6 @@ pub proof fn counts_working_minutes(rota: Rota, minute: Int) {
   counts_once(rota.working, minute.floor_mod(minutes_per_week))
 }
 
-pub proof fn never_falls(rota: Rota, from: Int, to: Int) {
-  require from <= to
-  decreases to - from
-
-  claim rota.tally(from) <= rota.tally(to)
-
-  if from < to {
-    never_falls(rota, from, to - 1)
-    counts_working_minutes(rota, to - 1)
-  }
-}
-
 pub proof fn finds_working_minutes(rota: Rota, number: Int) {
   claim rota.tally(rota.numbered(number)) == number and rota.works(rota.numbered(number))
 

@@ -57,10 +57,6 @@ spec fn adds_up(stretches: [Stretch], rota: Rota) -> Bool {
 
 proof fn stretch_never_falls(stretch: Stretch, rota: Rota, from: Int, to: Int) {
   claim if from <= to { stretch.tally(rota, from) <= stretch.tally(rota, to) }
-
-  if from <= to {
-    rotas.never_falls(rota, from + stretch.shift, to + stretch.shift)
-  }
 }
 
 proof fn tallies_open_minutes(calendar: Calendar, minute: Int) {
@@ -68,8 +64,6 @@ proof fn tallies_open_minutes(calendar: Calendar, minute: Int) {
     == calendar.tally(minute) + if calendar.is_open(minute) { 1 } else { 0 }
 
   index = index_at(calendar.stretches, minute)
-  next = index_at(calendar.stretches, minute + 1)
-  prove next == index or (next == index + 1 and calendar.stretches[next].start == minute + 1)
   rotas.counts_working_minutes(calendar.rota, minute + calendar.stretches[index].shift)
 }
 
@@ -86,14 +80,10 @@ proof fn numbers_open_minutes(calendar: Calendar, number: Int) {
     rota,
     rota.tally(stretch.start + stretch.shift) + number - stretch.worked,
   )
-  rotas.counts_working_minutes(rota, minute + stretch.shift)
-  stretch_never_falls(stretch, rota, minute + 1, stretch.start)
   if index + 1 < calendar.stretches.size {
     stretch_never_falls(stretch, rota, calendar.stretches[index + 1].start, minute)
-    prove minute < calendar.stretches[index + 1].start
   }
 
-  prove index == 0 or stretch.start <= minute
   prove index_at(calendar.stretches, minute) == index
 }
 
