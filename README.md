@@ -34,11 +34,47 @@ Without `--at`, the report is as of now. `--json` prints it as JSON, and `-` rea
 
 ## The policy
 See [demo/policy.json](demo/policy.json).
-- `priorities` gives each priority's three targets, in minutes.
+- `priorities` gives each priority's three targets, in minutes. Its clocks run round the clock, unless it has `"working_hours": true`.
 - `ladder` lists the rungs, as rising percentages of a target. With `[75, 100]`, a clock escalates when three quarters of its time is used, and again at its deadline. A rung may be above 100.
 - `teams` gives each team's `owner`, and in `escalates_to` one person for each rung.
 
 The responsible person is the holding team's person for the highest rung that an outstanding clock has reached. Below the first rung it's the assignee, or else the team's owner.
+
+## Working hours
+A priority with `"working_hours": true` counts only the minutes in which the desk is open. The policy gives those, as [demo/working_hours.json](demo/working_hours.json) does:
+```json
+"hours": {
+  "time_zone": "America/New_York",
+  "week": {"mon": ["09:00-17:00"], "fri": ["09:00-12:00", "13:00-17:00"]},
+  "holidays": ["2027-01-18"]
+}
+```
+- `time_zone` is an IANA name. The zones' rules are built into the program, so build it again with a newer Stet when yours changes its rules.
+- `week` has the days `mon` to `sun`, and one that's left out is closed. A span includes its start but not its end, which may be `24:00`. A day's spans are in order, and may touch but not overlap.
+- `holidays` are local dates, and are optional.
+
+Spans follow the local clock, so an hour that daylight saving repeats counts twice, and one that it skips doesn't count. The week needs a working minute, and a working-hours target can be at most 520 times the week's working minutes.
+
+Here a ticket is opened on Friday at 16:55, and answered on Monday at 09:05:
+
+    tmp/escalate demo/working_hours.json demo/weekend.jsonl --at 2027-01-11T09:10:00-05:00
+
+```text
+As of 2027-01-11T09:10:00-05:00: 1 ticket, 0 broken promises
+
+A (normal): running, with support
+  Next deadline: update by 2027-01-12T09:05:00-05:00, in 1435m
+  Responsible: Sam
+  Age: 3855m = support 15m + paused 3840m (3840m out of hours)
+  - first reply: 10m of 120m in working hours, fulfilled
+  - update: 5m of 480m in working hours, running
+  - fix: 15m of 1440m in working hours, running
+
+Team     Minutes  Broken promises
+support       15                0
+billing        0                0
+```
+A running ticket's minute that none of its clocks counts is paused, and out of hours. With `hours`, the text gives times in the desk's zone. JSON stays in UTC, and has each ticket's `out_of_hours_minutes` and each promise's `working_hours`.
 
 ## The history
 See [demo/history.jsonl](demo/history.jsonl). Each line is an object with `at` (an RFC 3339 time), `ticket` and `event`. Lines may be in any order.
@@ -68,30 +104,33 @@ pub fn overdue_tickets(policy_json: Str, history_lines: Str, now: Moment) -> Lis
   overdue.map(ticket => ticket.id)
 }
 ```
-To follow a live desk, make one with `escalation.Desk.new(policy)` and pass each event to its `apply`, in order of time. A report's times are minutes since 1970, which `escalation.timestamp` formats.
+To follow a live desk, make one with `escalation.Desk.new(policy)` and pass each event to its `apply`, in order of time. A report's times are minutes since 1970, which `escalation.timestamp` formats in UTC. Its tickets have `out_of_hours`, and their promises `working_hours`.
 
 ## What's proved, and what's tested
-[src/rulebook.stet](src/rulebook.stet) says what a history means, apart from the code, and the desk is proved to agree with it. [src/harms.stet](src/harms.stet) says what must never happen, from the events alone, in case the rulebook is wrong too. Neither is built into the program.
+[src/rulebook.stet](src/rulebook.stet) says what a history means, apart from the code, and the desk is proved to agree with it. [src/harms.stet](src/harms.stet) says what must never happen, from the events alone, in case the rulebook is wrong too. Neither is built into the program. Both take the open minutes from the policy's calendar. That the calendar matches the `hours` as written is only tested.
 
 **Proved for every policy and history,** of `Desk.apply`, `desks.replay` and `reports.report`. The library's `replay` and `report` just call the last two.
 - A replay applies each event up to its time once, in order of time. At one moment openings go first, and the rest as written.
 - An event is accepted exactly when it makes sense, and one that's refused changes no ticket. Nor does closing a merged duplicate, which is accepted.
-- A report lists each ticket once, with the status, team, age, next deadline and minutes by team that the rulebook gives it. That includes following replies through merges, and what pauses, resolutions and reopenings do to a deadline.
+- A report lists each ticket once, with the status, team, age, next deadline, minutes by team and minutes out of hours that the rulebook gives it. That includes following replies through merges, and what pauses, resolutions and reopenings do to a deadline.
 - A report never calls a first reply or an update fulfilled unless an agent replied in that minute, to that ticket or one that it's been merged with.
 - Striking every automatic reply and transfer from a history would change no deadline, status or age.
-- A merge leaves its survivor with the earlier outstanding deadline of each promise, whichever way it goes. No event but a reopening brings back a resolved ticket's deadline.
+- A merge leaves its survivor with the earlier outstanding deadline of each promise, whichever way it goes and however each is counted. No event but a reopening brings back a resolved ticket's deadline.
 - No chain of merges loses or puts off the fix that an opening promised, if none of the tickets that were merged together was ever paused or resolved. No pause or merge loses or puts off the first reply, if none of them was resolved or had an agent's reply. Closing a merged duplicate doesn't count as resolving it.
 - A ticket's charged and paused minutes add up to its age. That runs from its `open` event until the report's time, or until the event that resolved or merged it.
+- A promise that's listed as running is broken exactly when its listed deadline has passed, and at that deadline.
 - No event loses, repeats or invents a broken promise, or changes its time or its team. The time between events only adds those that fall due in it. A report lists just the ones on the record, and each team's totals are those of the tickets listed.
 
 **Proved for each step of a clock or a ticket,** but not compared with the whole history:
-- A clock is in breach exactly when it has used more than its target. The blame goes to the team that held the ticket in the target's last minute, and never moves.
+- A clock is in breach exactly when it has used more than its target. The blame goes to the team that held the ticket in the last minute that counted toward the target, and never moves.
+- A running working-hours clock uses exactly the minutes in which the calendar is open, and its deadline is the first of those beyond its target.
 - A transfer, pause, resolution or reopening leaves every clock as it was.
 - Merging two open tickets keeps the higher rung. Apart from that, each clock that goes on is one of the two tickets' own, unchanged. A resolved survivor goes on with exactly the open ticket's status, clocks and rungs.
 
 **Only tested:**
-- When tickets escalate, the responsible person, the order of a report's tickets, each one's priority and `merged_into`, each listed promise's minutes, and its state beyond the rule above. That includes how a resolved ticket's promises are listed once a merge has ended them. Whole reports are compared with a minute-by-minute model, on generated policies and histories. Those are applied live, and also shuffled and replayed up to various moments.
+- When tickets escalate, the responsible person, the order of a report's tickets, each one's priority and `merged_into`, each listed promise's minutes and way of counting, and its state beyond the rules above. That includes how a resolved ticket's promises are listed once a merge has ended them. Whole reports are compared with a minute-by-minute model, on generated policies and histories, with and without working hours. Those are applied live, and also shuffled and replayed up to various moments.
+- Which minutes the calendar calls open, given the zone, the week and the holidays. That's compared minute by minute with the local time, around changes of the clocks in several zones.
 - The reason given for a refusal, reading the two files, the command, printing a report and using the library from another project. These are tested mostly by examples.
 - That a call returns. The proofs are about calls that do, and overflow and indexes that aren't proved safe are checked at run time. So is the rule that a report's time is no earlier than the desk's last event.
 
-The whole history is held in memory. A million events on 100,000 tickets took about 2 seconds and 500 MB.
+The whole history is held in memory. A million events on 100,000 tickets took about 2 seconds and 500 MB. Working hours add up to a quarter to the time, even when tickets stay open for years.

@@ -24,3 +24,17 @@ grep -q '^support  1000050  *1$' out
 
 "$PROGRAM" "$demo/policy.json" history --at 2027-01-04T10:00:00Z --json > out
 grep -qF '{"team":"support","charged_minutes":1000050,"broken_promises":1}' out
+
+# In working hours, 100,000 tickets stay open for 20 years, with replies in 2032 and 2037.
+awk 'BEGIN {
+  for (i = 1; i <= 100000; i++) {
+    start = "{\"ticket\":\"T-" i "\",\"at\":"
+    print start "\"2027-01-04T14:00:00Z\",\"event\":\"open\",\"priority\":\"normal\",\"team\":\"support\"}"
+    print start "\"2032-01-05T14:00:00Z\",\"event\":\"reply\",\"from\":\"agent\"}"
+    print start "\"2037-01-05T14:00:00Z\",\"event\":\"reply\",\"from\":\"agent\"}"
+  }
+}' > history
+
+# That's 1,044 weeks of 2,340 minutes, less a holiday of 480.
+"$PROGRAM" "$demo/working_hours.json" history --at 2047-01-07T14:00:00Z > out
+grep -q "^support  $((100000 * (1044 * 2340 - 480)))  *400000$" out

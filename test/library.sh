@@ -11,17 +11,30 @@ stet add "$top" desk/escalation
 
 # README.md's example works as it's printed.
 sed -n '/^```stet$/,/^```$/{/^```/!p;}' "$top/README.md" > src/example.stet
-cp "$top/demo/policy.json" "$top/demo/history.jsonl" src
+cp "$top/demo/policy.json" "$top/demo/history.jsonl" "$top/demo/weekend.jsonl" src
 cat > src/example.tests <<'END'
 import time
 
 const policy_json: Str = embed "policy.json"
 const history_lines: Str = embed "history.jsonl"
+const weekend_lines: Str = embed "weekend.jsonl"
 
 test "T-1 is overdue once its update is" {
   due = time.parse("2027-01-04T11:45:00Z") else panic("not a time")
   expect overdue_tickets(policy_json, history_lines, due).is_empty()
   expect overdue_tickets(policy_json, history_lines, due + 1m) == ["T-1"]
+}
+
+test "a caller can give the desk hours, and read what they did" {
+  week = escalation.Week { mon: ["09:00-17:00"], fri: ["09:00-17:00"] }
+  var policy = escalation.parse_policy(policy_json)
+  policy.hours = escalation.Calendar.new(escalation.Hours { time_zone: "America/New_York", week })
+  policy.priorities["normal"].working_hours = true
+  now = time.parse("2027-01-11T14:10:00Z") else panic("not a time")
+  desk = escalation.replay(policy, escalation.parse_history(weekend_lines).events, now)
+  ticket = escalation.report(desk, now).tickets[0]
+  expect ticket.out_of_hours == 3840 and ticket.promises.all(promise => promise.working_hours)
+  expect desk.policy == policy
 }
 END
 stet test src/example.stet

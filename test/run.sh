@@ -1,5 +1,5 @@
 #!/bin/sh
-# Runs the built program, $PROGRAM, on the demo that README.md shows.
+# Runs the built program, $PROGRAM, on the demos that README.md shows.
 set -eu
 demo=$(cd "$(dirname "$0")/../demo" && pwd)
 scratch=$(mktemp -d)
@@ -8,6 +8,9 @@ cd "$scratch"
 
 "$PROGRAM" "$demo/policy.json" "$demo/history.jsonl" --at 2027-01-04T11:35:00Z > out
 diff "$demo/report.txt" out
+
+"$PROGRAM" "$demo/working_hours.json" "$demo/weekend.jsonl" --at 2027-01-11T09:10:00-05:00 > out
+diff "$demo/weekend.txt" out
 
 code=0
 "$PROGRAM" "$demo/policy.json" missing 2> err || code=$?
