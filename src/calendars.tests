@@ -112,3 +112,12 @@ test "other clocks count every minute" {
   expect count_minutes(calendar, false, -5, 95) == 100
   expect find_beyond(calendar, false, -5, 100) == 95
 }
+
+test "every zone has a calendar" {
+  set_time_limit(120s)
+  start = minute_at("2027-01-15T00:00:00Z")
+  for time_zone in tzdata.names() {
+    written = Hours { ..hours_of(:repeats_one, [:all_day; 6], [0]), time_zone }
+    check_minutes(written, start, start + 60)
+  }
+}
