@@ -34,12 +34,11 @@ pub type PromiseClock {
 }
   claim (@ran_out_with is not none) == (@used >= @target)
   claim (@missed_at is not none) == (@used > @target)
-  // Nothing winds a clock back, changes how it counts, or moves the blame once its time has run
-  // out.
-  claim every method { @used >= old @used and @target == old @target }
-  claim every method { @working_hours == old @working_hours }
-  claim every method {
-    old @ran_out_with is none or @ran_out_with == old @ran_out_with
+  // Nothing winds a clock back, or changes how it counts.
+  claim every method { @used >= old @used and @working_hours == old @working_hours }
+  // Only an extension changes its target, or moves the blame once its time has run out.
+  claim every method except [extend] {
+    @target == old @target and (old @ran_out_with is none or @ran_out_with == old @ran_out_with)
   }
 
 pub fn PromiseClock.new(
@@ -118,6 +117,21 @@ pub fn PromiseClock.run(edit self, from: Minute, to: Minute, team: Str, calendar
   }
 
   @used += spent
+}
+
+// Adds to the target, unless the promise is already broken. That has to stay on the record, with
+// the deadline that it missed.
+pub fn PromiseClock.extend(edit self, extra: Target) {
+  claim self
+    == if old @used > old @target {
+      old self
+    } else {
+      PromiseClock { ..old self, target: old @target + extra, ran_out_with: none }
+    }
+
+  if @missed_at is not none { return }
+  @target += extra
+  @ran_out_with = none  // The new target's last minute is still to come.
 }
 
 // Climbs each rung that the clock has reached, having just run until `now`.

@@ -34,3 +34,31 @@ test "each rung is climbed once, at the first whole minute that reaches it" {
   expect clock.climb(ladder, 110, none) == [Climb { rung: 1, at: 101 }, Climb { rung: 2, at: 108 }]
   expect clock.climb(ladder, 110, none).is_empty() and clock.rung == 2
 }
+
+test "an extension in the deadline's own minute is in time, and the blame goes by the new target" {
+  var clock = half_hour_clock()
+  clock.run(0, 30, "support", none)
+  clock.extend(1)
+  expect clock.used == 30 and clock.deadline(30, none) == 31
+  clock.run(30, 60, "billing", none)
+  expect clock.breach() == Breach { due: 31, team: "billing" }
+}
+
+test "an extension doesn't mend or redate a broken promise" {
+  var clock = half_hour_clock()
+  clock.run(0, each(31, 40), "support", none)
+  before = copy clock
+  clock.extend(each(1, 5, 10, 1000))
+  expect clock == before and clock.breach() == Breach { due: 30, team: "support" }
+}
+
+test "an extended clock keeps its rungs, and climbs the others by its new target" {
+  ladder: List<Percent> = [75, 100]
+  var clock = half_hour_clock()
+  clock.run(0, 25, "support", none)
+  expect clock.climb(ladder, 25, none) == [Climb { rung: 1, at: 23 }]
+  clock.extend(70)
+  expect clock.climb(ladder, 25, none).is_empty() and clock.rung == 1
+  clock.run(25, 200, "support", none)
+  expect clock.climb(ladder, 200, none) == [Climb { rung: 2, at: 100 }]
+}

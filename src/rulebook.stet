@@ -112,6 +112,7 @@ pub spec fn Standing.changed(self, change: Change, calendar: Calendar?) -> Stand
     }
     :reply(:automation) | :assign(_) => self
     :transfer(team) => Standing { ..self, team }
+    :extend(extra) => Standing { ..self, fix: @extended_fix(extra, calendar) }
     :pause => if @status is :running { Standing { ..self, status: :paused } } else { self }
     :resume | :reply(:customer) => if @status is :paused {
       Standing { ..self, status: :running }
@@ -129,6 +130,13 @@ pub spec fn Standing.changed(self, change: Change, calendar: Calendar?) -> Stand
       self
     }
   }
+}
+
+// An extension doesn't move a resolved ticket's deadline, or one that has been missed.
+spec fn Standing.extended_fix(self, extra: Int, calendar: Calendar?) -> Owed? {
+  was = try @fix
+  if @status is :resolved | :merged or was.due < @now { return was }
+  owed(extra, was.working_hours, was.due, calendar)
 }
 
 // Returns the survivor of a merge. A resolved ticket has no outstanding deadlines, on either side.

@@ -12,6 +12,7 @@ pub type Change =
   | reply(Author)
   | transfer(team: Text)
   | assign(person: Text)
+  | extend(extra: Target)
   | pause
   | resume
   | resolve
@@ -312,7 +313,18 @@ pub fn Ticket.apply(edit self, change: Change) {
 
   // Nothing but an agent's reply stops, restarts or winds back a clock.
   claim if change is not :reply(:agent) {
-    identical(@clocks, old @clocks) and identical(@finished, old @finished)
+    identical(@finished, old @finished)
+      and @clock(:first_reply) == (old self).clock(:first_reply)
+      and @clock(:update) == (old self).clock(:update)
+  }
+
+  // Only an extension changes the fix, and then just its target and who will be blamed.
+  claim if change is :extend(_) and @is_open() and (old self).clock(:fix) is some(was) {
+    @clock(:fix) is some(fix)
+      and (fix.ticket, fix.started_at, fix.used, fix.working_hours, fix.rung)
+        == (was.ticket, was.started_at, was.used, was.working_hours, was.rung)
+  } else {
+    @clock(:fix) == (old self).clock(:fix)
   }
 
   claim every at: Int {
@@ -328,14 +340,13 @@ pub fn Ticket.apply(edit self, change: Change) {
   // A resolved ticket's age ends at the minute that it was resolved, until it's reopened.
   claim @ledger.until == if (old self).is_open() or @is_open() { @now } else { old @ledger.until }
 
-  // An agent's reply does keep both response promises, and leaves the fix as it was.
+  // An agent's reply does keep both response promises.
   claim if change is :reply(:agent) {
     @clock(:first_reply) is none and every calendar: Calendar? {
       @due(:update, calendar) == beyond(calendar, @updates_in_working_hours, @now, @update_target)
     }
   }
 
-  claim @clock(:fix) == (old self).clock(:fix)
   claim @broken_count() == (old self).broken_count()
 
   // A broken promise keeps its time and its team, even once it's answered.
@@ -347,6 +358,7 @@ pub fn Ticket.apply(edit self, change: Change) {
     :reply(:customer) | :reply(:automation) | :pause | :resume | :resolve | :reopen => {}
     :transfer(team) => @transfer(team)
     :assign(person) => @assignee = person
+    :extend(extra) => @extend(extra)
   }
 }
 
@@ -465,6 +477,10 @@ fn Ticket.answer(edit self) {
   @finish(:update, :answered, @now)
   @clocks[Int(Promise.update)] =
     PromiseClock.new(@id, @now, @update_target, @updates_in_working_hours)
+}
+
+fn Ticket.extend(edit self, extra: Target) {
+  if @is_open() and edit @clocks[Int(Promise.fix)] is some(fix) { fix.extend(extra) }
 }
 
 fn Ticket.end_resolved_clocks(edit self) {

@@ -93,6 +93,24 @@ test "resolving a ticket doesn't excuse its first reply" {
   expect ticket.deadline(:first_reply, none) == 40
 }
 
+test "extensions add up, on a running or paused ticket, and put off only the fix" {
+  var ticket = opened()
+  ticket.at(5, :extend(100))
+  expect ticket.deadlines() == [30, none, 340]
+  ticket.at(10, :reply(:agent))
+  ticket.at(10, :pause)
+  ticket.at(10, :extend(20))
+  expect ticket.deadlines() == [none, 70, 360] and ticket.status == :paused
+}
+
+test "an extension leaves a resolved ticket as it was" {
+  var ticket = opened()
+  ticket.at(10, :resolve)
+  before = copy ticket
+  ticket.apply(:extend(100))
+  expect ticket == before
+}
+
 const support = Team { owner: "Sam", escalates_to: ["Lee", "Max"] }
 
 test "responsibility goes up the ladder, and comes back with a reply" {
