@@ -47,6 +47,7 @@ pub type Author = tickets.Author
 pub type Transfer = history.Transfer
 pub type Assignment = history.Assignment
 pub type Merge = history.Merge
+pub type Extension = history.Extension
 
 // Reads a history that has one JSON event on each line.
 pub fn parse_history(source: [u8]) -> History fails BadLine { history.parse(source) }

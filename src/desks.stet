@@ -7,7 +7,7 @@ import ./forwards { Forwards }
 import ./harms
 import ./history { Event, Opening }
 import ./minutes { Minute }
-import ./policy { Policy }
+import ./policy { Policy, Target }
 import ./rulebook { Standing }
 import ./tickets { Change, Ticket }
 
@@ -19,6 +19,7 @@ pub type Refusal =
   | opened_twice(Text)
   | already_merged(ticket: Text, into: Text)
   | merged_with_itself(Text)
+  | extended_too_far(ticket: Text, longest: Int)
 
 pub fn Refusal.message(self) -> Text {
   match self {
@@ -29,9 +30,10 @@ pub fn Refusal.message(self) -> Text {
     :opened_twice(id) => "ticket {id} was already opened"
     :already_merged(id, into) => {
       "ticket {id} was merged into {into}, and can't be transferred, assigned, paused, resumed, "
-        + "reopened or merged again"
+        + "reopened, extended or merged again"
     }
     :merged_with_itself(id) => "ticket {id} can't be merged into itself"
+    :extended_too_far(id, longest) => "ticket {id} can't be extended that far, since its fix's target can't be above {longest} minutes"
   }
 }
 
@@ -236,6 +238,10 @@ pub fn Desk.apply(edit self, event: Event) fails Refusal {
       merge_tickets(edit @tickets, @policy, id, into, now)
       @forwards.add(id, into)
     }
+    :extend(extension) => {
+      check_extension(@tickets, @policy, id, extension.minutes)
+      change_ticket(edit @tickets, @policy, id, :extend(extension.minutes), now)
+    }
     :pause => change_ticket(edit @tickets, @policy, id, :pause, now)
     :resume => change_ticket(edit @tickets, @policy, id, :resume, now)
     // A help desk that closes a merged duplicate doesn't mean to resolve the survivor.
@@ -360,6 +366,14 @@ fn merge_tickets(edit by_id: Tickets, policy: Policy, id: Text, into: Text, now:
 
 fn check_team(policy: Policy, team: Text) fails Refusal {
   if not policy.teams.has(team) { fail :unknown_team(team) }
+}
+
+// A ticket that isn't open has no target to extend, so no extension is too long for it.
+fn check_extension(by_id: Tickets, policy: Policy, id: Text, extra: Target) fails Refusal {
+  if by_id.get(id) is some(ticket) and ticket.is_open() and ticket.clock(:fix) is some(fix) {
+    longest = policy.longest_target(fix.working_hours)
+    if fix.target + extra > longest { fail :extended_too_far(id, longest) }
+  }
 }
 
 fn check_unmerged(by_id: Tickets, id: Text) fails Refusal {

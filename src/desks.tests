@@ -1,6 +1,6 @@
 import ./history { Action, Assignment }
 import ./reports
-import ./samples { event, merge, moment, open, reply, sample_policy, transfer }
+import ./samples { event, extend, merge, moment, open, reply, sample_policy, transfer }
 
 // Returns a desk with the tickets A, B, C and D, where A has been merged into B at minute 5.
 fn sample_desk() -> Desk {
@@ -21,6 +21,11 @@ test "an event that makes no sense is refused" {
   expect desk.apply(event(9, "B", merge("E"))) fails :not_opened("E")
   expect desk.apply(event(9, "B", merge(each("A", "B")))) fails :merged_with_itself("B")
   expect desk.apply(event(9, "E", :resolve)) fails :not_opened("E")
+  expect desk.apply(event(9, "E", extend(5))) fails :not_opened("E")
+  expect desk.apply(event(9, "B", extend(2_147_483_408))) fails :extended_too_far(
+    "B",
+    2_147_483_647,
+  )
   desk.apply(event(5, "B", :pause))
 }
 
@@ -44,7 +49,7 @@ test "a merged duplicate refuses other changes, even once it's closed" {
   var desk = desk_with_duplicate(each(false, true))
   if each(false, true) { desk.apply(event(9, "C", :resolve)) }
   assign = Action.assign(Assignment { person: "Ann" })
-  action = each(transfer("billing"), assign, :pause, :resume, :reopen, merge("D"))
+  action = each(transfer("billing"), assign, :pause, :resume, :reopen, extend(5), merge("D"))
   expect desk.apply(event(9, "C", action)) fails :already_merged("C", "B")
 }
 
@@ -57,7 +62,9 @@ test "a refusal's message names what's at fault" {
   expect Refusal.merged_with_itself("B").message() == "ticket B can't be merged into itself"
   expect Refusal.already_merged("A", "B").message()
     == "ticket A was merged into B, and can't be transferred, assigned, paused, resumed, "
-      + "reopened or merged again"
+      + "reopened, extended or merged again"
+  expect Refusal.extended_too_far("A", 520).message()
+    == "ticket A can't be extended that far, since its fix's target can't be above 520 minutes"
 }
 
 test "replies and merges follow a chain of merges to its survivor" {

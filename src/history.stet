@@ -1,7 +1,7 @@
 // The events of a desk's tickets, and how they're written: one JSON object on each line.
 import format
 import json { Json }
-import ./policy { Name }
+import ./policy { Name, Target }
 import ./tickets { Author }
 
 pub data Event { at: Moment, ticket: Name, action: format.Flat<Action> }
@@ -12,6 +12,7 @@ pub type Action =
   | transfer(Transfer)
   | assign(Assignment)
   | merge(Merge)
+  | extend(Extension)
   | pause
   | resume
   | resolve
@@ -22,6 +23,7 @@ pub data Reply { from: Author }  // This has no default, so nothing passes for a
 pub data Transfer { team: Name }
 pub data Assignment { person: Name }
 pub data Merge { into: Name }
+pub data Extension { minutes: Target }
 
 pub Event is Json
 pub Action is Json { tag = :member("event") }

@@ -23,6 +23,14 @@ test "a reply has to say plainly who it's from" {
     == "2: automatic: the name at column 76 isn't allowed here"
 }
 
+test "an extension has to give a whole number of minutes, from 1 to 2,147,483,647" {
+  expect refusal(`"event":"extend","minutes":` + each("1", "2147483647")) == "accepted"
+  expect refusal(`"event":"extend"`) == "2: minutes: is needed"
+  expect refusal(`"event":"extend","minutes":` + each("0", "-5", "2147483648"))
+    == "2: minutes: must be 1 to 2147483647"
+  expect refusal(`"event":"extend","minutes":1.5`) == "2: minutes: must be a whole number"
+}
+
 test "a time without an offset is refused" {
   expect parse(line(`"event":"pause"`).replace("Z", "")) fails BadLine { number: 1, .. }
 }

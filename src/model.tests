@@ -9,7 +9,7 @@ import ./hours { Hours, SpanText, Week }
 import ./policy { Percent, Policy, Targets, Team }
 import ./reports { ClockState, Deadline, EscalationReport, PromiseReport, Responsible }
 import ./reports { TeamReport, TicketReport }
-import ./samples { event, merge, moment, open, reply, transfer }
+import ./samples { event, extend, merge, moment, open, reply, transfer }
 import ./tickets { Author, Status }
 
 data ModelClock {
@@ -52,6 +52,18 @@ fn is_working(rules: Policy, minute: Int) -> Bool {
   shown = "{time.time_of_day(moment(minute))}"
   not written.holidays.has(date)
     and days[date.weekday() - 1].any(span => span[..5] <= shown[..5] < span[6..])
+}
+
+fn minute_of_day(text: Str) -> Int {
+  (text[..2].to_int() else panic("not an hour")) * 60
+    + (text[3..].to_int() else panic("not a minute"))
+}
+
+fn ModelClock.longest_target(self, rules: Policy) -> Int {
+  if not @working_hours { return 2_147_483_647 }
+  week = (rules.hours else panic("the policy has no hours")).hours.week
+  days = [week.mon[..], week.tue, week.wed, week.thu, week.fri, week.sat, week.sun]
+  520 * days.sum(day => day.sum(span => minute_of_day(span[6..]) - minute_of_day(span[..5])))
 }
 
 fn ModelClock.counts(self, rules: Policy, minute: Int) -> Bool {
@@ -287,6 +299,11 @@ fn Model.apply(edit self, named: Text, action: Action) -> Bool {
       ticket.closed_at = now
     }
     :reopen => if ticket.status == :resolved { ticket.revive(:running, now) }
+    :extend(extension) => if ticket.is_open() {
+      edit fix = ticket.clocks[:fix]
+      if fix.target + extension.minutes > fix.longest_target(@rules) { return false }
+      if fix.holders.size <= fix.target { fix.target += extension.minutes }
+    }
     :assign(to) => ticket.assignee = to.person
     :transfer(to) if not @rules.teams.has(to.team) => return false
     :transfer(to) => if to.team != ticket.team {
@@ -373,18 +390,20 @@ type Id = a | b | c | d
 type Side = red | blue | green
 type Wait = Int where 0 <= it <= 3
 
-// A name that the desk doesn't know, or a ticket that it already has.
+// A name that the desk doesn't know, a ticket that it already has, or too long a target.
 type Mistake =
   | no_such_ticket
   | no_such_priority
   | opens_with_no_team
   | moves_to_no_team
   | opens_again
+  | extends_too_far
 
 type Move =
   | replies(Author)
   | moves(Side)
   | merges(Id)
+  | extends(ShortTarget)
   | assigns
   | pauses
   | resumes
@@ -403,6 +422,7 @@ fn Model.event_for(self, step: Step) -> Event {
     :replies(author) => event(@now, id, reply(author))
     :moves(side) => event(@now, id, transfer(side.name))
     :merges(into) => event(@now, id, merge(into.name))
+    :extends(minutes) => event(@now, id, extend(minutes))
     :assigns => event(@now, id, :assign(Assignment { person: "Ann" }))
     :pauses => event(@now, id, :pause)
     :resumes => event(@now, id, :resume)
@@ -413,6 +433,7 @@ fn Model.event_for(self, step: Step) -> Event {
     :errs(:opens_with_no_team) => event(@now, "z", open("low", "gray"))
     :errs(:moves_to_no_team) => event(@now, id, transfer("gray"))
     :errs(:opens_again) => event(@now, id, opening)
+    :errs(:extends_too_far) => event(@now, id, extend(2_147_483_647))
   }
 }
 

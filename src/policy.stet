@@ -2,8 +2,10 @@
 import json { Json }
 import ./calendars { Calendar }
 
+const max_target = 2_147_483_647
+
 // Targets and rungs fit in 32 bits, so that their product can't overflow.
-pub type Target = Int where 1 <= it <= 2_147_483_647
+pub type Target = Int where 1 <= it <= max_target
 pub type Percent = Int where 1 <= it <= 2_147_483_647
 
 pub type Name = Text where it.size > 0, "can't be empty"
@@ -16,10 +18,12 @@ pub data Targets {
   working_hours: Bool = false,  // Otherwise its clocks run round the clock.
 }
 
-// Says whether the targets are within ten years or so of working time, if that's what they count.
+// This is ten years or so of working time.
+fn longest_working_target(calendar: Calendar) -> Int { 520 * calendar.minutes_per_week() }
+
 fn Targets.fit(self, calendar: Calendar) -> Bool {
   longest = max(@first_reply_minutes, max(@update_minutes, @fix_minutes))
-  not @working_hours or longest <= 520 * calendar.minutes_per_week()
+  not @working_hours or longest <= longest_working_target(calendar)
 }
 
 // Each rung is the share of a target that's been used when a clock reaches it.
@@ -44,6 +48,15 @@ pub data Policy {
     "a working-hours target can't be above 520 times the week's working minutes"
 
 pub Policy is Json
+
+// Returns the largest target that the policy could give a clock that counts this way.
+pub fn Policy.longest_target(self, working_hours: Bool) -> Int {
+  if working_hours and @hours is some(calendar) {
+    longest_working_target(calendar)
+  } else {
+    max_target
+  }
+}
 
 // Unknown fields are refused, so that a misspelled "ladder" can't turn escalation off.
 pub fn parse(source: [u8]) -> Policy { json.decode_strict<Policy>(source) }

@@ -9,11 +9,12 @@ import ./history { Action, Event }
 import ./policy { Policy, Targets }
 import ./tickets { Change, Status }
 
-// When an outstanding promise is due if its ticket runs from now on, and which minutes it counts.
-pub spec data Owed { due: Int, working_hours: Bool }
+// When an outstanding promise is due if its ticket runs from now on, the minutes that it allows in
+// all, and which minutes it counts.
+pub spec data Owed { due: Int, target: Int, working_hours: Bool }
 
 spec fn owed(minutes: Int, working_hours: Bool, now: Int, calendar: Calendar?) -> Owed {
-  Owed { due: beyond(calendar, working_hours, now, minutes), working_hours }
+  Owed { due: beyond(calendar, working_hours, now, minutes), target: minutes, working_hours }
 }
 
 // Where a ticket stands at the minute `now`.
@@ -98,7 +99,8 @@ pub proof fn waits_add_up(start: Standing, first: Int, second: Int, calendar: Ca
 spec fn Standing.put_off(self, promise: Owed?, to: Int, calendar: Calendar?) -> Owed? {
   was = try promise
   if @status is :running or was.due < @now { return was }
-  owed(counted(calendar, was.working_hours, @now, was.due), was.working_hours, to, calendar)
+  left = counted(calendar, was.working_hours, @now, was.due)
+  Owed { ..was, due: beyond(calendar, was.working_hours, to, left) }
 }
 
 pub spec fn Standing.changed(self, change: Change, calendar: Calendar?) -> Standing {
@@ -136,7 +138,11 @@ pub spec fn Standing.changed(self, change: Change, calendar: Calendar?) -> Stand
 spec fn Standing.extended_fix(self, extra: Int, calendar: Calendar?) -> Owed? {
   was = try @fix
   if @status is :resolved | :merged or was.due < @now { return was }
-  owed(extra, was.working_hours, was.due, calendar)
+  Owed {
+    ..was,
+    due: beyond(calendar, was.working_hours, was.due, extra),
+    target: was.target + extra,
+  }
 }
 
 // Returns the survivor of a merge. A resolved ticket has no outstanding deadlines, on either side.
@@ -209,8 +215,23 @@ pub spec fn allows(policy: Policy, history: [Event], event: Event) -> Bool {
     :transfer(transfer) => is_live and policy.teams.has(transfer.team)
     :merge(merge) =>
       is_live and is_opened(history, merge.into) and survivor(history, merge.into) != id
+    :extend(extension) => is_live
+      and has_room(policy, standing(policy, history, id, minute_of(event.at)), extension.minutes)
     :assign(_) | :pause | :resume | :reopen => is_live
   }
+}
+
+// Says whether an open ticket's fix, with `extra` more minutes, has a target that a policy may
+// give.
+spec fn has_room(policy: Policy, ticket: Standing?, extra: Int) -> Bool {
+  fix = ticket?.fix else return true
+  if ticket?.status == :resolved { return true }
+  fix.target + extra
+    <= if fix.working_hours and policy.hours is some(calendar) {
+      520 * calendar.minutes_per_week()
+    } else {
+      2_147_483_647
+    }
 }
 
 // Says whether each event of a history may follow those before it.
@@ -301,6 +322,7 @@ spec fn change_of(action: Action) -> Change? {
     :reply(reply) => :reply(reply.from)
     :transfer(transfer) => :transfer(transfer.team)
     :assign(assignment) => :assign(assignment.person)
+    :extend(extension) => :extend(extension.minutes)
     :pause => :pause
     :resume => :resume
     :resolve => :resolve

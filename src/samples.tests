@@ -1,7 +1,7 @@
 // A small policy, and short ways to write events, for the tests of several modules.
 import format
-import ./history { Action, Event, Merge, Opening, Reply, Transfer }
-import ./policy { Policy, Targets, Team }
+import ./history { Action, Event, Extension, Merge, Opening, Reply, Transfer }
+import ./policy { Policy, Target, Targets, Team }
 import ./tickets { Author }
 
 pub fn sample_policy() -> Policy {
@@ -28,3 +28,4 @@ pub fn open(priority: Str, team: Str) -> Action { :open(Opening { priority, team
 pub fn reply(from: Author) -> Action { :reply(Reply { from }) }
 pub fn transfer(team: Str) -> Action { :transfer(Transfer { team }) }
 pub fn merge(into: Str) -> Action { :merge(Merge { into }) }
+pub fn extend(minutes: Target) -> Action { :extend(Extension { minutes }) }

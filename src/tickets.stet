@@ -116,7 +116,7 @@ pub spec fn Ticket.due(self, promise: Promise, calendar: Calendar?) -> Int? {
 
 spec fn Ticket.owed(self, promise: Promise, calendar: Calendar?) -> Owed? {
   clock = try @clock(promise)
-  Owed { due: clock.due(@now, calendar), working_hours: clock.working_hours }
+  Owed { due: clock.due(@now, calendar), target: clock.target, working_hours: clock.working_hours }
 }
 
 // Says whether none of the outstanding clocks counts a minute in which the desk is closed.
