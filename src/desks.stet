@@ -33,7 +33,10 @@ pub fn Refusal.message(self) -> Text {
         + "reopened, extended or merged again"
     }
     :merged_with_itself(id) => "ticket {id} can't be merged into itself"
-    :extended_too_far(id, longest) => "ticket {id} can't be extended that far, since its fix's target can't be above {longest} minutes"
+    :extended_too_far(id, longest) => {
+      "ticket {id} can't be extended that far, since its fix's target can't be above "
+        + "{longest} minutes"
+    }
   }
 }
 

@@ -7,7 +7,7 @@ import ./json_report
 import ./minutes { Minute }
 import ./policy { Policy }
 import ./reports { Report, TicketReport }
-import ./samples { event, merge, moment, open, reply, transfer }
+import ./samples { event, extend, merge, moment, open, reply, transfer }
 import ./text_report
 
 const demo_policy: Str = embed "../demo/working_hours.json"
@@ -206,4 +206,51 @@ test "the longest target is due in ten years, and a day later for the holiday" {
   rules = policy.parse(demo_policy.replace("1440", "1216800"))
   found = report_under(rules, jan(monday, "09:00"), [opens_a(jan(monday, "09:00"))])
   expect found.ticket("A").promises[1].state == :running(minute_at("2036-12-30T09:00:00-05:00"))
+}
+
+fn extended_on_saturday(extra: policy.Target) -> List<Event> {
+  [opens_a(jan(friday, "16:55")), event(jan(saturday, "10:00"), "A", extend(extra))]
+}
+
+test "an extension gives a working-hours fix working minutes" {
+  found = report_at(jan(monday, "09:10"), extended_on_saturday(480))
+  expect text_report.render(found).contains("- fix: 15m of 1920m in working hours, running\n")
+  expect found.ticket("A").promises.map(it => it.state)
+    == [:running(jan(monday, "10:55")), :running(jan(14, "16:55"))]
+}
+
+test "a working-hours fix may be extended to 520 working weeks, and no more" {
+  now = jan(monday, "09:10")
+  expect report_at(now, extended_on_saturday(1_215_360)).ticket("A").promises[1].target == 1_216_800
+  expect report_at(now, extended_on_saturday(1_215_361)) fails desks.RefusedEvent {
+    index: 1,
+    refusal: :extended_too_far("A", 1_216_800),
+  }
+}
+
+test "an extension's limit goes by how the fix counts, and not by the ticket's priority" {
+  now = jan(friday, "16:55")
+  both: List<Event> = [opens_a(now), event(now, "B", open("urgent", "billing"))]
+  urgent_fix = both + [event(now, "B", merge("A")), event(now, "A", extend(2_000_000))]
+  expect report_at(now, urgent_fix).ticket("A").promises.last()?.target == 2_000_240
+  working_fix = both + [
+    event(now, "B", extend(10_000)),
+    event(now, "A", merge("B")),
+    event(now, "B", extend(2_000_000)),
+  ]
+  expect report_at(now, working_fix) fails desks.RefusedEvent {
+    index: 4,
+    refusal: :extended_too_far("B", 1_216_800),
+  }
+}
+
+test "a fix that's used up at closing can be extended until the next opening" {
+  as_of = each(jan(13, "17:00"), jan(14, "09:00"))
+  events = [
+    opens_a(jan(monday, "09:00")),
+    event(as_of, "A", transfer("billing")),
+    event(as_of, "A", extend(30)),
+  ]
+  expect report_at(jan(14, "10:00"), events).ticket("A").promises[1].breach
+    == Breach { due: jan(14, "09:30"), team: "billing" }
 }

@@ -112,6 +112,28 @@ test "closing a merged duplicate leaves the report as it was, and reopening it i
   })
 }
 
+test "a bad or overlong extension is refused with its line's number, and no report" with scenarios {
+  extended =
+    opening("2027-01-04T09:00:00Z") + `{"at":"2027-01-04T09:10:00Z","ticket":"A","event":"extend"`
+  command = "policy - --at 2027-01-04T09:20:00Z"
+  (rest, reason) = each(
+    (`,"minutes":0}`, "minutes: must be 1 to 2147483647"),
+    (`,"minutes":-5}`, "minutes: must be 1 to 2147483647"),
+    (`,"minutes":1.5}`, "minutes: must be a whole number"),
+    ("}", "minutes: is needed"),
+    (
+      `,"minutes":2147483408}`,
+      "ticket A can't be extended that far, since its fix's target can't be above 2147483647 minutes",
+    ),
+  )
+  with_tool(() => {
+    expect run_command(command, input: extended + rest) == failure(1, "history line 2: {reason}")
+    longest = run_command(command, input: extended + `,"minutes":2147483407}`)
+    expect longest.exit_code == 0
+      and longest.stdout.contains("- fix: 20m of 2147483647m, running\n")
+  })
+}
+
 test "damaged input is reported on or refused, and never panics" (
   is_policy: Bool,
   position: u16,
