@@ -211,6 +211,8 @@ pub fn Desk.apply(edit self, event: Event) fails Refusal {
       if @outstanding(id, promise, minute) is some(due) and not harms.may_start(event, promise) {
         before.outstanding(id, promise, minute) == due
           or before.outstanding(event.ticket, promise, minute) == due
+          or (harms.extends(event, id, promise)
+            and before.outstanding(id, promise, minute) is not none)
       }
     }
   }
@@ -254,6 +256,7 @@ pub fn Desk.apply(edit self, event: Event) fails Refusal {
   }
 
   prove now == minute and none_past(@tickets, now)
+  prove rulebook.allows(@policy, @history, event) by { cases event.action.value }
   prove every other: Text {
     was = before.standing(other, now)
     standing_in(@tickets, other, now, @policy.hours)
@@ -373,6 +376,10 @@ fn check_team(policy: Policy, team: Text) fails Refusal {
 
 // A ticket that isn't open has no target to extend, so no extension is too long for it.
 fn check_extension(by_id: Tickets, policy: Policy, id: Text, extra: Target) fails Refusal {
+  claim every at: Int {
+    succeeds == rulebook.has_room(policy, standing_in(by_id, id, at, policy.hours), extra)
+  }
+
   if by_id.get(id) is some(ticket) and ticket.is_open() and ticket.clock(:fix) is some(fix) {
     longest = policy.longest_target(fix.working_hours)
     if fix.target + extra > longest { fail :extended_too_far(id, longest) }
@@ -404,6 +411,14 @@ pub fn replay(take policy: Policy, events: [Event], until: Moment) -> Desk fails
     every id: Text {
       harms.timing(result.standing(id, at))
         == harms.timing(rulebook.standing(result.policy, harms.struck_out(in_order), id, at))
+    }
+  }
+
+  // Each status, team, age, first reply and update is as it would be with no extensions.
+  claim if succeeds {
+    every id: Text {
+      harms.besides_fix(result.standing(id, at))
+        == harms.besides_fix(rulebook.standing(result.policy, harms.unextended(in_order), id, at))
     }
   }
 
@@ -439,6 +454,13 @@ pub fn replay(take policy: Policy, events: [Event], until: Moment) -> Desk fails
       == harms.timing(rulebook.standing(desk.policy, harms.struck_out(desk.history), id, at))
   } by {
     harms.idle_events_buy_nothing(desk.policy, desk.history, id, at)
+  }
+
+  prove every id: Text {
+    harms.besides_fix(desk.standing(id, at))
+      == harms.besides_fix(rulebook.standing(desk.policy, harms.unextended(desk.history), id, at))
+  } by {
+    harms.extensions_buy_only_fixes(desk.policy, desk.history, id, at)
   }
 
   prove every opening in in_order {

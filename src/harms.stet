@@ -4,7 +4,9 @@ import ./calendars { beyond }
 import ./clocks { Promise }
 import ./history { Event }
 import ./policy { Policy }
-import ./rulebook { Standing, ends_by, is_opened, makes_sense, minute_of, standing, survivor }
+import ./rulebook {
+  Standing, ends_by, is_opened, makes_sense, minute_of, minutes_held, standing, survivor,
+}
 import ./tickets { Status }
 
 // Returns a history with its automatic replies and its transfers struck out.
@@ -60,6 +62,74 @@ proof fn waits_later(policy: Policy, history: [Event], id: Text, from: Int, to: 
 
   claim standing(policy, history, id, from)?.waited(to, policy.hours)
     == standing(policy, history, id, to)
+}
+
+// Returns a history with its extensions struck out.
+pub spec fn unextended(history: [Event]) -> [Event] {
+  history.filter(event => event.action.value is not :extend(_))
+}
+
+// Returns all that's known of a ticket but its fix and its minutes out of hours. Those depend on
+// which fix a merge kept, since two fixes may count in different ways.
+pub spec fn besides_fix(ticket: Standing?) -> Standing? {
+  Standing { ..try ticket, fix: none, out_of_hours: 0 }
+}
+
+// No number of extensions puts off a first reply or an update, or changes a status or an age.
+pub proof fn extensions_buy_only_fixes(policy: Policy, history: [Event], id: Text, at: Int) {
+  require makes_sense(policy, history) and ends_by(history, at)
+
+  claim besides_fix(standing(policy, history, id, at))
+    == besides_fix(standing(policy, unextended(history), id, at))
+
+  if history.last() is some(last) {
+    before = history[..history.size - 1]
+    now = minute_of(last.at)
+    if last.action.value is :extend(_) {
+      prove unextended(history) == unextended(before)
+      extensions_buy_only_fixes(policy, before, id, at)
+      waits_later(policy, before, id, now, at)
+    } else {
+      prove unextended(history) == unextended(before) + [last]
+      extensions_buy_only_fixes(policy, before, id, now)
+      extensions_buy_only_fixes(policy, before, last.ticket, now)
+      same_survivor_unextended(before, last.ticket)
+      if last.action.value is :merge(merge) { same_survivor_unextended(before, merge.into) }
+    }
+  }
+}
+
+proof fn same_survivor_unextended(history: [Event], id: Text) {
+  claim survivor(unextended(history), id) == survivor(history, id)
+
+  if history.last() is some(last) {
+    before = history[..history.size - 1]
+    same_survivor_unextended(before, id)
+    if last.action.value is :merge(merge) { same_survivor_unextended(before, merge.into) }
+  }
+}
+
+// An extension changes no team's minutes, when it comes or while nothing else happens.
+pub proof fn extending_charges_nobody(
+  policy: Policy,
+  history: [Event],
+  event: Event,
+  id: Text,
+  team: Text,
+  at: Int,
+) {
+  require event.action.value is :extend(_)
+  require ends_by(history, minute_of(event.at)) and minute_of(event.at) <= at
+
+  claim minutes_held(policy, history + [event], id, team, at)
+    == minutes_held(policy, history, id, team, at)
+
+  waits_later(policy, history, id, minute_of(event.at), at)
+}
+
+// Says whether an event extends this promise of the ticket `id`.
+pub spec fn extends(event: Event, id: Text, promise: Promise) -> Bool {
+  event.action.value is :extend(_) and event.ticket == id and promise is :fix
 }
 
 // Returns a ticket's outstanding deadline for a promise. A resolved or merged ticket has none.
@@ -158,6 +228,7 @@ spec fn promised(policy: Policy, event: Event, promise: Promise) -> Int? {
 spec fn excuses(before: [Event], event: Event, promise: Promise) -> Bool {
   match event.action.value {
     :pause => promise is not :first_reply
+    :extend(_) => promise is :fix
     :resolve => not closes_duplicate(before, event)
     :reply(reply) => reply.from is :agent and promise is not :fix
     else => false

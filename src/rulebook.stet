@@ -223,9 +223,12 @@ pub spec fn allows(policy: Policy, history: [Event], event: Event) -> Bool {
 
 // Says whether an open ticket's fix, with `extra` more minutes, has a target that a policy may
 // give.
-spec fn has_room(policy: Policy, ticket: Standing?, extra: Int) -> Bool {
-  fix = ticket?.fix else return true
-  if ticket?.status == :resolved { return true }
+pub spec fn has_room(policy: Policy, ticket: Standing?, extra: Int) -> Bool {
+  opaque
+
+  it = ticket else return true
+  fix = it.fix else return true
+  if it.status is :resolved | :merged { return true }
   fix.target + extra
     <= if fix.working_hours and policy.hours is some(calendar) {
       520 * calendar.minutes_per_week()
