@@ -256,7 +256,7 @@ pub fn Desk.apply(edit self, event: Event) fails Refusal {
   }
 
   prove now == minute and none_past(@tickets, now)
-  prove rulebook.allows(@policy, @history, event) by { cases event.action.value }
+  prove rulebook.allows(@policy, @history, event)
   prove every other: Text {
     was = before.standing(other, now)
     standing_in(@tickets, other, now, @policy.hours)
