@@ -2,6 +2,7 @@
 
 ## Open questions
 - **What should an extension do to a fix that's already broken?** The ticket on extensions has the fix judged by its new target. That would erase or redate the broken promise, against rule 6, and keeping it beside a later deadline would go against rule 10. So such an extension is accepted and changes nothing: the report keeps the old target, deadline and blame. If a customer may forgive a missed fix, those rules have to change.
+- **May an extension affect a team's minutes through a later merge?** If a round-the-clock fix is extended past a working-hours one, a merge keeps the working-hours one. The survivor may then have no clock that counts nights, so those are out of hours, where they'd otherwise have been charged. That's taken to be the merge's doing, and not a breach of rule 12.
 
 ## Rules that must always hold
 1. An automatic reply never counts as an answer. Only an agent's reply keeps a promise of a first reply or an update.
@@ -42,7 +43,7 @@
 - A ticket's age runs from its opening until it's resolved or merged, or else until the report's time. A merged ticket keeps its own minutes.
 - In a merge, the survivor keeps its team, assignee and priority, but takes the update interval with fewer minutes, and its way of counting. With equal minutes, round the clock wins. If both tickets are open, it takes the higher rung, and keeps its own clock in a tie.
 - A merge compares deadlines as real times. A paused update or fix is due when it would be if it went on at that minute.
-- A merge compares an extended fix by its new deadline, and the extension stays with that clock. So an extension can decide which fix a later merge keeps, and with it whether the survivor's later minutes are out of hours.
+- A merge compares an extended fix by its new deadline, and the extension stays with that clock.
 - A merge may delay a rung that hasn't been reached, since only the clock that's due first goes on climbing. An inherited rung gets no "Escalated to" entry.
 - The clock that a merge supersedes stops there. It counts as broken only if it was already late.
 - After a merge the survivor runs if either ticket did. Merging a resolved ticket brings no clocks.

@@ -254,3 +254,16 @@ test "a fix that's used up at closing can be extended until the next opening" {
   expect report_at(jan(14, "10:00"), events).ticket("A").promises[1].breach
     == Breach { due: jan(14, "09:30"), team: "billing" }
 }
+
+test "an extension charges nobody, but the fix that a later merge keeps may count other minutes" {
+  both: List<Event> = [
+    opens_a(jan(friday, "14:00")),
+    event(jan(friday, "16:00"), "B", open("urgent", "billing")),
+  ]
+  extension = event(jan(friday, "16:05"), "B", extend(10_000))
+  merger = event(jan(friday, "16:10"), "A", merge("B"))
+  billed = [both, both + [extension], both + [merger], both + [extension, merger]].map(
+    events => report_at(jan(friday, "18:00"), events).teams["billing"].charged
+  )
+  expect billed == [120, 120, 120, 60]
+}
