@@ -85,9 +85,12 @@ See [demo/history.jsonl](demo/history.jsonl). Each line is an object with `at` (
 | `reply` | `from`: `agent`, `customer` or `automation` | An agent's stops the first-reply and update clocks, and starts a new update clock. A customer's ends a pause. An automatic one does nothing. |
 | `transfer` | `team` | Hands the ticket over, with its clocks as they are. |
 | `assign` | `person` | Names an assignee, until the ticket goes to another team. |
+| `extend` | `minutes` | Adds to the fix's target, when a customer agrees to wait longer. It changes nothing on a resolved ticket, or once the fix is broken. |
 | `pause`, `resume` | | Pauses the update and fix clocks, as when waiting on the customer, and lets them go on. The first-reply clock runs through a pause. |
 | `resolve`, `reopen` | | Stops all the clocks, and lets them go on from where they stood. A `resolve` on a ticket that was merged away changes nothing. |
 | `merge` | `into` | Ends this ticket. For each promise, `into` keeps the outstanding clock that's due first. A resolved ticket has none. |
+
+An extension is a whole number of the minutes that the fix counts, so a working-hours fix gains working minutes. It's refused if the target would go above 2,147,483,647, or in working hours above 520 times the week's working minutes.
 
 [NOTES.md](NOTES.md) has the finer rules.
 
@@ -111,20 +114,22 @@ To follow a live desk, make one with `escalation.Desk.new(policy)` and pass each
 
 **Proved for every policy and history,** of `Desk.apply`, `desks.replay` and `reports.report`. The library's `replay` and `report` just call the last two.
 - A replay applies each event up to its time once, in order of time. At one moment openings go first, and the rest as written.
-- An event is accepted exactly when it makes sense, and one that's refused changes no ticket. Nor does closing a merged duplicate, which is accepted.
-- A report lists each ticket once, with the status, team, age, next deadline, minutes by team and minutes out of hours that the rulebook gives it. That includes following replies through merges, and what pauses, resolutions and reopenings do to a deadline.
+- An event is accepted exactly when it makes sense, which includes an extension's limit, and one that's refused changes no ticket. Nor does closing a merged duplicate, which is accepted.
+- A report lists each ticket once, with the status, team, age, next deadline, minutes by team and minutes out of hours that the rulebook gives it. That includes following replies through merges, and what pauses, resolutions, reopenings and extensions do to a deadline.
 - A report never calls a first reply or an update fulfilled unless an agent replied in that minute, to that ticket or one that it's been merged with.
 - Striking every automatic reply and transfer from a history would change no deadline, status or age.
+- Striking every extension would change no status, age, or deadline of a first reply or an update. An extension itself changes no team's minutes, though it can decide which fix a later merge keeps, and so which minutes are then out of hours.
 - A merge leaves its survivor with the earlier outstanding deadline of each promise, whichever way it goes and however each is counted. No event but a reopening brings back a resolved ticket's deadline.
-- No chain of merges loses or puts off the fix that an opening promised, if none of the tickets that were merged together was ever paused or resolved. No pause or merge loses or puts off the first reply, if none of them was resolved or had an agent's reply. Closing a merged duplicate doesn't count as resolving it.
+- No chain of merges loses or puts off the fix that an opening promised, if none of the tickets that were merged together was ever paused, resolved or extended. No pause, extension or merge loses or puts off the first reply, if none of them was resolved or had an agent's reply. Closing a merged duplicate doesn't count as resolving it.
 - A ticket's charged and paused minutes add up to its age. That runs from its `open` event until the report's time, or until the event that resolved or merged it.
 - A promise that's listed as running is broken exactly when its listed deadline has passed, and at that deadline.
 - No event loses, repeats or invents a broken promise, or changes its time or its team. The time between events only adds those that fall due in it. A report lists just the ones on the record, and each team's totals are those of the tickets listed.
 
 **Proved for each step of a clock or a ticket,** but not compared with the whole history:
-- A clock is in breach exactly when it has used more than its target. The blame goes to the team that held the ticket in the last minute that counted toward the target, and never moves.
+- A clock is in breach exactly when it has used more than its target. The blame goes to the team that held the ticket in the last minute that counted toward the target, and never moves once the promise is broken.
 - A running working-hours clock uses exactly the minutes in which the calendar is open, and its deadline is the first of those beyond its target.
 - A transfer, pause, resolution or reopening leaves every clock as it was.
+- An extension adds its minutes to the fix's target, and keeps the clock's used minutes, its way of counting and its rungs. It leaves a broken fix as it was.
 - Merging two open tickets keeps the higher rung. Apart from that, each clock that goes on is one of the two tickets' own, unchanged. A resolved survivor goes on with exactly the open ticket's status, clocks and rungs.
 
 **Only tested:**

@@ -38,3 +38,15 @@ awk 'BEGIN {
 # That's 1,044 weeks of 2,340 minutes, less a holiday of 480.
 "$PROGRAM" "$demo/working_hours.json" history --at 2047-01-07T14:00:00Z > out
 grep -q "^support  $((100000 * (1044 * 2340 - 480)))  *400000$" out
+
+# 100,000 tickets are each extended five times, to the longest target that working hours allow.
+awk 'BEGIN {
+  for (i = 1; i <= 100000; i++) {
+    start = "{\"ticket\":\"T-" i "\",\"at\":\"2027-01-04T14:00:00Z\",\"event\":"
+    print start "\"open\",\"priority\":\"normal\",\"team\":\"support\"}"
+    for (turn = 1; turn <= 5; turn++) print start "\"extend\",\"minutes\":243072}"
+  }
+}' > history
+
+"$PROGRAM" "$demo/working_hours.json" history --at 2027-01-04T15:00:00Z > out
+test "$(grep -c '^  - fix: 60m of 1216800m in working hours, running$' out)" = 100000

@@ -13,6 +13,7 @@ stet add "$top" desk/escalation
 sed -n '/^```stet$/,/^```$/{/^```/!p;}' "$top/README.md" > src/example.stet
 cp "$top/demo/policy.json" "$top/demo/history.jsonl" "$top/demo/weekend.jsonl" src
 cat > src/example.tests <<'END'
+import format
 import time
 
 const policy_json: Str = embed "policy.json"
@@ -35,6 +36,15 @@ test "a caller can give the desk hours, and read what they did" {
   ticket = escalation.report(desk, now).tickets[0]
   expect ticket.out_of_hours == 3840 and ticket.promises.all(promise => promise.working_hours)
   expect desk.policy == policy
+}
+
+test "a caller can extend a fix on a live desk" {
+  now = time.parse("2027-01-04T11:35:00Z") else panic("not a time")
+  events = escalation.parse_history(history_lines).events
+  var desk = escalation.replay(escalation.parse_policy(policy_json), events, now)
+  action = escalation.Action.extend(escalation.Extension { minutes: 120 })
+  desk.apply(escalation.Event { at: now, ticket: "T-1", action: format.Flat(action) })
+  expect escalation.report(desk, now).tickets[0].promises.last()?.target == 360
 }
 END
 stet test src/example.stet
