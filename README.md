@@ -114,13 +114,15 @@ To follow a live desk, make one with `escalation.Desk.new(policy)` and pass each
 
 **Proved for every policy and history,** of `Desk.apply`, `desks.replay` and `reports.report`. The library's `replay` and `report` just call the last two.
 - A replay applies each event up to its time once, in order of time. At one moment openings go first, and the rest as written.
-- An event is accepted exactly when it makes sense, which includes an extension's limit, and one that's refused changes no ticket. Nor does closing a merged duplicate, which is accepted.
+- An event is refused exactly when it names an unknown ticket, team or priority, opens a ticket twice, merges one into itself, isn't allowed on a merged ticket, extends a fix beyond the limit, or reaches a live desk out of order. A refused event changes no ticket.
+- Closing a merged duplicate is accepted, and changes no ticket.
 - A report lists each ticket once, with the status, team, age, next deadline, minutes by team and minutes out of hours that the rulebook gives it. That includes following replies through merges, and what pauses, resolutions, reopenings and extensions do to a deadline.
 - A report never calls a first reply or an update fulfilled unless an agent replied in that minute, to that ticket or one that it's been merged with.
 - Striking every automatic reply and transfer from a history would change no deadline, status or age.
-- Striking every extension would change no status, age, or deadline of a first reply or an update. An extension itself changes no team's minutes, though it can decide which fix a later merge keeps, and so which minutes are then out of hours.
+- Striking every extension would change no status, age, or deadline of a first reply or an update.
+- An extension by itself changes no team's minutes. But it can make a later merge keep a fix that counts another way, and that can change them.
 - A merge leaves its survivor with the earlier outstanding deadline of each promise, whichever way it goes and however each is counted. No event but a reopening brings back a resolved ticket's deadline.
-- No chain of merges loses or puts off the fix that an opening promised, if none of the tickets that were merged together was ever paused, resolved or extended. No pause, extension or merge loses or puts off the first reply, if none of them was resolved or had an agent's reply. Closing a merged duplicate doesn't count as resolving it.
+- However often a ticket is merged, its fix is still due no later than was promised at its opening, unless one of the merged tickets was paused, resolved or extended. So is its first reply, unless one of them was resolved or had an agent's reply. Closing a merged duplicate doesn't count as resolving it.
 - A ticket's charged and paused minutes add up to its age. That runs from its `open` event until the report's time, or until the event that resolved or merged it.
 - A promise that's listed as running is broken exactly when its listed deadline has passed, and at that deadline.
 - No event loses, repeats or invents a broken promise, or changes its time or its team. The time between events only adds those that fall due in it. A report lists just the ones on the record, and each team's totals are those of the tickets listed.
@@ -128,12 +130,15 @@ To follow a live desk, make one with `escalation.Desk.new(policy)` and pass each
 **Proved for each step of a clock or a ticket,** but not compared with the whole history:
 - A clock is in breach exactly when it has used more than its target. The blame goes to the team that held the ticket in the last minute that counted toward the target, and never moves once the promise is broken.
 - A running working-hours clock uses exactly the minutes in which the calendar is open, and its deadline is the first of those beyond its target.
-- A transfer, pause, resolution or reopening leaves every clock as it was.
-- An extension adds its minutes to the fix's target, and keeps the clock's used minutes, its way of counting and its rungs. It leaves a broken fix as it was.
+- A transfer, pause, resolution or reopening resets no clock.
+- An extension adds its minutes to the fix's target, and keeps the clock's used minutes, its way of counting and its rungs. It changes nothing if the fix is broken or the ticket is resolved.
 - Merging two open tickets keeps the higher rung. Apart from that, each clock that goes on is one of the two tickets' own, unchanged. A resolved survivor goes on with exactly the open ticket's status, clocks and rungs.
 
 **Only tested:**
-- When tickets escalate, the responsible person, the order of a report's tickets, each one's priority and `merged_into`, each listed promise's minutes and way of counting, and its state beyond the rules above. That includes how a resolved ticket's promises are listed once a merge has ended them. Whole reports are compared with a minute-by-minute model, on generated policies and histories, with and without working hours. Those are applied live, and also shuffled and replayed up to various moments.
+- The rest of a report, which is compared with a minute-by-minute model on generated policies and histories, with and without working hours:
+  - A ticket's list of promises, beyond the rules above: that every unbroken one is there, and each one's target, deadline, used minutes, way of counting and state. So a ticket's next deadline is proved, but the target and deadline that are listed for an extended fix are only tested.
+  - When a ticket escalates, its listed rung, and who is responsible.
+  - The order of the tickets, and each one's priority and `merged_into`.
 - Which minutes the calendar calls open, given the zone, the week and the holidays. That's compared minute by minute with the local time, around changes of the clocks in several zones.
 - The reason given for a refusal, reading the two files, the command, printing a report and using the library from another project. These are tested mostly by examples.
 - That a call returns. The proofs are about calls that do, and overflow and indexes that aren't proved safe are checked at run time. So is the rule that a report's time is no earlier than the desk's last event.
