@@ -21,3 +21,23 @@ Each of these follows NOTES.md, but could hurt a user. Each gives no warning, ex
 7. **Pausing an overdue ticket takes it off the overdue list.** A is answered at 09:10, and paused at 14:00 with its update and fix both missed. Both are listed as broken, but A has no next deadline. So it's listed after every ticket that has one, and README.md's `overdue_tickets` leaves it out.
 8. **A repeated `extend` line counts twice.** Two identical lines of 60 give a target of 360, so an export that repeats a line grants time that nobody agreed to.
 9. **One event on a merged duplicate can refuse the whole history.** If B is resolved, merged into A and then reopened, or its `merge` line is repeated, there's no report for any ticket. The message does name the line.
+
+## 7 January 2027, a second look, at c909e3c
+**No bug found.**
+
+### Tried
+- Working minutes and missed deadlines in 598 zones, around each change of the clocks from 1970 to 2045, and near 2100, 2400 and 9998. That's about 37,000 tickets, with spans near midnight and holidays on or beside the change. 580 zones matched a model. In the other 18, the program's zone rules (2026f) and the model's (2025b) list different changes. That settles Havana, above: in 2026f its clocks don't go back in November 2026.
+- Files reached through links, named pipes and `/dev/stdin`, a name that isn't UTF-8, input that stalls for 35 seconds, closed input and output, and Windows line ends.
+- Fields that belong to another kind of event, escaped field names, nulls, deep nesting, other spellings of a time, misspellings inside `hours`, and quotes and line separators in names.
+- Five million events, newest first, which took 18 seconds and 5 GB as JSON. A ladder of 100,000 rungs, 100,000 priorities, 10,080 spans in a week, a balanced tree of merges, and a ticket that 200,000 merges bring back each took under 3 seconds.
+- The library from another project: a million calls on a live desk, 400,000 of them refused, in under a second; a policy and events written as JSON and read back; and times 18,000 years either side of now.
+
+### For the owner to decide
+These are new, and use the same defaults as the list above. Only the first gives any warning.
+
+10. **One mistyped date stops a live desk.** In the library, `apply` accepts an automatic reply to A that's dated 2072. It then refuses a ticket that opens at 09:10 as out of order, and `report` for 09:20 panics. Only a new desk recovers. README.md says that the report's time is checked at run time, and `replay` would just leave the event out.
+11. **Closing a duplicate just before its merge loses its promises.** A is normal. B opens at 09:05 as urgent, and has a `resolve` and then a `merge` into A, both at 09:10. As of 14:00, B's fix is `5m of 240m, fulfilled`, and neither of its promises is broken, though nobody has answered or fixed anything. With those two lines swapped, both are broken.
+12. **An export that's newest first can leave a ticket paused for good.** A is answered at 09:10, and is paused and then resumed, both stamped 09:20:00. With the lines reversed, it's still paused at 14:00, with no deadline and nothing broken. README.md's section on the history says that lines may be in any order, but ties are replayed as written. Likewise, an `assign` that's written before a `transfer` at the same time is lost.
+13. **A reply to a closed duplicate answers another customer.** B opens at 09:05, is resolved at 09:06, and is merged into A at 09:10. An agent writes to B at 09:11, perhaps only to say that it's a duplicate. A's own first reply is then `11m of 30m, fulfilled`.
+14. **A resolved duplicate's shorter update interval is ignored.** A is normal. B opens at 09:00 as urgent, is resolved at 09:05, and is merged into A at 09:10. After an agent's reply at 09:20, the update's target is 480 minutes. If A is merged into B instead, it's 60. That looks deliberate, but NOTES.md says that a survivor takes the shorter interval, and of a resolved ticket only that it brings no clocks.
+15. **A fix that's extended in its deadline's minute is never escalated again.** A is answered at 09:10, and extended by 120 at 13:00, just as its fix goes to Max. The fix breaks at 15:00, with no escalation for the new deadline. The ticket asks for this.
