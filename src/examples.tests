@@ -290,3 +290,78 @@ test "an extension in the fix's last minute saves it, and one a minute later cha
   expect too_late == report_at(jan("14:00"), well_attended())
   expect too_late.teams["support"].broken_promises == 1
 }
+
+// An urgent ticket duplicates a normal one.
+fn duplicate_pair() -> List<Event> {
+  [
+    event(jan("09:00"), "A", open("normal", "support")),
+    event(jan("09:05"), "B", open("urgent", "support")),
+  ]
+}
+
+test "a duplicate that's closed as it's merged keeps its promises, whichever is written first" {
+  closing = event(jan("09:10"), "B", :resolve)
+  merger = event(jan("09:10"), "B", merge("A"))
+  found = report_at(jan("14:00"), duplicate_pair() + each([closing, merger], [merger, closing]))
+  output = text_report.render(found)
+  expect output.contains("""
+      ! first reply from B: 295m of 30m, running; BROKEN at 2027-01-04T09:35:00Z with support
+      ! fix from B: 295m of 240m, running; BROKEN at 2027-01-04T13:05:00Z with support
+    """)
+  expect output.contains("B (urgent): merged into A\n  Age: 5m = support 5m + paused 0m\n\n")
+  expect found.teams["support"] == reports.TeamReport { charged: 305, broken_promises: 2 }
+}
+
+test "a resolution that's any earlier than the merge is a real one" {
+  closing = event(jan("09:10"), "B", :resolve)
+  merger = Event { ..event(0, "B", merge("A")), at: closing.at + each(1us, 1s) }
+  found = report_at(jan("14:00"), duplicate_pair() + [closing, merger])
+  expect text_report.render(found).contains("B (urgent): resolved, then merged into A\n")
+  expect found.ticket("B").promises.last() is some(fix)
+    and (fix.used, fix.target, fix.state) == (5, 240, :fulfilled(jan("09:10")))
+  expect found.ticket("A").promises[0].breach == Breach { due: jan("11:00"), team: "support" }
+  expect found.teams["support"].broken_promises == 1
+}
+
+test "a paused duplicate that's closed as it's merged brings its paused clocks" {
+  events = duplicate_pair() + [
+    event(jan("09:06"), "A", reply(:agent)),
+    event(jan("09:06"), "B", reply(:agent)),
+    event(jan("09:08"), "A", :pause),
+    event(jan("09:08"), "B", :pause),
+    event(jan("09:10"), "B", :resolve),
+    event(jan("09:10"), "B", merge("A")),
+  ]
+  ticket = report_at(jan("10:00"), events).ticket("A")
+  expect ticket.status == :paused and ticket.next_deadline is none
+  expect ticket.promises.last_items(2)
+      .map(it => (it.promise, it.made_on, it.used, it.target, it.state))
+    == [(:update, "B", 2, 60, :paused), (:fix, "B", 3, 240, :paused)]
+  expect ticket.age == 60 and ticket.paused == 52
+  expect ticket.charged == Map.of_pairs([("support", 8)])
+}
+
+test "a survivor's resolution at the time of a merge is replayed as written" {
+  events = [
+    opens_a(),
+    event(jan("09:05"), "B", open("normal", "support")),
+    event(jan("09:10"), "A", :resolve),
+    event(jan("09:10"), "B", merge("A")),
+  ]
+  ticket = report_at(jan("09:30"), events).ticket("A")
+  expect ticket.status == :running
+  expect ticket.next_deadline == Deadline { promise: :first_reply, due: jan("11:05") }
+  expect ticket.promises.map(it => (it.promise, it.made_on, it.used, it.target, it.state)) == [
+    (:first_reply, "A", 10, 30, :dropped(jan("09:10"))),
+    (:fix, "A", 10, 240, :fulfilled(jan("09:10"))),
+    (:first_reply, "B", 25, 120, :running(jan("11:05"))),
+    (:fix, "B", 25, 1440, :running(jan("09:05") + 1440)),
+  ]
+}
+
+test "a live desk takes a duplicate's resolution as it's passed" {
+  var desk = desks.replay(policy.parse(demo_policy), duplicate_pair(), moment(jan("09:05")))
+  desk.apply(event(jan("09:10"), "B", :resolve))
+  desk.apply(event(jan("09:10"), "B", merge("A")))
+  expect reports.report(desk, moment(jan("14:00"))).ticket("B").status == :resolved
+}

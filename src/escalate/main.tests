@@ -107,6 +107,8 @@ test "closing a merged duplicate leaves the report as it was, and reopening it i
     expect closed.stdout.contains("A (normal): running, with support\n")
     expect closed.stdout.contains("Next deadline: first reply by 2027-01-04T09:35:00Z, in 15m\n")
     expect closed.stdout.contains("B (urgent): merged into A\n")
+    closed_first = `{"at":"2027-01-04T10:10:00+01:00","ticket":"B","event":"resolve"}` + "\n"
+    expect run_command(command, input: closed_first + merged) == closed
     expect run_command(command, input: on_duplicate + `"reopen"}`)
       == failure(1, "history line 4: {escalation.Refusal.already_merged("B", "A").message()}")
   })
