@@ -406,6 +406,16 @@ pub fn replay(take policy: Policy, events: [Event], until: Moment) -> Desk fails
     result.history == in_order and identical(result.policy, old policy)
   }
 
+  // A `resolve` at the very time of its ticket's merge only closes the duplicate, wherever it's
+  // written. `Desk.apply` claims that this changes no ticket.
+  claim if succeeds {
+    every done, event in in_order {
+      if harms.closes_as_it_merges(events, event) {
+        harms.closes_duplicate(in_order[..done], event)
+      }
+    }
+  }
+
   // Each deadline is where it would be if there had been no automatic replies and no transfers.
   claim if succeeds {
     every id: Text {

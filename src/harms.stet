@@ -151,6 +151,13 @@ pub spec fn closes_duplicate(history: [Event], event: Event) -> Bool {
   event.action.value is :resolve and survivor(history, event.ticket) != event.ticket
 }
 
+// Says whether an event resolves a ticket at the very time that one of `events` merges it away.
+pub spec fn closes_as_it_merges(events: [Event], event: Event) -> Bool {
+  event.action.value is :resolve and any merger in events {
+    merger.action.value is :merge(_) and merger.ticket == event.ticket and merger.at == event.at
+  }
+}
+
 // Says whether an agent replied in the minute `at`, to a ticket or one that it's been merged with.
 pub spec fn agent_replied(history: [Event], id: Text, at: Int) -> Bool {
   opaque

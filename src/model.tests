@@ -585,3 +585,26 @@ test "a shuffled history is replayed as the model does in working hours" (
   events = write_history(rules, lines, false)
   for minute in first_minute..100 by 25 { check_replay(rules, events, moment(minute)) }
 }
+
+// Returns none if the history is refused.
+fn report_of(rules: Policy, events: [Event], until: Moment) -> reports.Report? {
+  reports.report(desks.replay(rules, events, until) catch _ { return none }, until)
+}
+
+// The model only makes the events here too.
+test "closing a duplicate at the time of its merge changes nothing, wherever that's written" (
+  terms: Terms,
+  lines: [Line; 40],
+) {
+  rules = policy_of(terms)
+  events = write_history(rules, lines, false)
+  until = moment(first_minute + 2 * lines.size)
+  expected = report_of(rules, events, until)
+  for merger in events.filter(it => it.action.value is :merge(_)) {
+    for place in 0..=events.size {
+      var closed = copy events
+      closed.insert(place, Event { ..event(0, merger.ticket, :resolve), at: merger.at })
+      expect report_of(rules, closed, until) == expected
+    }
+  }
+}
