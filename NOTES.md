@@ -12,7 +12,7 @@
 5. A promise is broken only when its clock runs past its target, and the blame goes to the team that held the ticket in the last minute that counted toward the target, paused or not.
 6. A broken promise stays on the record, once, whatever happens to the ticket afterward.
 7. No pause puts off a first reply.
-8. Closing a merged duplicate changes nothing.
+8. Closing a merged duplicate changes nothing. In a replay, that goes for a `resolve` at the very time of its merge too, whichever is written first.
 9. A working-hours promise never uses a minute in which the desk is closed.
 10. A running promise is broken exactly when its reported deadline has passed.
 11. An extension never puts off a first reply or an update.
@@ -49,7 +49,7 @@
 - After a merge the survivor runs if either ticket did. Merging a resolved ticket brings no clocks.
 - When a running or paused ticket is merged into a resolved one, the resolved one's own promises end for good, and stay listed as they were while it lay resolved. It goes on with just the other's status, clocks and rungs. It keeps its past escalations, and the time that it lay resolved counts as paused.
 - A reply to a merged ticket, or a merge into it, goes to its survivor. A `resolve` on it is accepted and changes nothing. Any other event on it is refused.
-- Events in the same microsecond are replayed in the order written, except that openings go first.
+- Times in the same microsecond are the same time.
 - Events after the report's time are left out, and the command says how many on standard error. Their lines have to be well formed, but their tickets, teams, priorities and extended targets aren't checked.
 - One bad line, unknown field, or unknown ticket, team or priority refuses the whole history. Names are matched exactly.
 - Targets, extensions and rungs are whole numbers from 1 to 2,147,483,647.

@@ -90,6 +90,8 @@ See [demo/history.jsonl](demo/history.jsonl). Each line is an object with `at` (
 | `resolve`, `reopen` | | Stops all the clocks, and lets them go on from where they stood. A `resolve` on a ticket that was merged away changes nothing. |
 | `merge` | `into` | Ends this ticket. For each promise, `into` keeps the outstanding clock that's due first. A resolved ticket has none. |
 
+A `resolve` with exactly the same time as that ticket's own `merge` closes the duplicate and changes nothing, wherever it's written. Any earlier `resolve` is a real one, even by a second. And this goes only for a replay: a live desk takes events as they're passed, so pass it the `merge` first.
+
 An extension is a whole number of the minutes that the fix counts, so a working-hours fix gains working minutes. It's refused if the target would go above 2,147,483,647, or in working hours above 520 times the week's working minutes.
 
 [NOTES.md](NOTES.md) has the finer rules.
@@ -113,9 +115,9 @@ To follow a live desk, make one with `escalation.Desk.new(policy)` and pass each
 [src/rulebook.stet](src/rulebook.stet) says what a history means, apart from the code, and the desk is proved to agree with it. [src/harms.stet](src/harms.stet) says what must never happen, from the events alone, in case the rulebook is wrong too. Neither is built into the program. Both take the open minutes from the policy's calendar. That the calendar matches the `hours` as written is only tested.
 
 **Proved for every policy and history,** of `Desk.apply`, `desks.replay` and `reports.report`. The library's `replay` and `report` just call the last two.
-- A replay applies each event up to its time once, in order of time. At one moment openings go first, and the rest as written.
+- A replay applies each event up to its time once, in order of time. At one moment openings go first, the `resolve` of a ticket that's merged away at that moment goes last, and the rest go as written.
 - An event is refused exactly when it names an unknown ticket, team or priority, opens a ticket twice, merges one into itself, isn't allowed on a merged ticket, extends a fix beyond the limit, or reaches a live desk out of order. A refused event changes no ticket.
-- Closing a merged duplicate is accepted, and changes no ticket.
+- Closing a merged duplicate is accepted, and changes no ticket. In a replay, a `resolve` at the very time of its ticket's merge always counts as that, wherever it's written.
 - A report lists each ticket once, with the status, team, age, next deadline, minutes by team and minutes out of hours that the rulebook gives it. That includes following replies through merges, and what pauses, resolutions, reopenings and extensions do to a deadline.
 - A report never calls a first reply or an update fulfilled unless an agent replied in that minute, to that ticket or one that it's been merged with.
 - Striking every automatic reply and transfer from a history would change no deadline, status or age.

@@ -394,9 +394,9 @@ fn check_unmerged(by_id: Tickets, id: Text) fails Refusal {
 // `index` is the event's position in the list that was given.
 pub data RefusedEvent { index: Size, refusal: Refusal }
 
-// Replays the events that happened up to and including `until`. They may be listed in any order,
-// such as ticket by ticket. Those at the same moment keep their order, except that openings go
-// first.
+// Replays the events that happened up to and including `until`, in order of time. Those at the same
+// moment keep their order, except that openings go first, and a `resolve` goes last if its ticket
+// is merged away at that moment.
 pub fn replay(take policy: Policy, events: [Event], until: Moment) -> Desk fails RefusedEvent {
   spec positions = replay_order(events, until)
   spec in_order = positions.map(index => events[index])
@@ -458,6 +458,7 @@ pub fn replay(take policy: Policy, events: [Event], until: Moment) -> Desk fails
     desk.apply(events[index]) catch refusal { fail RefusedEvent { index, refusal } }
   }
 
+  proof closings_follow_merges(desk.policy, events, positions, until)
   prove rulebook.ends_by(desk.history, at)
   prove every id: Text {
     harms.timing(desk.standing(id, at))
@@ -496,8 +497,31 @@ fn replay_order(events: [Event], until: Moment) -> List<Int> {
     every earlier in 0..later { rulebook.goes_before(events, result[earlier], result[later]) }
   }
 
+  turns = turns_in_ties(events)
   var order = List.filled_by(events.size, index => index)
   order.retain(index => events[index].at <= until)
-  order.sort_by(index => (events[index].at, events[index].action.value is not :open(_)))
+  order.sort_by(index => (events[index].at, turns[index]))
   order
+}
+
+// Returns each event's turn among those at its moment. A help desk may write that it closed a
+// duplicate before it writes the merge, and that mustn't pass for a fix.
+fn turns_in_ties(events: [Event]) -> List<u8> {
+  claim result.size == events.size
+  claim every index, event in events { result[index] == rulebook.turn(events, event) }
+
+  var mergers = Set<(Text, Moment)>()
+  for done, event in events {
+    invariant every id: Text, at: Moment {
+      mergers.has((id, at)) == rulebook.merges_at(events[..done], id, at)
+    }
+
+    if event.action.value is :merge(_) { mergers.add((event.ticket, event.at)) }
+  }
+
+  events.map(event => match event.action.value {
+    :open(_) => 0
+    :resolve if mergers.has((event.ticket, event.at)) => 2
+    else => 1
+  })
 }

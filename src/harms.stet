@@ -158,6 +158,21 @@ pub spec fn closes_as_it_merges(events: [Event], event: Event) -> Bool {
   }
 }
 
+// Once a ticket has been merged away, no ticket ends up in it, not even itself.
+pub proof fn stays_merged(policy: Policy, history: [Event], merger: Event, id: Text) {
+  require makes_sense(policy, history) and history.has(merger) and merger.action.value is :merge(_)
+
+  claim survivor(history, id) != merger.ticket
+
+  if history.last() is some(last) {
+    before = history[..history.size - 1]
+    if before.has(merger) {
+      stays_merged(policy, before, merger, id)
+      if last.action.value is :merge(merge) { stays_merged(policy, before, merger, merge.into) }
+    }
+  }
+}
+
 // Says whether an agent replied in the minute `at`, to a ticket or one that it's been merged with.
 pub spec fn agent_replied(history: [Event], id: Text, at: Int) -> Bool {
   opaque

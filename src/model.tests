@@ -237,7 +237,7 @@ fn Model.replay(edit self, events: [Event], until: Moment) -> Int? {
   loop {
     var next: Int? = none
     for index, candidate in events {
-      if done.has(index) or candidate.at > until { continue }
+      if done.has(index) or candidate.at > until or is_void(candidate, events) { continue }
       if next is some(best) and not goes_first(candidate, events[best]) { continue }
       next = index
     }
@@ -250,6 +250,14 @@ fn Model.replay(edit self, events: [Event], until: Moment) -> Int? {
 
   @wait_until(until)
   none
+}
+
+// A resolve at the very time of its ticket's merge changes nothing, so the model skips it.
+fn is_void(line: Event, events: [Event]) -> Bool {
+  line.action.value is :resolve
+    and events.any(
+      it => it.action.value is :merge(_) and (it.ticket, it.at) == (line.ticket, line.at)
+    )
 }
 
 // Says whether an event happened before one that's written above it.

@@ -249,8 +249,21 @@ pub spec fn goes_before(events: [Event], a: Int, b: Int) -> Bool {
   first = events.get(a) else return false
   second = events.get(b) else return false
   if first.at != second.at { return first.at < second.at }
-  first_opens = first.action.value is :open(_)
-  if first_opens != (second.action.value is :open(_)) { first_opens } else { a < b }
+  if turn(events, first) == turn(events, second) { return a < b }
+  turn(events, first) < turn(events, second)
+}
+
+// At one moment openings go first, and the `resolve` of a ticket that's merged away then goes last.
+pub spec fn turn(events: [Event], event: Event) -> Int {
+  match event.action.value {
+    :open(_) => 0
+    :resolve if merges_at(events, event.ticket, event.at) => 2
+    else => 1
+  }
+}
+
+pub spec fn merges_at(events: [Event], id: Text, at: Moment) -> Bool {
+  events.any(event => event.action.value is :merge(_) and event.ticket == id and event.at == at)
 }
 
 pub spec fn minute_of(moment: Moment) -> Int { moment.micros().floor_div(60_000_000) }
