@@ -365,3 +365,38 @@ test "a live desk takes a duplicate's resolution as it's passed" {
   desk.apply(event(jan("09:10"), "B", merge("A")))
   expect reports.report(desk, moment(jan("14:00"))).ticket("B").status == :resolved
 }
+
+// An automatic reply has a mistyped year.
+fn mistyped() -> List<Event> {
+  [
+    opens_a(),
+    event(minute_at("2072-01-04T09:01:00Z"), "A", reply(:automation)),
+    event(jan("09:10"), "B", open("urgent", "support")),
+  ]
+}
+
+fn live_desk(events: [Event]) -> desks.Desk {
+  var desk = desks.Desk.new(policy.parse(demo_policy))
+  for next in events { desk.apply(next) }
+  desk
+}
+
+test "after a mistyped date, a live desk refuses an earlier event, and gives that date" {
+  var desk = live_desk(mistyped()[..2]), message = ""
+  desk.apply(mistyped()[2]) catch e { message = e.message() }
+  expect message.contains("2072-01-04T09:01:00Z")
+}
+
+test "after a mistyped date, a live desk refuses an earlier report, and gives that date" {
+  desk = live_desk(mistyped()[..2])
+  var message = ""
+  _ = reports.report(desk, moment(jan("09:20"))) catch e { message = "{e}" }
+  expect message.contains("2072-01-04T09:01:00Z")
+  expect reports.report(desk, mistyped()[1].at).tickets.map(ticket => ticket.id) == ["A"]
+}
+
+test "a replay leaves a mistyped date out, and gives a desk that can go on" {
+  var desk = desks.replay(policy.parse(demo_policy), mistyped(), moment(jan("09:20")))
+  expect reports.report(desk, moment(jan("09:20"))).tickets.map(ticket => ticket.id) == ["A", "B"]
+  desk.apply(event(jan("09:30"), "B", reply(:agent)))
+}
