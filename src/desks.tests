@@ -1,3 +1,4 @@
+import time
 import ./history { Action, Assignment }
 import ./reports
 import ./samples { event, extend, merge, moment, open, reply, sample_policy, transfer }
@@ -94,5 +95,45 @@ test "a replay says which event it refused" {
   expect replay(sample_policy(), events, moment(9)) fails RefusedEvent {
     index: 1,
     refusal: :not_opened("A"),
+  }
+}
+
+// Says whether a message gives a time exactly. Other years are in minutes.tests.
+fn gives_time(message: Str, at: Moment) -> Bool {
+  stamp = time.Timestamp.of(at)
+  stamp.moment() != at or message.contains("{stamp}")
+}
+
+// A call on a live desk, at any time or within a microsecond of the last event's.
+type Nudge = Int where -1 <= it <= 1
+type When = at(Moment) | near_last(Nudge)
+data Call { when: When, is_report: Bool }
+
+test "a live desk refuses just the calls before its last event, and gives that event's time" (
+  first: Moment,
+  calls: List<Call>,
+) {
+  var desk = Desk.new(sample_policy()), last = first
+  desk.apply(Event { ..event(0, "A", open("high", "support")), at: first })
+  for call in calls {
+    at = match call.when {
+      :at(time_given) => time_given
+      :near_last(nudge) => last + 1us * nudge
+    }
+
+    before = reports.report(desk, last)
+    var message: Text? = none
+    if call.is_report {
+      _ = reports.report(desk, at) catch e { message = "{e}" }
+    } else {
+      desk.apply(Event { ..event(0, "A", reply(:agent)), at }) catch e { message = e.message() }
+    }
+
+    expect (message is not none) == (at < last)
+    if message is some(text) {
+      expect gives_time(text, last) and reports.report(desk, last) == before
+    } else if not call.is_report {
+      last = at
+    }
   }
 }
