@@ -17,6 +17,7 @@
 10. A running promise is broken exactly when its reported deadline has passed.
 11. An extension never puts off a first reply or an update.
 12. An extension changes no status, no age, and no team's minutes.
+13. Asking for a report too early never crashes the caller, or changes the desk.
 
 ## Other rules
 - A ticket's priority doesn't change, and nor does a clock's way of counting, even in a merge.
@@ -49,6 +50,7 @@
 - After a merge the survivor runs if either ticket did. Merging a resolved ticket brings no clocks.
 - When a running or paused ticket is merged into a resolved one, the resolved one's own promises end for good, and stay listed as they were while it lay resolved. It goes on with just the other's status, clocks and rungs. It keeps its past escalations, and the time that it lay resolved counts as paused.
 - A reply to a merged ticket, or a merge into it, goes to its survivor. A `resolve` on it is accepted and changes nothing. Any other event on it is refused.
+- A report is too early if it's at all before the desk's last accepted event, even in the same minute.
 - Times in the same microsecond are the same time.
 - Events after the report's time are left out, and the command says how many on standard error. Their lines have to be well formed, but their tickets, teams, priorities and extended targets aren't checked.
 - One bad line, unknown field, or unknown ticket, team or priority refuses the whole history. Names are matched exactly.

@@ -109,7 +109,11 @@ pub fn overdue_tickets(policy_json: Str, history_lines: Str, now: Moment) -> Lis
   overdue.map(ticket => ticket.id)
 }
 ```
-To follow a live desk, make one with `escalation.Desk.new(policy)` and pass each event to its `apply`, in order of time. A report's times are minutes since 1970, which `escalation.timestamp` formats in UTC. Its tickets have `out_of_hours`, and their promises `working_hours`.
+A report's times are minutes since 1970, which `escalation.timestamp` formats in UTC. Its tickets have `out_of_hours`, and their promises `working_hours`.
+
+To follow a live desk, make one with `escalation.Desk.new(policy)` and pass each event to its `apply`, in order of time. For a time before the desk's last event, `apply` and `report` fail with a `Refusal` that you can catch, and leave the desk as it was. Its `message()` gives the time of that last event.
+
+The desk can't know today's date, so it accepts an event that's mistakenly dated 2072, and then refuses everything earlier. To recover, `replay` all the events until the present, including those that it refused as out of order. That leaves the 2072 event out, and gives a new desk that reports and takes further events. Correct that event's date first if it should count, or if others depend on it, as they do on an opening.
 
 ## What's proved, and what's tested
 [src/rulebook.stet](src/rulebook.stet) says what a history means, apart from the code, and the desk is proved to agree with it. [src/harms.stet](src/harms.stet) says what must never happen, from the events alone, in case the rulebook is wrong too. Neither is built into the program. Both take the open minutes from the policy's calendar. That the calendar matches the `hours` as written is only tested.
@@ -117,6 +121,7 @@ To follow a live desk, make one with `escalation.Desk.new(policy)` and pass each
 **Proved for every policy and history,** of `Desk.apply`, `desks.replay` and `reports.report`. The library's `replay` and `report` just call the last two.
 - A replay applies each event up to its time once, in order of time. At one moment openings go first, the `resolve` of a ticket that's merged away at that moment goes last, and the rest go as written.
 - An event is refused exactly when it names an unknown ticket, team or priority, opens a ticket twice, merges one into itself, isn't allowed on a merged ticket, extends a fix beyond the limit, or reaches a live desk out of order. A refused event changes no ticket.
+- A report is refused exactly when its time is before the desk's last event, and the refusal holds that event's time. Asking for a report never changes the desk.
 - Closing a merged duplicate is accepted, and changes no ticket. In a replay, a `resolve` at the very time of its ticket's merge always counts as that, wherever it's written.
 - A report lists each ticket once, with the status, team, age, next deadline, minutes by team and minutes out of hours that the rulebook gives it. That includes following replies through merges, and what pauses, resolutions, reopenings and extensions do to a deadline.
 - A report never calls a first reply or an update fulfilled unless an agent replied in that minute, to that ticket or one that it's been merged with.
@@ -142,7 +147,7 @@ To follow a live desk, make one with `escalation.Desk.new(policy)` and pass each
   - When a ticket escalates, its listed rung, and who is responsible.
   - The order of the tickets, and each one's priority and `merged_into`.
 - Which minutes the calendar calls open, given the zone, the week and the holidays. That's compared minute by minute with the local time, around changes of the clocks in several zones.
-- The reason given for a refusal, reading the two files, the command, printing a report and using the library from another project. These are tested mostly by examples.
-- That a call returns. The proofs are about calls that do, and overflow and indexes that aren't proved safe are checked at run time. So is the rule that a report's time is no earlier than the desk's last event.
+- The reason given for refusing an event, the wording of any refusal, reading the two files, the command, printing a report and using the library from another project. These are tested mostly by examples.
+- That a call returns. The proofs are about calls that do, and overflow and indexes that aren't proved safe are checked at run time. So it's tested, at times drawn from the whole range, that asking for a report too early never crashes the caller.
 
 The whole history is held in memory. A million events on 100,000 tickets took about 2 seconds and 500 MB. Working hours add up to a quarter to the time, even when tickets stay open for years.

@@ -76,12 +76,8 @@ pub type Breach = clocks.Breach
 pub type EscalationReport = reports.EscalationReport
 pub type Minute = minutes.Minute
 
-// Reports on a desk as it stands at `as_of`, which can't be earlier than its last event.
-pub fn report(desk: Desk, as_of: Moment) -> Report {
-  require if desk.latest is some(latest) { latest <= as_of }
-
-  reports.report(desk, as_of)
-}
+// Reports on a desk as it stands at `as_of`. A time before its last event is refused.
+pub fn report(desk: Desk, as_of: Moment) -> Report fails Refusal { reports.report(desk, as_of) }
 
 pub fn render_text(findings: Report) -> Text { text_report.render(findings) }
 pub fn render_json(findings: Report) -> Text { json_report.render(findings) }

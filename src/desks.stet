@@ -12,7 +12,8 @@ import ./rulebook { Standing }
 import ./tickets { Change, Ticket }
 
 pub type Refusal =
-  | out_of_order
+  | out_of_order(latest: Moment)
+  | report_too_early(latest: Moment)
   | unknown_priority(Text)
   | unknown_team(Text)
   | not_opened(Text)
@@ -23,7 +24,8 @@ pub type Refusal =
 
 pub fn Refusal.message(self) -> Text {
   match self {
-    :out_of_order => "this time is earlier than an event that was already replayed"
+    :out_of_order(latest) => "this time is {earlier_than(latest)}"
+    :report_too_early(latest) => "the report's time is {earlier_than(latest)}"
     :unknown_priority(name) => "the policy has no priority {name}"
     :unknown_team(name) => "the policy has no team {name}"
     :not_opened(id) => "ticket {id} hasn't been opened by then"
@@ -38,6 +40,11 @@ pub fn Refusal.message(self) -> Text {
         + "{longest} minutes"
     }
   }
+}
+
+// The last event's own time may be the mistake, so it's given exactly.
+fn earlier_than(latest: Moment) -> Text {
+  "earlier than the desk's last event, at {minutes.exact_timestamp(latest)}"
 }
 
 pub type Tickets = Map<Text, Ticket>
@@ -224,7 +231,7 @@ pub fn Desk.apply(edit self, event: Event) fails Refusal {
     }
   }
 
-  if @latest is some(latest) and event.at < latest { fail :out_of_order }
+  if @latest is some(latest) and event.at < latest { fail :out_of_order(latest) }
   id = event.ticket
   now = minutes.containing(event.at)
   match event.action.value {

@@ -13,7 +13,7 @@ fn sample_desk() -> Desk {
 
 test "an event that makes no sense is refused" {
   var desk = sample_desk()
-  expect desk.apply(event(4, "C", :pause)) fails :out_of_order
+  expect desk.apply(event(4, "C", :pause)) fails :out_of_order(moment(5))
   expect desk.apply(event(9, "E", open("odd", "support"))) fails :unknown_priority("odd")
   expect desk.apply(event(9, "E", open("low", "legal"))) fails :unknown_team("legal")
   expect desk.apply(event(9, "B", transfer("legal"))) fails :unknown_team("legal")
@@ -55,8 +55,10 @@ test "a merged duplicate refuses other changes, even once it's closed" {
 }
 
 test "a refusal's message names what's at fault" {
-  expect Refusal.out_of_order.message()
-    == "this time is earlier than an event that was already replayed"
+  expect Refusal.out_of_order(moment(5)).message()
+    == "this time is earlier than the desk's last event, at 1970-01-01T00:05:00Z"
+  expect Refusal.report_too_early(moment(5) + 30s).message()
+    == "the report's time is earlier than the desk's last event, at 1970-01-01T00:05:30Z"
   expect Refusal.unknown_priority("odd").message() == "the policy has no priority odd"
   expect Refusal.unknown_team("legal").message() == "the policy has no team legal"
   expect Refusal.not_opened("E").message() == "ticket E hasn't been opened by then"
@@ -124,7 +126,7 @@ test "a live desk refuses just the calls before its last event, and gives that e
     before = reports.report(desk, last)
     var message: Text? = none
     if call.is_report {
-      _ = reports.report(desk, at) catch e { message = "{e}" }
+      _ = reports.report(desk, at) catch e { message = e.message() }
     } else {
       desk.apply(Event { ..event(0, "A", reply(:agent)), at }) catch e { message = e.message() }
     }

@@ -390,7 +390,7 @@ test "after a mistyped date, a live desk refuses an earlier event, and gives tha
 test "after a mistyped date, a live desk refuses an earlier report, and gives that date" {
   desk = live_desk(mistyped()[..2])
   var message = ""
-  _ = reports.report(desk, moment(jan("09:20"))) catch e { message = "{e}" }
+  _ = reports.report(desk, moment(jan("09:20"))) catch e { message = e.message() }
   expect message.contains("2072-01-04T09:01:00Z")
   expect reports.report(desk, mistyped()[1].at).tickets.map(ticket => ticket.id) == ["A"]
 }

@@ -31,17 +31,26 @@ pub fn next_change(local: Zone, minute: Minute) -> Minute? {
 }
 
 // Formats a minute as RFC 3339 does, such as 2027-01-04T09:30:00Z.
-pub fn timestamp(minute: Minute) -> Text { date_and_time(minute, "Z") }
+pub fn timestamp(minute: Minute) -> Text { "{date_and_time(minute)}:00Z" }
+
+// Formats a moment without rounding it, such as 2027-01-04T09:30:07.25Z.
+pub fn exact_timestamp(moment: Moment) -> Text {
+  micros = moment.micros().floor_mod(60_000_000)
+  fraction = ".{(micros % 1_000_000).zero_pad(6)}"
+  seconds = "{(micros / 1_000_000).zero_pad(2)}{fraction.trim_chars("0").trim_suffix(".")}"
+  "{date_and_time(containing(moment))}:{seconds}Z"
+}
 
 // Formats a minute in a zone, such as 2027-01-11T09:10:00-05:00.
 pub fn local_timestamp(minute: Minute, local: Zone) -> Text {
   offset = offset_at(local, minute)
   sign = if offset < 0 { "-" } else { "+" }
   ahead = offset.abs()
-  date_and_time(minute + offset, "{sign}{(ahead / 60).zero_pad(2)}:{(ahead % 60).zero_pad(2)}")
+  "{date_and_time(minute + offset)}:00{sign}{(ahead / 60).zero_pad(2)}:{(ahead % 60).zero_pad(2)}"
 }
 
-fn date_and_time(minute: Minute, offset: Str) -> Text {
+// Formats a minute up to its seconds, such as 2027-01-04T09:30.
+fn date_and_time(minute: Minute) -> Text {
   // A deadline can fall after the year 9999, where time.Date ends. The calendar repeats every 400
   // years, so the date is looked up in the cycle that starts in 1970.
   day = minute.floor_div(minutes_per_day)
@@ -49,5 +58,5 @@ fn date_and_time(minute: Minute, offset: Str) -> Text {
   year = date.year + 400 * day.floor_div(days_per_400_years)
   of_day = minute.floor_mod(minutes_per_day)
   calendar = "{year.zero_pad(4)}-{date.month.zero_pad(2)}-{date.day.zero_pad(2)}"
-  "{calendar}T{(of_day / 60).zero_pad(2)}:{(of_day % 60).zero_pad(2)}:00{offset}"
+  "{calendar}T{(of_day / 60).zero_pad(2)}:{(of_day % 60).zero_pad(2)}"
 }

@@ -11,6 +11,13 @@ test "a timestamp reads back as the same minute" (day: time.DayNumber, of_day: u
   expect minute_of(timestamp(minute)) == minute
 }
 
+test "an exact timestamp keeps the seconds and their fraction, in any year" {
+  last_minute = Moment.from_seconds(minute_of("9999-12-31T23:59:00Z") * 60)
+  expect exact_timestamp(last_minute + 50s) == "9999-12-31T23:59:50Z"
+  expect exact_timestamp(last_minute + 67_050ms) == "10000-01-01T00:00:07.05Z"
+  expect exact_timestamp(Moment.epoch() - 1us) == "1969-12-31T23:59:59.999999Z"
+}
+
 fn shown_in(name: Str, text: Str) -> Text {
   local_timestamp(minute_of(text), tzdata.load(name) else panic("not a zone"))
 }

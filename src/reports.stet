@@ -1,7 +1,7 @@
 // What a desk's lead wants to know, as plain data.
 import ./calendars { Calendar }
 import ./clocks { Breach, BrokenPromise, Promise, PromiseClock }
-import ./desks { Desk }
+import ./desks { Desk, Refusal }
 import ./harms
 import ./hours { ZoneName }
 import ./minutes { Minute }
@@ -58,50 +58,74 @@ pub data PromiseReport {
 }
 
 // Reports on a desk as it stands at `as_of`, if nothing has happened since its last event.
-pub fn report(desk: Desk, as_of: Moment) -> Report {
-  require if desk.latest is some(latest) { latest <= as_of }
+pub fn report(desk: Desk, as_of: Moment) -> Report fails Refusal {
+  // It refuses just a time before the desk's last event, and gives that event's time.
+  claim if desk.history.last() is some(last) and as_of < last.at {
+    fails :report_too_early(latest) and latest == last.at
+  } else {
+    succeeds
+  }
 
   // Each ticket's minutes add up to the time from its opening until now, or until it ended.
-  claim every ticket in result.tickets { adds_up(ticket) }
-  claim every ticket in result.tickets {
-    harms.is_age(desk.history, ticket.id, ticket.status, ticket.age, result.as_of)
+  claim if succeeds {
+    every ticket in result.tickets {
+      adds_up(ticket)
+        and harms.is_age(desk.history, ticket.id, ticket.status, ticket.age, result.as_of)
+    }
   }
 
   // It lists each ticket once, where the desk's history says that it stands.
-  claim result.as_of == rulebook.minute_of(as_of) and result.tickets.size == desk.tickets.size
-  claim every id, _ in desk.tickets { result.tickets.any(ticket => ticket.id == id) }
-  claim every ticket in result.tickets {
-    rulebook.standing(desk.policy, desk.history, ticket.id, result.as_of) is some(standing)
-      and tells(ticket, standing)
+  claim if succeeds {
+    result.as_of == rulebook.minute_of(as_of)
+      and result.tickets.size == desk.tickets.size
+      and every id, _ in desk.tickets { result.tickets.any(ticket => ticket.id == id) }
   }
 
-  claim every ticket in result.tickets {
-    every team: Text {
-      (ticket.charged.get(team) else 0)
-        == rulebook.minutes_held(desk.policy, desk.history, ticket.id, team, result.as_of)
+  claim if succeeds {
+    every ticket in result.tickets {
+      rulebook.standing(desk.policy, desk.history, ticket.id, result.as_of) is some(standing)
+        and tells(ticket, standing)
+    }
+  }
+
+  claim if succeeds {
+    every ticket in result.tickets {
+      every team: Text {
+        (ticket.charged.get(team) else 0)
+          == rulebook.minutes_held(desk.policy, desk.history, ticket.id, team, result.as_of)
+      }
     }
   }
 
   // It lists each broken promise with its time and its team, and no others.
-  claim every entry: BrokenPromise {
-    result.tickets.sum(ticket => times_listed(ticket.promises, entry))
-      == desk.times_broken(entry, result.as_of)
+  claim if succeeds {
+    every entry: BrokenPromise {
+      result.tickets.sum(ticket => times_listed(ticket.promises, entry))
+        == desk.times_broken(entry, result.as_of)
+    }
   }
 
   // A running promise is broken exactly when the deadline that's reported for it has passed.
-  claim every ticket in result.tickets { breaks_when_due(ticket.promises, result.as_of) }
+  claim if succeeds {
+    every ticket in result.tickets { breaks_when_due(ticket.promises, result.as_of) }
+  }
 
   // It never calls a first reply or an update fulfilled, unless an agent replied in that minute.
-  claim every ticket in result.tickets {
-    every at: Int {
-      if lists_answer(ticket.promises, at) { harms.agent_replied(desk.history, ticket.id, at) }
+  claim if succeeds {
+    every ticket in result.tickets {
+      every at: Int {
+        if lists_answer(ticket.promises, at) { harms.agent_replied(desk.history, ticket.id, at) }
+      }
     }
   }
 
   // A team's totals are those of the tickets that are listed.
-  claim every name, _ in desk.policy.teams { result.teams.has(name) }
-  claim every name, team in result.teams { is_total(name, team, result.tickets) }
+  claim if succeeds {
+    (every name, _ in desk.policy.teams { result.teams.has(name) })
+      and every name, team in result.teams { is_total(name, team, result.tickets) }
+  }
 
+  if desk.latest is some(latest) and as_of < latest { fail :report_too_early(latest) }
   now = minutes.containing(as_of)
   var reports = desk.tickets.map((_, ticket) => report_ticket(ticket, desk.policy, now))
   prove every entry: BrokenPromise {

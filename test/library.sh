@@ -46,6 +46,15 @@ test "a caller can extend a fix on a live desk" {
   desk.apply(escalation.Event { at: now, ticket: "T-1", action: format.Flat(action) })
   expect escalation.report(desk, now).tickets[0].promises.last()?.target == 360
 }
+
+test "a caller can catch a report that's too early" {
+  now = time.parse("2027-01-04T11:35:00Z") else panic("not a time")
+  events = escalation.parse_history(history_lines).events
+  desk = escalation.replay(escalation.parse_policy(policy_json), events, now)
+  var message = ""
+  _ = escalation.report(desk, now - 1h) catch e { message = e.message() }
+  expect message.contains("2027-01-04T11:20:00Z")
+}
 END
 stet test src/example.stet
 

@@ -39,7 +39,7 @@ fn build_report(policy_json: [u8], history_lines: [u8], as_of: Moment) -> Report
     )
   }
 
-  escalation.report(desk, as_of)
+  escalation.report(desk, as_of) catch _ { panic("a replay leaves out the later events") }
 }
 
 fn bad_line(number: Int, reason: Str) -> Failure {
