@@ -175,3 +175,25 @@ test "a reader that goes away ends the tool with 141" with scenarios {
     expect process.wait_for_exit(1m) == 141
   })
 }
+
+fn line_at(clock: Str, members: Str) -> Text {
+  `{"at":"2027-01-04T` + clock + `","ticket":"A",` + members + "}\n"
+}
+
+test "a repeated extension is refused, and one with another time or length adds up" with scenarios {
+  extended = opening("2027-01-04T09:00:00Z")
+    + line_at("09:10:00Z", `"event":"extend","minutes":60`)
+    + line_at("09:10:00Z", `"event":"reply","from":"agent"`)
+  command = "policy - --at 2027-01-04T10:00:00Z"
+  with_tool(() => {
+    repeat = line_at(each("09:10:00Z", "10:10:00+01:00"), `"event":"extend","minutes":60`)
+    refused = run_command(command, input: extended + repeat)
+    expect refused.exit_code == 1 and refused.stdout == ""
+    expect refused.stderr.starts_with("escalate: history line 4: ")
+      and refused.stderr.contains("repeat")
+    later = line_at("09:10:01Z", `"event":"extend","minutes":60`)
+    expect run_command(command, input: extended + later).stdout.contains("- fix: 60m of 360m,")
+    shorter = line_at("09:10:00Z", `"event":"extend","minutes":30`)
+    expect run_command(command, input: extended + shorter).stdout.contains("- fix: 60m of 330m,")
+  })
+}
