@@ -83,6 +83,8 @@ pub type Desk {
       @charged(id, team, at) == rulebook.minutes_held(@policy, @history, id, team, at)
     }
   }
+  // No extension counts twice.
+  claim harms.extends_once_each(@history)
   // Only an agent's reply is on the record as an answer.
   claim every id: Text, at: Int {
     if @was_answered(id, at) { harms.agent_replied(@history, id, at) }

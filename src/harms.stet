@@ -127,6 +127,15 @@ pub proof fn extending_charges_nobody(
   waits_later(policy, history, id, minute_of(event.at), at)
 }
 
+// Says whether no extension is in a history twice.
+pub spec fn extends_once_each(history: [Event]) -> Bool {
+  opaque
+
+  every later, event in history {
+    if event.action.value is :extend(_) { not history[..later].has(event) }
+  }
+}
+
 // Says whether an event extends this promise of the ticket `id`.
 pub spec fn extends(event: Event, id: Text, promise: Promise) -> Bool {
   event.action.value is :extend(_) and event.ticket == id and promise is :fix
