@@ -18,6 +18,7 @@
 11. An extension never puts off a first reply or an update.
 12. An extension changes no status, no age, and no team's minutes.
 13. Asking for a report too early never crashes the caller, or changes the desk.
+14. No extension counts twice.
 
 ## Other rules
 - A ticket's priority doesn't change, and nor does a clock's way of counting, even in a merge.
@@ -40,6 +41,7 @@
 - An extension adds to the target of a running or paused ticket's fix, wherever that came from, unless it's already broken. The clock keeps its used minutes and its way of counting. One in the deadline's own minute is in time, and the blame then goes by the new target.
 - An extended fix keeps the rungs that it has reached, and isn't escalated to them again. The others are percentages of the new target.
 - On a running or paused ticket, an extension is refused if it and the fix's target add up to more than the policy could give a clock that counts that way, even if the fix is broken. On a resolved ticket, none is too long.
+- An extension that was accepted and changed nothing can't be repeated either, but one that was refused can be passed again. A repeat is refused as one whatever else is wrong with it. If it's out of order too, the message says both.
 - A pause, resumption, resolution or reopening that doesn't apply, such as pausing a resolved ticket, changes nothing.
 - A ticket's age runs from its opening until it's resolved or merged, or else until the report's time. A merged ticket keeps its own minutes.
 - In a merge, the survivor keeps its team, assignee and priority, but takes the update interval with fewer minutes, and its way of counting. With equal minutes, round the clock wins. If both tickets are open, it takes the higher rung, and keeps its own clock in a tie.
@@ -52,7 +54,7 @@
 - A reply to a merged ticket, or a merge into it, goes to its survivor. A `resolve` on it is accepted and changes nothing. Any other event on it is refused.
 - A report is too early if it's at all before the desk's last accepted event, even in the same minute.
 - Times in the same microsecond are the same time.
-- Events after the report's time are left out, and the command says how many on standard error. Their lines have to be well formed, but their tickets, teams, priorities and extended targets aren't checked.
+- Events after the report's time are left out, and the command says how many on standard error. Their lines have to be well formed, but their tickets, teams, priorities and extended targets aren't checked, and nor are repeats.
 - One bad line, unknown field, or unknown ticket, team or priority refuses the whole history. Names are matched exactly.
 - Targets, extensions and rungs are whole numbers from 1 to 2,147,483,647.
 - The report lists tickets by next deadline, and then the rest in order of opening.

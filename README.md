@@ -92,7 +92,7 @@ See [demo/history.jsonl](demo/history.jsonl). Each line is an object with `at` (
 
 A `resolve` with exactly the same time as that ticket's own `merge` closes the duplicate and changes nothing, wherever it's written. Any earlier `resolve` is a real one, even by a second. And this goes only for a replay: a live desk takes events as they're passed, so pass it the `merge` first.
 
-An extension is a whole number of the minutes that the fix counts, so a working-hours fix gains working minutes. It's refused if the target would go above 2,147,483,647, or in working hours above 520 times the week's working minutes.
+An extension is a whole number of the minutes that the fix counts, so a working-hours fix gains working minutes. It's refused if the target would go above 2,147,483,647, or in working hours above 520 times the week's working minutes. It's also refused as a repeat if one with the same ticket, exact time and minutes was already accepted, whatever the ticket's status. Extensions that differ in time or minutes add up.
 
 [NOTES.md](NOTES.md) has the finer rules.
 
@@ -120,13 +120,14 @@ The desk can't know today's date, so it accepts an event that's mistakenly dated
 
 **Proved for every policy and history,** of `Desk.apply`, `desks.replay` and `reports.report`. The library's `replay` and `report` just call the last two.
 - A replay applies each event up to its time once, in order of time. At one moment openings go first, the `resolve` of a ticket that's merged away at that moment goes last, and the rest go as written.
-- An event is refused exactly when it names an unknown ticket, team or priority, opens a ticket twice, merges one into itself, isn't allowed on a merged ticket, extends a fix beyond the limit, or reaches a live desk out of order. A refused event changes no ticket.
+- An event is refused exactly when it names an unknown ticket, team or priority, opens a ticket twice, merges one into itself, isn't allowed on a merged ticket, extends a fix beyond the limit, repeats an accepted extension, or reaches a live desk out of order. A refused event changes no ticket.
 - A report is refused exactly when its time is before the desk's last event, and the refusal holds that event's time. Asking for a report never changes the desk.
 - Closing a merged duplicate is accepted, and changes no ticket. In a replay, a `resolve` at the very time of its ticket's merge always counts as that, wherever it's written.
 - A report lists each ticket once, with the status, team, age, next deadline, minutes by team and minutes out of hours that the rulebook gives it. That includes following replies through merges, and what pauses, resolutions, reopenings and extensions do to a deadline.
 - A report never calls a first reply or an update fulfilled unless an agent replied in that minute, to that ticket or one that it's been merged with.
 - Striking every automatic reply and transfer from a history would change no deadline, status or age.
 - Striking every extension would change no status, age, or deadline of a first reply or an update.
+- No extension counts twice: a desk never accepts two with the same ticket, time and minutes.
 - An extension by itself changes no team's minutes. But it can make a later merge keep a fix that counts another way, and that can change them.
 - A merge leaves its survivor with the earlier outstanding deadline of each promise, whichever way it goes and however each is counted. No event but a reopening brings back a resolved ticket's deadline.
 - However often a ticket is merged, its fix is still due no later than was promised at its opening, unless one of the merged tickets was paused, resolved or extended. So is its first reply, unless one of them was resolved or had an agent's reply. Closing a merged duplicate doesn't count as resolving it.

@@ -21,6 +21,8 @@ pub type Refusal =
   | already_merged(ticket: Text, into: Text)
   | merged_with_itself(Text)
   | extended_too_far(ticket: Text, longest: Int)
+  // `overtaken_by` is the time of the desk's last event, if the repeat is out of order too.
+  | repeated_extension(ticket: Text, overtaken_by: Moment?)
 
 pub fn Refusal.message(self) -> Text {
   match self {
@@ -39,6 +41,10 @@ pub fn Refusal.message(self) -> Text {
       "ticket {id} can't be extended that far, since its fix's target can't be above "
         + "{longest} minutes"
     }
+    :repeated_extension(id, overtaken_by) => {
+      order = if overtaken_by is some(latest) { ", and is {earlier_than(latest)}" } else { "" }
+      "this extension of ticket {id} is a repeat of one with the same time and minutes{order}"
+    }
   }
 }
 
@@ -54,11 +60,15 @@ pub type Desk {
   internal readonly tickets: Tickets = Map(),  // In the order that they were opened.
   pub readonly latest: Moment? = none,         // The time of the last event.
   forwards: Forwards = Forwards.new(),
+  extensions: Set<Event> = Set(),  // Those that it has accepted, so that it can tell a repeat.
   // The events that it has accepted.
   internal readonly history: ProofOnly<List<Event>> = proof_only([]),
 }
   claim @latest == @history.last()?.at
   claim rulebook.makes_sense(@policy, @history)
+  claim every event: Event {
+    @extensions.has(event) == (event.action.value is :extend(_) and @history.has(event))
+  }
   claim every id: Text { @tickets.has(id) == rulebook.is_opened(@history, id) }
   claim every id: Text { @forwards.survivor_of(id) == rulebook.survivor(@history, id) }
   claim every id: Text {
@@ -233,8 +243,15 @@ pub fn Desk.apply(edit self, event: Event) fails Refusal {
     }
   }
 
-  if @latest is some(latest) and event.at < latest { fail :out_of_order(latest) }
   id = event.ticket
+  overtaken_by = if @latest is some(latest) and event.at < latest { @latest } else { none }
+
+  // A repeat is called one whatever else is wrong, or its sender might give it a new time.
+  if event.action.value is :extend(_) and @extensions.has(event) {
+    fail :repeated_extension(id, overtaken_by)
+  }
+
+  if overtaken_by is some(latest) { fail :out_of_order(latest) }
   now = minutes.containing(event.at)
   match event.action.value {
     :open(opening) => open_ticket(edit @tickets, @policy, id, opening, now)
@@ -255,6 +272,7 @@ pub fn Desk.apply(edit self, event: Event) fails Refusal {
     :extend(extension) => {
       check_extension(@tickets, @policy, id, extension.minutes)
       change_ticket(edit @tickets, @policy, id, :extend(extension.minutes), now)
+      @extensions.add(event)
     }
     :pause => change_ticket(edit @tickets, @policy, id, :pause, now)
     :resume => change_ticket(edit @tickets, @policy, id, :resume, now)

@@ -54,6 +54,28 @@ test "a merged duplicate refuses other changes, even once it's closed" {
   expect desk.apply(event(9, "C", action)) fails :already_merged("C", "B")
 }
 
+test "an extension is refused as a repeat, whatever has become of its ticket" {
+  var desk = sample_desk()
+  extension = event(9, "C", extend(each(60, 2_000_000_000)))
+  if each(false, true) { desk.apply(event(6, "C", each(Action.pause, :resolve))) }
+  desk.apply(extension)
+  desk.apply(event(9, "C", each(reply(:agent), extend(5), :pause, :resolve, :reopen, merge("D"))))
+  before = reports.report(desk, moment(500))
+  expect desk.apply(extension) fails :repeated_extension("C", none)
+  expect reports.report(desk, moment(500)) == before
+  desk.apply(event(10, "B", :pause))
+  expect desk.apply(extension) fails :repeated_extension("C", some(moment(10)))
+}
+
+test "an extension that was refused is no repeat when it's passed again" {
+  var desk = sample_desk()
+  extension = event(9, "E", extend(60))
+  expect desk.apply(extension) fails :not_opened("E")
+  desk.apply(event(9, "E", open("high", "support")))
+  desk.apply(extension)
+  expect desk.tickets["E"].clock(:fix)?.target == 300
+}
+
 test "a refusal's message names what's at fault" {
   expect Refusal.out_of_order(moment(5)).message()
     == "this time is earlier than the desk's last event, at 1970-01-01T00:05:00Z"
@@ -68,6 +90,11 @@ test "a refusal's message names what's at fault" {
       + "reopened, extended or merged again"
   expect Refusal.extended_too_far("A", 520).message()
     == "ticket A can't be extended that far, since its fix's target can't be above 520 minutes"
+  expect Refusal.repeated_extension("A", none).message()
+    == "this extension of ticket A is a repeat of one with the same time and minutes"
+  expect Refusal.repeated_extension("A", moment(5)).message()
+    == "this extension of ticket A is a repeat of one with the same time and minutes, and is "
+      + "earlier than the desk's last event, at 1970-01-01T00:05:00Z"
 }
 
 test "replies and merges follow a chain of merges to its survivor" {

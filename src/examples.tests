@@ -405,7 +405,7 @@ test "a live desk refuses a repeated extension, but not another ticket's like it
   extension = event(jan("09:10"), "A", extend(60))
   opens_b = event(jan("09:00"), "B", open("urgent", "support"))
   var desk = live_desk([opens_a(), opens_b, extension, event(jan("09:10"), "A", reply(:agent))])
-  expect desk.apply(extension) fails _
+  expect desk.apply(extension) fails :repeated_extension("A", none)
   desk.apply(Event { ..extension, ticket: "B" })
   found = reports.report(desk, moment(jan("10:00")))
   expect found.tickets.map(ticket => ticket.promises.last()?.target) == [300, 300]

@@ -4,7 +4,7 @@ import time
 import ./calendars { Calendar }
 import ./clocks { Breach, Promise }
 import ./desks { Desk }
-import ./history { Action, Assignment, Event }
+import ./history { Assignment, Event }
 import ./hours { Hours, SpanText, Week }
 import ./policy { Percent, Policy, Targets, Team }
 import ./reports { ClockState, Deadline, EscalationReport, PromiseReport, Responsible }
@@ -215,7 +215,12 @@ fn ModelTicket.report(self, rules: Policy, now: Int) -> TicketReport {
   }
 }
 
-data Model { rules: Policy, now: Int = 0, tickets: Map<Text, ModelTicket> = Map() }
+data Model {
+  rules: Policy,
+  now: Int = 0,
+  tickets: Map<Text, ModelTicket> = Map(),
+  granted: List<(Text, Moment, Int)> = [],  // Each accepted extension's ticket, time and minutes.
+}
 
 fn Model.survivor(self, id: Text) -> Text {
   if @tickets.get(id)?.merged_into is some(into) { @survivor(into) } else { id }
@@ -245,7 +250,7 @@ fn Model.replay(edit self, events: [Event], until: Moment) -> Int? {
     index = next else break
     done.add(index)
     @wait_until(events[index].at)
-    if not @apply(events[index].ticket, events[index].action.value) { return index }
+    if not @apply(events[index]) { return index }
   }
 
   @wait_until(until)
@@ -267,9 +272,10 @@ fn goes_first(below: Event, above: Event) -> Bool {
 }
 
 // Returns false if the event should be refused.
-fn Model.apply(edit self, named: Text, action: Action) -> Bool {
+fn Model.apply(edit self, next: Event) -> Bool {
   now = @now
-  id = if action is :reply(_) { @survivor(named) } else { named }
+  action = next.action.value
+  id = if action is :reply(_) { @survivor(next.ticket) } else { next.ticket }
   if action is :open(opening) {
     if @tickets.has(id) or not @rules.teams.has(opening.team) { return false }
     targets = @rules.priorities.get(opening.priority) else return false
@@ -307,10 +313,15 @@ fn Model.apply(edit self, named: Text, action: Action) -> Bool {
       ticket.closed_at = now
     }
     :reopen => if ticket.status == :resolved { ticket.revive(:running, now) }
-    :extend(extension) => if ticket.is_open() {
-      edit fix = ticket.clocks[:fix]
-      if fix.target + extension.minutes > fix.longest_target(@rules) { return false }
-      if fix.holders.size <= fix.target { fix.target += extension.minutes }
+    :extend(extension) => {
+      if @granted.has((id, next.at, extension.minutes)) { return false }
+      if ticket.is_open() {
+        edit fix = ticket.clocks[:fix]
+        if fix.target + extension.minutes > fix.longest_target(@rules) { return false }
+        if fix.holders.size <= fix.target { fix.target += extension.minutes }
+      }
+
+      @granted.push((id, next.at, extension.minutes))
     }
     :assign(to) => ticket.assignee = to.person
     :transfer(to) if not @rules.teams.has(to.team) => return false
@@ -398,7 +409,7 @@ type Id = a | b | c | d
 type Side = red | blue | green
 type Wait = Int where 0 <= it <= 3
 
-// A name that the desk doesn't know, a ticket that it already has, or too long a target.
+// A name that the desk doesn't know, a ticket that it already has, too long a target, or a repeat.
 type Mistake =
   | no_such_ticket
   | no_such_priority
@@ -406,6 +417,7 @@ type Mistake =
   | moves_to_no_team
   | opens_again
   | extends_too_far
+  | extends_again
 
 type Move =
   | replies(Author)
@@ -442,6 +454,10 @@ fn Model.event_for(self, step: Step) -> Event {
     :errs(:moves_to_no_team) => event(@now, id, transfer("gray"))
     :errs(:opens_again) => event(@now, id, opening)
     :errs(:extends_too_far) => event(@now, id, extend(2_147_483_647))
+    :errs(:extends_again) => {
+      (ticket, _, minutes) = @granted.last() else return event(@now, id, extend(1))
+      event(@now, ticket, extend(minutes))
+    }
   }
 }
 
@@ -466,7 +482,7 @@ fn check_steps(rules: Policy, steps: [Step]) {
     next = model.event_for(step)
     var is_accepted = true
     desk.apply(next) catch _ { is_accepted = false }
-    expect is_accepted == model.apply(next.ticket, next.action.value)
+    expect is_accepted == model.apply(next)
     for _ in 0..step.wait { model.tick() }
     expect_same_report(desk, model, moment(model.now))
   }
@@ -515,7 +531,7 @@ test "a resolved ticket's promises stay as listed until a reopening or an agent'
   for step in steps {
     next = model.event_for(step)
     before = reports.report(desk, next.at).tickets
-    if model.apply(next.ticket, next.action.value) { desk.apply(next) }
+    if model.apply(next) { desk.apply(next) }
     for _ in 0..step.wait { model.tick() }
     if step.move is :reopens | :replies(:agent) { continue }
     for ticket in reports.report(desk, moment(model.now)).tickets {
@@ -552,9 +568,7 @@ fn write_history(rules: Policy, lines: [Line], has_mistakes: Bool) -> List<Event
     at += line.gap.span
     model.wait_until(at)
     next = Event { ..model.event_for(line.step), at }
-    if model.apply(next.ticket, next.action.value) or has_mistakes {
-      placed.push((line.place, next))
-    }
+    if model.apply(next) or has_mistakes { placed.push((line.place, next)) }
   }
 
   placed.sorted_by(pair => pair.0).map(pair => pair.1)

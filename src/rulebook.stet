@@ -216,6 +216,7 @@ pub spec fn allows(policy: Policy, history: [Event], event: Event) -> Bool {
     :merge(merge) =>
       is_live and is_opened(history, merge.into) and survivor(history, merge.into) != id
     :extend(extension) => is_live
+      and not history.has(event)
       and has_room(policy, standing(policy, history, id, minute_of(event.at)), extension.minutes)
     :assign(_) | :pause | :resume | :reopen => is_live
   }

@@ -44,7 +44,7 @@ awk 'BEGIN {
   for (i = 1; i <= 100000; i++) {
     start = "{\"ticket\":\"T-" i "\",\"at\":\"2027-01-04T14:00:00Z\",\"event\":"
     print start "\"open\",\"priority\":\"normal\",\"team\":\"support\"}"
-    for (turn = 1; turn <= 5; turn++) print start "\"extend\",\"minutes\":243072}"
+    for (turn = 1; turn <= 5; turn++) print start "\"extend\",\"minutes\":" (243069 + turn) "}"
   }
 }' > history
 
