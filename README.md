@@ -77,7 +77,9 @@ billing        0                0
 A running ticket's minute that none of its clocks counts is paused, and out of hours. With `hours`, the text gives times in the desk's zone. JSON stays in UTC, and has each ticket's `out_of_hours_minutes` and each promise's `working_hours`.
 
 ## The history
-See [demo/history.jsonl](demo/history.jsonl). Each line is an object with `at` (an RFC 3339 time), `ticket` and `event`. Lines may be in any order.
+See [demo/history.jsonl](demo/history.jsonl). Each line is an object with `at` (an RFC 3339 time), `ticket` and `event`.
+
+Lines are replayed in order of time. Those with the same time are replayed as written, except that openings go first, and that a duplicate's `resolve` waits for its `merge`, as described below. So reverse a newest-first export first, as `tac` does. Otherwise a `pause` and then a `resume` at the same time would be swapped, and leave the ticket paused.
 
 | `event` | Other fields | What it does |
 |-|-|-|

@@ -57,7 +57,9 @@ pub type Desk = desks.Desk
 pub type Refusal = desks.Refusal
 pub type RefusedEvent = desks.RefusedEvent
 
-// Replays the events that happened up to and including `until`. They may be listed in any order.
+// Replays the events that happened up to and including `until`, in order of time. Those at the same
+// moment keep their order, except that openings go first, and a `resolve` goes last if its ticket
+// is merged away at that moment. So reverse a list that's newest first.
 pub fn replay(take rules: Policy, events: [Event], until: Moment) -> Desk fails RefusedEvent {
   desks.replay(rules, events, until)
 }

@@ -410,3 +410,19 @@ test "a live desk refuses a repeated extension, but not another ticket's like it
   found = reports.report(desk, moment(jan("10:00")))
   expect found.tickets.map(ticket => ticket.promises.last()?.target) == [300, 300]
 }
+
+test "a pause and a resumption at the same time are replayed as written" {
+  events: List<Event> = [
+    opens_a(),
+    event(jan("09:10"), "A", reply(:agent)),
+    event(jan("09:20"), "A", :pause),
+    event(jan("09:20"), "A", :resume),
+  ]
+  oldest_first = report_at(jan("14:00"), events).ticket("A")
+  expect oldest_first.status == :running
+  expect oldest_first.promises.map(it => it.breach?.due) == [none, jan("10:10"), jan("13:00")]
+  newest_first = report_at(jan("14:00"), events.reversed()).ticket("A")
+  expect newest_first.status == :paused and newest_first.promises.all(it => it.breach is none)
+  expect newest_first.age == 300 and newest_first.paused == 280
+  expect newest_first.charged == Map.of_pairs([("support", 20)])
+}
