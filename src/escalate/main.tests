@@ -197,3 +197,40 @@ test "a repeated extension is refused, and one with another time or length adds 
     expect run_command(command, input: extended + shorter).stdout.contains("- fix: 60m of 330m,")
   })
 }
+
+test "a time before the year 1 is refused, in a history or in --at" with scenarios {
+  early = each(
+    "0000-01-01T00:10:00+05:00",
+    "0001-01-01T00:00:00+05:00",
+    "0000-12-31T23:59:00Z",
+    "0000-12-31T23:59:59.999999Z",
+    "-000001-12-31T19:10:00Z",
+  )
+  limit = "can't be before 0001-01-01T00:00:00Z"
+  with_tool(() => {
+    expect run_command("policy - --at 2027-01-04T10:00:00Z", input: opening(early))
+      == failure(1, "history line 1: at: {limit}")
+    expect run_command("policy history --at={early}") == failure(2, "--at {limit} (see --help)")
+  })
+}
+
+test "the year 1 is reported on from its first moment" with scenarios {
+  first = each("0001-01-01T00:00:00Z", "0000-12-31T19:00:00-05:00")
+  with_tool(() => {
+    for at in [first, "0001-01-01T00:10:00Z"] {
+      output = run_command("policy - --at {at}", input: opening(first)).stdout
+      expect output.contains("Next deadline: first reply by 0001-01-01T00:30:00Z, in ")
+    }
+  })
+}
+
+test "a deadline may be after the year 9999, but --at may not" with scenarios {
+  with_tool(() => {
+    last = run_command(
+      "policy - --at 9999-12-31T23:59:59.999999Z",
+      input: opening("9999-12-31T23:50:00Z"),
+    )
+    expect last.stdout.contains("Next deadline: first reply by 10000-01-01T00:20:00Z, in 21m\n")
+    expect run_command("policy history --at 9999-12-31T23:00:00-01:00").exit_code == 2
+  })
+}
