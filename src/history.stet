@@ -37,6 +37,11 @@ const byte_order_mark: [u8; 3] = [0xEF, 0xBB, 0xBF]
 
 // Reads a history, skipping its blank lines.
 pub fn parse(source: [u8]) -> History {
+  // No time is before the year 1, so none is before the year 0 in any zone that it's printed in.
+  claim if succeeds {
+    every event in result.events { event.at.micros() >= -62_135_596_800_000_000 }
+  }
+
   var events = List<Event>(), line_numbers = List<Int>(), number = 0
   for line in (source.strip_prefix(byte_order_mark) else source).split('\n') {
     number += 1

@@ -1,3 +1,7 @@
+import time
+import tzdata
+import ./minutes
+
 fn line(members: Str) -> Text {
   `{"at":"2027-01-04T09:00:00Z","ticket":"T-1",` + members + "}"
 }
@@ -38,4 +42,28 @@ test "a time without an offset is refused" {
 test "any action reads back as it was written" (action: Action) {
   event = Event { at: Moment.epoch(), ticket: "T-1", action: format.Flat(action) }
   expect parse(json.encode(event)).events == [event]
+}
+
+type NearHours = Int where -10_000 <= it <= 10_000
+
+test "a time is read just if it's from the year 1 on, and is then printed in a year that exists" (
+  anywhere: Moment,
+  near: NearHours,
+) {
+  year_one = time.parse("0001-01-01T00:00:00Z") else panic("not a time")
+  at = each(anywhere, year_one + 1h * near, year_one + 1us * near)
+  history = parse(json.encode(Event {
+    at,
+    ticket: "T-1",
+    action: format.Flat(Action.pause),
+  })) catch _ {
+    expect at < year_one
+    return
+  }
+
+  expect at >= year_one
+  minute = minutes.containing(history.events[0].at)
+  furthest_behind = tzdata.load("Asia/Manila") else panic("not a zone")  // Until 1844.
+  expect not minutes.timestamp(minute).starts_with("-")
+  expect not minutes.local_timestamp(minute, furthest_behind).starts_with("-")
 }
