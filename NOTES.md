@@ -53,6 +53,7 @@
 - When a running or paused ticket is merged into a resolved one, the resolved one's own promises end for good, and stay listed as they were while it lay resolved. It goes on with just the other's status, clocks and rungs. It keeps its past escalations, and the time that it lay resolved counts as paused.
 - A reply to a merged ticket, or a merge into it, goes to its survivor. A `resolve` on it is accepted and changes nothing. Any other event on it is refused.
 - A report is too early if it's at all before the desk's last accepted event, even in the same minute.
+- The limit of the year 1 goes by UTC, so a time near it may be written or shown in the year 0 in another zone. It's on a history's lines and `--at`, and not on a time that a library's caller builds.
 - Times in the same microsecond are the same time.
 - Events after the report's time are left out, and the command says how many on standard error. Their lines have to be well formed, but their tickets, teams, priorities and extended targets aren't checked, and nor are repeats.
 - One bad line, unknown field, or unknown ticket, team or priority refuses the whole history. Names are matched exactly.

@@ -32,6 +32,8 @@ billing       55                0
 ```
 Without `--at`, the report is as of now. `--json` prints it as JSON, and `-` reads the history from standard input. The exit code is 0 after a report, even one with broken promises, 1 for a mistake in the policy or the history, 2 for a wrong option or an unreadable file, and 3 if output was lost.
 
+A time before `0001-01-01T00:00:00Z` is refused, with exit code 1 in a history's line and 2 in `--at`. `--at` also can't be after the year 9999 in UTC. A deadline can, and a time after 9999 is printed with its five-digit year, as in `10000-01-01T00:20:00Z`, which isn't RFC 3339.
+
 ## The policy
 See [demo/policy.json](demo/policy.json).
 - `priorities` gives each priority's three targets, in minutes. Its clocks run round the clock, unless it has `"working_hours": true`.
@@ -144,13 +146,15 @@ The desk can't know today's date, so it accepts an event that's mistakenly dated
 - An extension adds its minutes to the fix's target, and keeps the clock's used minutes, its way of counting and its rungs. It changes nothing if the fix is broken or the ticket is resolved.
 - Merging two open tickets keeps the higher rung. Apart from that, each clock that goes on is one of the two tickets' own, unchanged. A resolved survivor goes on with exactly the open ticket's status, clocks and rungs.
 
+**Proved of reading a history:** it never gives an event before the year 1.
+
 **Only tested:**
 - The rest of a report, which is compared with a minute-by-minute model on generated policies and histories, with and without working hours:
   - A ticket's list of promises, beyond the rules above: that every unbroken one is there, and each one's target, deadline, used minutes, way of counting and state. So a ticket's next deadline is proved, but the target and deadline that are listed for an extended fix are only tested.
   - When a ticket escalates, its listed rung, and who is responsible.
   - The order of the tickets, and each one's priority and `merged_into`.
 - Which minutes the calendar calls open, given the zone, the week and the holidays. That's compared minute by minute with the local time, around changes of the clocks in several zones.
-- The reason given for refusing an event, the wording of any refusal, reading the two files, the command, printing a report and using the library from another project. These are tested mostly by examples.
+- The reason given for refusing an event, the wording of any refusal, the rest of reading the two files, the command, printing a report and using the library from another project. These are tested mostly by examples.
 - That a call returns. The proofs are about calls that do, and overflow and indexes that aren't proved safe are checked at run time. So it's tested, at times drawn from the whole range, that asking for a report too early never crashes the caller.
 
 The whole history is held in memory. A million events on 100,000 tickets took about 2 seconds and 500 MB. Working hours add up to a quarter to the time, even when tickets stay open for years.

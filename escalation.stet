@@ -49,7 +49,10 @@ pub type Assignment = history.Assignment
 pub type Merge = history.Merge
 pub type Extension = history.Extension
 
-// Reads a history that has one JSON event on each line.
+// The start of the year 1, in UTC.
+pub const earliest_time: Moment = history.earliest_time
+
+// Reads a history that has one JSON event on each line. A time before `earliest_time` is refused.
 pub fn parse_history(source: [u8]) -> History fails BadLine { history.parse(source) }
 
 // The tickets as those events leave them.

@@ -35,6 +35,10 @@ pub data BadLine { number: Int, reason: Text }
 
 const byte_order_mark: [u8; 3] = [0xEF, 0xBB, 0xBF]
 
+// This is 0001-01-01T00:00:00Z. An earlier time could be printed in a year before 0, which RFC 3339
+// doesn't have.
+pub const earliest_time = Moment.from_seconds(-62_135_596_800)
+
 // Reads a history, skipping its blank lines.
 pub fn parse(source: [u8]) -> History {
   // No time is before the year 1, so none is before the year 0 in any zone that it's printed in.
@@ -49,6 +53,10 @@ pub fn parse(source: [u8]) -> History {
 
     // Unknown fields are refused, or a reply marked `"automatic": true` could count as an answer.
     event = json.decode_strict<Event>(line) catch e { fail BadLine { number, reason: describe(e) } }
+    if event.at < earliest_time {
+      fail BadLine { number, reason: "at: can't be before 0001-01-01T00:00:00Z" }
+    }
+
     events.push(event)
     line_numbers.push(number)
   }

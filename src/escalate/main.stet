@@ -7,11 +7,15 @@ import io
 import system
 import time
 
+type ReportTime = Moment
+  where it >= escalation.earliest_time, "can't be before 0001-01-01T00:00:00Z",
+    it.ms() <= time.max_millis, "can't be after the year 9999"
+
 // Replays a help desk's history, and reports its deadlines, escalations and broken promises.
 data Options {
   policy: cli.File,         // the targets, the ladder and the teams, as JSON
   history: cli.FileOrDash,  // one JSON event on each line, or - for standard input
-  at: time.Timestamp?,      // report as of this time, such as 2027-01-04T12:00:00Z, instead of now
+  at: ReportTime?,          // report as of this time, such as 2027-01-04T12:00:00Z, instead of now
   json: Bool,               // print the report as JSON
 }
 
@@ -49,7 +53,7 @@ fn bad_line(number: Int, reason: Str) -> Failure {
 fn run(options: Options) {
   policy_json = read_all(options.policy.path())
   history_lines = read_all(options.history.path())
-  report = build_report(policy_json, history_lines, options.at?.moment() else Clock.now())
+  report = build_report(policy_json, history_lines, options.at else Clock.now())
   output = if options.json {
     "{escalation.render_json(report)}\n"
   } else {

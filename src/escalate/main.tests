@@ -210,7 +210,7 @@ test "a time before the year 1 is refused, in a history or in --at" with scenari
   with_tool(() => {
     expect run_command("policy - --at 2027-01-04T10:00:00Z", input: opening(early))
       == failure(1, "history line 1: at: {limit}")
-    expect run_command("policy history --at={early}") == failure(2, "--at {limit} (see --help)")
+    expect run_command("policy history --at={early}") == failure(2, "--at: {limit} (see --help)")
   })
 }
 
