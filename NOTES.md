@@ -1,8 +1,7 @@
 # Notes
 
 ## Open questions
-- **What should an extension do to a fix that's already broken?** The ticket on extensions has the fix judged by its new target. That would erase or redate the broken promise, against rule 6, and keeping it beside a later deadline would go against rule 10. So such an extension is accepted and changes nothing: the report keeps the old target, deadline and blame. If a customer may forgive a missed fix, those rules have to change.
-- **May an extension affect a team's minutes through a later merge?** If a round-the-clock fix is extended past a working-hours one, a merge keeps the working-hours one. The survivor may then have no clock that counts nights, so those are out of hours, where they'd otherwise have been charged. That's taken to be the merge's doing, and not a breach of rule 12.
+None.
 
 ## Rules that must always hold
 1. An automatic reply never counts as an answer. Only an agent's reply keeps a promise of a first reply or an update.
@@ -16,7 +15,7 @@
 9. A working-hours promise never uses a minute in which the desk is closed.
 10. A running promise is broken exactly when its reported deadline has passed.
 11. An extension never puts off a first reply or an update.
-12. An extension changes no status, no age, and no team's minutes.
+12. An extension changes no status and no age, and by itself no team's minutes.
 13. Asking for a report too early never crashes the caller, or changes the desk.
 14. No extension counts twice.
 
@@ -39,17 +38,18 @@
 - A reopened ticket gets no fresh clocks. They go on with the time that they had left, and count in any later merge. The time that it lay resolved counts as paused.
 - A customer's reply doesn't reopen a ticket.
 - An extension adds to the target of a running or paused ticket's fix, wherever that came from, unless it's already broken. The clock keeps its used minutes and its way of counting. One in the deadline's own minute is in time, and the blame then goes by the new target.
+- Extending a broken fix is accepted, and changes nothing. The report keeps the old target, deadline and blame.
 - An extended fix keeps the rungs that it has reached, and isn't escalated to them again. The others are percentages of the new target.
 - On a running or paused ticket, an extension is refused if it and the fix's target add up to more than the policy could give a clock that counts that way, even if the fix is broken. On a resolved ticket, none is too long.
 - An extension that was accepted and changed nothing can't be repeated either, but one that was refused can be passed again. A repeat is refused as one whatever else is wrong with it. If it's out of order too, the message says both.
 - A pause, resumption, resolution or reopening that doesn't apply, such as pausing a resolved ticket, changes nothing.
 - A ticket's age runs from its opening until it's resolved or merged, or else until the report's time. A merged ticket keeps its own minutes.
-- In a merge, the survivor keeps its team, assignee and priority, but takes the update interval with fewer minutes, and its way of counting. With equal minutes, round the clock wins. If both tickets are open, it takes the higher rung, and keeps its own clock in a tie.
+- In a merge, the survivor keeps its team, assignee and priority, but takes an open duplicate's update interval if that has fewer minutes, and its way of counting. With equal minutes, round the clock wins. If both tickets are open, it takes the higher rung, and keeps its own clock in a tie.
 - A merge compares deadlines as real times. A paused update or fix is due when it would be if it went on at that minute.
-- A merge compares an extended fix by its new deadline, and the extension stays with that clock.
+- A merge compares an extended fix by its new deadline, and the extension stays with that clock. So an extension may decide which fix a later merge keeps, and so which minutes are out of hours and which are charged to a team.
 - A merge may delay a rung that hasn't been reached, since only the clock that's due first goes on climbing. An inherited rung gets no "Escalated to" entry.
 - The clock that a merge supersedes stops there. It counts as broken only if it was already late.
-- After a merge the survivor runs if either ticket did. Merging a resolved ticket brings no clocks.
+- After a merge the survivor runs if either ticket did. A resolved ticket that's merged away brings no clocks and no update interval.
 - When a running or paused ticket is merged into a resolved one, the resolved one's own promises end for good, and stay listed as they were while it lay resolved. It goes on with just the other's status, clocks and rungs. It keeps its past escalations, and the time that it lay resolved counts as paused.
 - A reply to a merged ticket, or a merge into it, goes to its survivor. A `resolve` on it is accepted and changes nothing. Any other event on it is refused.
 - A report is too early if it's at all before the desk's last accepted event, even in the same minute.

@@ -426,3 +426,13 @@ test "a pause and a resumption at the same time are replayed as written" {
   expect newest_first.age == 300 and newest_first.paused == 280
   expect newest_first.charged == Map.of_pairs([("support", 20)])
 }
+
+test "a resolved ticket that's merged away brings no update interval" {
+  events = duplicate_pair() + [
+    event(jan("09:06"), "B", :resolve),
+    event(jan("09:10"), "B", merge("A")),
+    event(jan("09:20"), "A", reply(:agent)),
+  ]
+  expect report_at(jan("09:30"), events).ticket("A").next_deadline
+    == Deadline { promise: :update, due: jan("09:20") + 480 }
+}
