@@ -50,3 +50,28 @@ awk 'BEGIN {
 
 "$PROGRAM" "$demo/working_hours.json" history --at 2027-01-04T15:00:00Z > out
 test "$(grep -c '^  - fix: 60m of 1216800m in working hours, running$' out)" = 100000
+
+# 100,000 duplicates are closed as they're merged into one ticket, with each resolve written first.
+awk 'BEGIN {
+  for (i = 0; i <= 100000; i++) {
+    start = "{\"ticket\":\"T-" i "\",\"at\":\"2027-01-04T09:00:00Z\",\"event\":"
+    print start "\"open\",\"priority\":\"urgent\",\"team\":\"support\"}"
+    if (i > 0) print start "\"resolve\"}\n" start "\"merge\",\"into\":\"T-0\"}"
+  }
+}' > history
+
+"$PROGRAM" "$demo/policy.json" history --at 2027-01-04T10:00:00Z > out
+test "$(grep -c '(urgent): merged into T-0$' out)" = 100000
+
+# One ticket is extended 300,000 times at one moment, and then the first of those is repeated.
+awk 'BEGIN {
+  start = "{\"ticket\":\"A\",\"at\":\"2027-01-04T09:00:00Z\",\"event\":"
+  print start "\"open\",\"priority\":\"urgent\",\"team\":\"support\"}"
+  print start "\"resolve\"}"
+  for (i = 0; i <= 300000; i++) print start "\"extend\",\"minutes\":" (i % 300000 + 1) "}"
+}' > history
+
+code=0
+"$PROGRAM" "$demo/policy.json" history --at 2027-01-04T10:00:00Z > out 2> err || code=$?
+test "$code" = 1
+grep -q '^escalate: history line 300003: .* is a repeat ' err
