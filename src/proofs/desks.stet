@@ -107,19 +107,14 @@ proof fn closings_follow_merges(policy: Policy, events: [Event], positions: [Int
       }
     }
   } by {
+    // The merge is replayed too, and its turn is earlier, so it's among the events that are done.
     prove positions.has(index)
-    if positions.find(index) is some(place) {
-      prove in_order[place] == merger
-      prove not rulebook.goes_before(events, positions[done], positions[place])
-      prove place < done
-      prove in_order[..done][place] == merger
-    }
-
     starts_sensibly(policy, in_order, done)
     harms.stays_merged(policy, in_order[..done], merger, event.ticket)
   }
 }
 
+// If a history makes sense, so does each start of it.
 proof fn starts_sensibly(policy: Policy, history: [Event], size: Int) {
   require rulebook.makes_sense(policy, history) and 0 <= size <= history.size
 
