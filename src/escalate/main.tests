@@ -14,9 +14,13 @@ fn with_tool(scene: fn()) {
   })
 }
 
-fn opening(at: Str) -> Text {
-  `{"ticket":"A","event":"open","priority":"urgent","team":"support","at":"` + at + "\"}\n"
+// Writes a line of a history. `members` are the event and its own fields, as JSON.
+fn line(at: Str, ticket: Str, members: Str) -> Text {
+  "\{\"at\":\"{at}\",\"ticket\":\"{ticket}\",{members}}\n"
 }
+
+const urgent_opening = `"event":"open","priority":"urgent","team":"support"`
+const extension_by_60 = `"event":"extend","minutes":60`
 
 fn failure(exit_code: u8, message: Str) -> CommandResult {
   CommandResult { exit_code, stderr: "escalate: {message}\n" }
@@ -42,7 +46,7 @@ test "an event at the report's very time isn't said to be left out" with scenari
 
 test "without --at, the clocks run until now" with scenarios {
   with_tool(() => {
-    input = opening(time.format(Clock.now() - 10m))
+    input = line(time.format(Clock.now() - 10m), "A", urgent_opening)
     expect run_command("policy -", input: input).stdout.contains(", in 20m\n")
   })
 }
@@ -57,10 +61,10 @@ test "--json prints one line of JSON" with scenarios {
 
 test "each mistake gets a message and an exit code, and no report" with scenarios {
   with_tool(() => {
-    line = opening("1970-01-01T00:00:00Z")
-    expect run_command("policy -", input: "{line}\n{line}")
+    opening = line("1970-01-01T00:00:00Z", "A", urgent_opening)
+    expect run_command("policy -", input: "{opening}\n{opening}")
       == failure(1, "history line 3: ticket A was already opened")
-    expect run_command("policy -", input: "{line}\{")
+    expect run_command("policy -", input: "{opening}\{")
       == failure(1, "history line 2: must be JSON, but ends too soon")
     write_file("empty", "\{}")
     expect run_command("empty history") == failure(1, `policy: "priorities": is needed`)
@@ -93,44 +97,42 @@ test "a mistake in the hours is a mistake in the policy" with scenarios {
 
 test "closing a merged duplicate leaves the report as it was, and reopening it is refused"
     with scenarios {
-  merged = """
-    \{"at":"2027-01-04T09:00:00Z","ticket":"A","event":"open","priority":"normal","team":"support"}
-    \{"at":"2027-01-04T09:05:00Z","ticket":"B","event":"open","priority":"urgent","team":"billing"}
-    \{"at":"2027-01-04T09:10:00Z","ticket":"B","event":"merge","into":"A"}
-
-    """
-  on_duplicate = merged + `{"at":"2027-01-04T09:10:00Z","ticket":"B","event":`
+  merged_at = "2027-01-04T09:10:00Z"
+  merged = line("2027-01-04T09:00:00Z", "A", `"event":"open","priority":"normal","team":"support"`)
+    + line("2027-01-04T09:05:00Z", "B", `"event":"open","priority":"urgent","team":"billing"`)
+    + line(merged_at, "B", `"event":"merge","into":"A"`)
   command = "policy - --at 2027-01-04T09:20:00Z"
   with_tool(() => {
-    closed = run_command(command, input: on_duplicate + `"resolve"}`)
+    closed = run_command(command, input: merged + line(merged_at, "B", `"event":"resolve"`))
     expect closed == run_command(command, input: merged) and closed.exit_code == 0
     expect closed.stdout.contains("A (normal): running, with support\n")
     expect closed.stdout.contains("Next deadline: first reply by 2027-01-04T09:35:00Z, in 15m\n")
     expect closed.stdout.contains("B (urgent): merged into A\n")
-    closed_first = `{"at":"2027-01-04T10:10:00+01:00","ticket":"B","event":"resolve"}` + "\n"
+    closed_first = line("2027-01-04T10:10:00+01:00", "B", `"event":"resolve"`)
     expect run_command(command, input: closed_first + merged) == closed
-    expect run_command(command, input: on_duplicate + `"reopen"}`)
+    expect run_command(command, input: merged + line(merged_at, "B", `"event":"reopen"`))
       == failure(1, "history line 4: {escalation.Refusal.already_merged("B", "A").message()}")
   })
 }
 
 test "a bad or overlong extension is refused with its line's number, and no report" with scenarios {
-  extended =
-    opening("2027-01-04T09:00:00Z") + `{"at":"2027-01-04T09:10:00Z","ticket":"A","event":"extend"`
+  opening = line("2027-01-04T09:00:00Z", "A", urgent_opening)
   command = "policy - --at 2027-01-04T09:20:00Z"
-  (rest, reason) = each(
-    (`,"minutes":0}`, "minutes: must be 1 to 2147483647"),
-    (`,"minutes":-5}`, "minutes: must be 1 to 2147483647"),
-    (`,"minutes":1.5}`, "minutes: must be a whole number"),
-    ("}", "minutes: is needed"),
+  (members, reason) = each(
+    (`"event":"extend","minutes":0`, "minutes: must be 1 to 2147483647"),
+    (`"event":"extend","minutes":-5`, "minutes: must be 1 to 2147483647"),
+    (`"event":"extend","minutes":1.5`, "minutes: must be a whole number"),
+    (`"event":"extend"`, "minutes: is needed"),
     (
-      `,"minutes":2147483408}`,
+      `"event":"extend","minutes":2147483408`,
       "ticket A can't be extended that far, since its fix's target can't be above 2147483647 minutes",
     ),
   )
   with_tool(() => {
-    expect run_command(command, input: extended + rest) == failure(1, "history line 2: {reason}")
-    longest = run_command(command, input: extended + `,"minutes":2147483407}`)
+    refused = line("2027-01-04T09:10:00Z", "A", members)
+    expect run_command(command, input: opening + refused) == failure(1, "history line 2: {reason}")
+    accepted = line("2027-01-04T09:10:00Z", "A", `"event":"extend","minutes":2147483407`)
+    longest = run_command(command, input: opening + accepted)
     expect longest.exit_code == 0
       and longest.stdout.contains("- fix: 20m of 2147483647m, running\n")
   })
@@ -176,24 +178,20 @@ test "a reader that goes away ends the tool with 141" with scenarios {
   })
 }
 
-fn line_at(clock: Str, members: Str) -> Text {
-  `{"at":"2027-01-04T` + clock + `","ticket":"A",` + members + "}\n"
-}
-
 test "a repeated extension is refused, and one with another time or length adds up" with scenarios {
-  extended = opening("2027-01-04T09:00:00Z")
-    + line_at("09:10:00Z", `"event":"extend","minutes":60`)
-    + line_at("09:10:00Z", `"event":"reply","from":"agent"`)
+  extended = line("2027-01-04T09:00:00Z", "A", urgent_opening)
+    + line("2027-01-04T09:10:00Z", "A", extension_by_60)
+    + line("2027-01-04T09:10:00Z", "A", `"event":"reply","from":"agent"`)
   command = "policy - --at 2027-01-04T10:00:00Z"
   with_tool(() => {
-    repeat = line_at(each("09:10:00Z", "10:10:00+01:00"), `"event":"extend","minutes":60`)
+    repeat = line(each("2027-01-04T09:10:00Z", "2027-01-04T10:10:00+01:00"), "A", extension_by_60)
     refused = run_command(command, input: extended + repeat)
     expect refused.exit_code == 1 and refused.stdout == ""
     expect refused.stderr.starts_with("escalate: history line 4: ")
       and refused.stderr.contains("repeat")
-    later = line_at("09:10:01Z", `"event":"extend","minutes":60`)
+    later = line("2027-01-04T09:10:01Z", "A", extension_by_60)
     expect run_command(command, input: extended + later).stdout.contains("- fix: 60m of 360m,")
-    shorter = line_at("09:10:00Z", `"event":"extend","minutes":30`)
+    shorter = line("2027-01-04T09:10:00Z", "A", `"event":"extend","minutes":30`)
     expect run_command(command, input: extended + shorter).stdout.contains("- fix: 60m of 330m,")
   })
 }
@@ -208,8 +206,10 @@ test "a time before the year 1 is refused, in a history or in --at" with scenari
   )
   limit = "can't be before 0001-01-01T00:00:00Z"
   with_tool(() => {
-    expect run_command("policy - --at 2027-01-04T10:00:00Z", input: opening(early))
-      == failure(1, "history line 1: at: {limit}")
+    expect run_command(
+      "policy - --at 2027-01-04T10:00:00Z",
+      input: line(early, "A", urgent_opening),
+    ) == failure(1, "history line 1: at: {limit}")
     expect run_command("policy history --at={early}") == failure(2, "--at: {limit} (see --help)")
   })
 }
@@ -218,7 +218,7 @@ test "the year 1 is reported on from its first moment" with scenarios {
   first = each("0001-01-01T00:00:00Z", "0000-12-31T19:00:00-05:00")
   with_tool(() => {
     for at in [first, "0001-01-01T00:10:00Z"] {
-      output = run_command("policy - --at {at}", input: opening(first)).stdout
+      output = run_command("policy - --at {at}", input: line(first, "A", urgent_opening)).stdout
       expect output.contains("Next deadline: first reply by 0001-01-01T00:30:00Z, in ")
     }
   })
@@ -228,7 +228,7 @@ test "a deadline may be after the year 9999, but --at may not" with scenarios {
   with_tool(() => {
     last = run_command(
       "policy - --at 9999-12-31T23:59:59.999999Z",
-      input: opening("9999-12-31T23:50:00Z"),
+      input: line("9999-12-31T23:50:00Z", "A", urgent_opening),
     )
     expect last.stdout.contains("Next deadline: first reply by 10000-01-01T00:20:00Z, in 21m\n")
     expect run_command("policy history --at 9999-12-31T23:00:00-01:00").exit_code == 2
