@@ -1,11 +1,9 @@
-// Checks calendars against the ticket's definition of a working minute, one minute at a time.
+// Checks calendars one minute at a time. A minute is a working one if the local clock then shows a
+// time in one of that weekday's spans, on a date that isn't a holiday.
 import time
 import zone { Zone }
 import ./hours { Day, Week }
-
-fn minute_at(stamp: Str) -> Minute {
-  minutes.containing(time.parse(stamp) else panic("not a time"))
-}
+import ./samples { minute_at }
 
 fn is_working(written: Hours, local: Zone, minute: Minute) -> Bool {
   wall = local.to_local(Moment.from_seconds(minute * 60))

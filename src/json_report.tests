@@ -1,5 +1,4 @@
-import ./desks
-import ./samples { event, merge, moment, open, reply, sample_policy, transfer }
+import ./samples { event, merge, open, reply, sample_report, transfer }
 
 test "a report has every field" {
   events = [
@@ -9,7 +8,7 @@ test "a report has every field" {
     event(45, "A", :pause),
     event(48, "A", :resume),
   ]
-  report = reports.report(desks.replay(sample_policy(), events, moment(50)), moment(50))
+  report = sample_report(50, events)
   expected = `
     {"as_of": "1970-01-01T00:50:00Z",
      "tickets": [{
@@ -50,7 +49,7 @@ test "a promise that isn't running has no due time, and only a reply or a fix fu
     event(10, "A", :resolve),
     event(15, "B", :pause),
   ]
-  output = render(reports.report(desks.replay(sample_policy(), events, moment(50)), moment(50)))
+  output = render(sample_report(50, events))
   stopped = `"due":null,"stopped_at":"1970-01-01T00:`
   expect output.count(`"state":"dropped",` + stopped + `10:00Z"`) == 1
   expect output.count(`"state":"fulfilled",` + stopped + `10:00Z"`) == 1
@@ -66,7 +65,7 @@ test "an open ticket has its responsible person's rung, and a resolved one has n
     event(0, "B", open("high", "billing")),
     event(24, "B", :resolve),
   ]
-  output = render(reports.report(desks.replay(sample_policy(), events, moment(25)), moment(25)))
+  output = render(sample_report(25, events))
   expect output.contains(`"team":"support","responsible":"Lee","rung":1,`)
   expect output.contains(`"team":"billing","responsible":null,"rung":null,`)
 }

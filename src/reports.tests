@@ -1,13 +1,9 @@
 import ./history { Event }
-import ./samples { event, merge, moment, open, reply, sample_policy, transfer }
-
-fn report_at(minute: Int, events: [Event]) -> Report {
-  report(desks.replay(sample_policy(), events, moment(minute)), moment(minute))
-}
+import ./samples { event, merge, moment, open, reply, sample_report, transfer }
 
 test "the blame stays with the team that ran out of time, and responsibility moves on" {
   events = [event(0, "A", open("high", "support")), event(40, "A", transfer("billing"))]
-  found = report_at(50, events)
+  found = sample_report(50, events)
   ticket = found.tickets[0]
   expect ticket.next_deadline == Deadline { promise: :first_reply, due: 30 }
   expect ticket.responsible == Responsible { person: "Max", rung: 2 }
@@ -22,7 +18,7 @@ test "an automatic reply and a resolution don't add up to a first reply" {
     event(1, "A", reply(:automation)),
     event(9, "A", :resolve),
   ]
-  ticket = report_at(500, events).tickets[0]
+  ticket = sample_report(500, events).tickets[0]
   expect ticket.promises.map(promise => promise.state) == [:dropped(9), :fulfilled(9)]
   expect ticket.responsible is none and ticket.next_deadline is none and ticket.age == 9
 }
@@ -39,7 +35,7 @@ test "the most pressing ticket comes first" {
     event(2, "unanswered", :pause),
     event(2, "merged", merge("low")),
   ]
-  expect report_at(5, events).tickets.map(ticket => ticket.id)
+  expect sample_report(5, events).tickets.map(ticket => ticket.id)
     == ["unanswered", "high", "low", "paused", "merged"]
 }
 
@@ -49,6 +45,6 @@ test "seconds never add up to a stray minute" {
     Event { ..event(0, "A", transfer("billing")), at: moment(1) + 10s },
     Event { ..event(0, "A", :pause), at: moment(2) + 59s },
   ]
-  ticket = report_at(3, events).tickets[0]
+  ticket = sample_report(3, events).tickets[0]
   expect ticket.age == 3 and ticket.charged.values() == [1, 1] and ticket.paused == 1
 }

@@ -1,7 +1,12 @@
-// A small policy, and short ways to write events, for the tests of several modules.
+// A small policy, and short ways to write times and events and to report on them, for the tests of
+// several modules.
 import format
+import time
+import ./desks
 import ./history { Action, Event, Extension, Merge, Opening, Reply, Transfer }
+import ./minutes { Minute }
 import ./policy { Policy, Target, Targets, Team }
+import ./reports { Report, TicketReport }
 import ./tickets { Author }
 
 pub fn sample_policy() -> Policy {
@@ -18,6 +23,10 @@ pub fn sample_policy() -> Policy {
   }
 }
 
+pub fn minute_at(stamp: Str) -> Minute {
+  minutes.containing(time.parse(stamp) else panic("not a time"))
+}
+
 pub fn moment(minute: Int) -> Moment { Moment.from_seconds(minute * 60) }
 
 pub fn event(minute: Int, ticket: Str, action: Action) -> Event {
@@ -29,3 +38,16 @@ pub fn reply(from: Author) -> Action { :reply(Reply { from }) }
 pub fn transfer(team: Str) -> Action { :transfer(Transfer { team }) }
 pub fn merge(into: Str) -> Action { :merge(Merge { into }) }
 pub fn extend(minutes: Target) -> Action { :extend(Extension { minutes }) }
+
+// Replays the events until a minute, and reports as of then.
+pub fn report_under(rules: Policy, minute: Minute, events: [Event]) -> Report {
+  reports.report(desks.replay(rules, events, moment(minute)), moment(minute))
+}
+
+pub fn sample_report(minute: Minute, events: [Event]) -> Report {
+  report_under(sample_policy(), minute, events)
+}
+
+pub fn ticket_in(report: Report, id: Str) -> TicketReport {
+  report.tickets.first_where(ticket => ticket.id == id) else panic("no such ticket")
+}

@@ -1,10 +1,7 @@
-import ./desks
 import ./history { Event }
-import ./samples { event, merge, moment, open, reply, sample_policy, transfer }
+import ./samples { event, merge, open, reply, sample_report, transfer }
 
-fn render_at(minute: Int, events: [Event]) -> Text {
-  render(reports.report(desks.replay(sample_policy(), events, moment(minute)), moment(minute)))
-}
+fn render_at(minute: Minute, events: [Event]) -> Text { render(sample_report(minute, events)) }
 
 test "a report shows a broken promise that a merge carried" {
   events = [

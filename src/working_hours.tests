@@ -1,45 +1,36 @@
 // The desk lead's worked examples of working hours, in New York in 2027.
-import time
 import ./clocks { Breach }
 import ./desks
 import ./history { Event }
 import ./json_report
 import ./minutes { Minute }
-import ./policy { Policy }
-import ./reports { Report, TicketReport }
-import ./samples { event, extend, merge, moment, open, reply, transfer }
+import ./policy
+import ./reports { Report }
+import ./samples { event, extend, merge, minute_at, open, reply, report_under, ticket_in, transfer }
 import ./text_report
 
-const demo_policy: Str = embed "../demo/working_hours.json"
+const hours_policy: Str = embed "../demo/working_hours.json"
 
-fn minute_at(stamp: Str) -> Minute {
-  minutes.containing(time.parse(stamp) else panic("not a time"))
-}
-
-fn jan(day: Int, clock: Str) -> Minute { minute_at("2027-01-{day.zero_pad(2)}T{clock}:00-05:00") }
+// Takes a day of January, and a time of day in New York.
+fn local(day: Int, clock: Str) -> Minute { minute_at("2027-01-{day.zero_pad(2)}T{clock}:00-05:00") }
 
 const friday = 8
 const saturday = 9
 const monday = 11
 const tuesday = 12
 
-fn report_under(rules: Policy, minute: Minute, events: [Event]) -> Report {
-  reports.report(desks.replay(rules, events, moment(minute)), moment(minute))
+fn hours_report(minute: Minute, events: [Event]) -> Report {
+  report_under(policy.parse(hours_policy), minute, events)
 }
 
-fn report_at(minute: Minute, events: [Event]) -> Report {
-  report_under(policy.parse(demo_policy), minute, events)
-}
-
-fn Report.ticket(self, id: Str) -> TicketReport {
-  @tickets.first_where(ticket => ticket.id == id) else panic("no such ticket")
-}
-
-fn opens_a(minute: Minute) -> Event { event(minute, "A", open("normal", "support")) }
+fn normal_a_opens(minute: Minute) -> Event { event(minute, "A", open("normal", "support")) }
 
 test "a weekend breaks no promise" {
-  events = [opens_a(jan(friday, "16:55")), event(jan(monday, "09:05"), "A", reply(:agent))]
-  found = report_at(jan(monday, "09:10"), events)
+  events = [
+    normal_a_opens(local(friday, "16:55")),
+    event(local(monday, "09:05"), "A", reply(:agent)),
+  ]
+  found = hours_report(local(monday, "09:10"), events)
   expect text_report.render(found) == """
     As of 2027-01-11T09:10:00-05:00: 1 ticket, 0 broken promises
 
@@ -56,7 +47,7 @@ test "a weekend breaks no promise" {
     billing        0                0
 
     """
-  expect found.ticket("A").promises[2].state == :running(jan(13, "16:55"))
+  expect ticket_in(found, "A").promises[2].state == :running(local(13, "16:55"))
   output = json_report.render(found)
   expect output.contains(`"as_of":"2027-01-11T14:10:00Z"`)
   expect output.contains(`"next_deadline":"2027-01-12T14:05:00Z"`)
@@ -65,35 +56,35 @@ test "a weekend breaks no promise" {
 }
 
 test "a ticket that's opened before a holiday waits for the next opening" {
-  ticket = report_at(jan(19, "09:30"), [opens_a(jan(16, "10:00"))]).ticket("A")
+  ticket = ticket_in(hours_report(local(19, "09:30"), [normal_a_opens(local(16, "10:00"))]), "A")
   expect ticket.promises.map(it => it.state)
-    == [:running(jan(19, "11:00")), :running(jan(22, "09:00"))]
+    == [:running(local(19, "11:00")), :running(local(22, "09:00"))]
   expect (ticket.age, ticket.paused, ticket.out_of_hours) == (4290, 4260, 4260)
   expect ticket.charged == Map.of_pairs([("support", 30)])
 }
 
 fn used_up_at_closing() -> List<Event> {
-  [opens_a(jan(friday, "15:00")), event(jan(friday, "18:00"), "A", transfer("billing"))]
+  [normal_a_opens(local(friday, "15:00")), event(local(friday, "18:00"), "A", transfer("billing"))]
 }
 
 test "a target that's used up at closing is due at the next opening" {
-  as_of = each(jan(saturday, "12:00"), jan(monday, "09:00"))
-  ticket = report_at(as_of, used_up_at_closing()).ticket("A")
+  as_of = each(local(saturday, "12:00"), local(monday, "09:00"))
+  ticket = ticket_in(hours_report(as_of, used_up_at_closing()), "A")
   first = ticket.promises[0]
-  expect (first.used, first.state, first.breach) == (120, :running(jan(monday, "09:00")), none)
+  expect (first.used, first.state, first.breach) == (120, :running(local(monday, "09:00")), none)
   expect ticket.escalations.map(step => (step.at, step.person))
-    == [(jan(friday, "16:30"), "Lee"), (jan(friday, "17:00"), "Max")]
+    == [(local(friday, "16:30"), "Lee"), (local(friday, "17:00"), "Max")]
   expect ticket.status == :running and ticket.responsible?.person == "Max"
   expect ticket.charged == Map.of_pairs([("support", 120)])
 }
 
 test "a reply in the opening's own minute is on time" {
-  events = used_up_at_closing() + [event(jan(monday, "09:00"), "A", reply(:agent))]
-  expect report_at(jan(monday, "10:00"), events).ticket("A").promises[0].breach is none
+  events = used_up_at_closing() + [event(local(monday, "09:00"), "A", reply(:agent))]
+  expect ticket_in(hours_report(local(monday, "10:00"), events), "A").promises[0].breach is none
 }
 
 test "the team that had the last working minute is blamed" {
-  output = text_report.render(report_at(jan(monday, "09:01"), used_up_at_closing()))
+  output = text_report.render(hours_report(local(monday, "09:01"), used_up_at_closing()))
   expect output.contains("""
       Next deadline: first reply by 2027-01-11T09:00:00-05:00, overdue
       Responsible: Max (rung 2)
@@ -107,22 +98,22 @@ test "the team that had the last working minute is blamed" {
 
 test "minutes spent paused or resolved aren't out of hours" {
   events = [
-    opens_a(jan(friday, "11:30")),
-    event(jan(friday, "11:45"), "A", :pause),
-    event(jan(saturday, "10:00"), "A", reply(:agent)),
-    event(jan(saturday, "11:00"), "A", reply(:customer)),
-    event(jan(monday, "10:00"), "A", :resolve),
-    event(jan(monday, "20:00"), "A", :reopen),
+    normal_a_opens(local(friday, "11:30")),
+    event(local(friday, "11:45"), "A", :pause),
+    event(local(saturday, "10:00"), "A", reply(:agent)),
+    event(local(saturday, "11:00"), "A", reply(:customer)),
+    event(local(monday, "10:00"), "A", :resolve),
+    event(local(monday, "20:00"), "A", :reopen),
   ]
-  ticket = report_at(jan(tuesday, "10:00"), events).ticket("A")
+  ticket = ticket_in(hours_report(local(tuesday, "10:00"), events), "A")
   expect ticket.promises.map(it => (it.used, it.state, it.breach)) == [
     (
       270,
-      :fulfilled(jan(saturday, "10:00")),
-      Breach { due: jan(friday, "14:30"), team: "support" },
+      :fulfilled(local(saturday, "10:00")),
+      Breach { due: local(friday, "14:30"), team: "support" },
     ),
-    (120, :running(jan(tuesday, "16:00")), none),
-    (135, :running(jan(14, "15:45")), none),
+    (120, :running(local(tuesday, "16:00")), none),
+    (135, :running(local(14, "15:45")), none),
   ]
   expect (ticket.age, ticket.paused, ticket.out_of_hours) == (5670, 5535, 3540)
   expect ticket.charged == Map.of_pairs([("support", 135)])
@@ -130,140 +121,141 @@ test "minutes spent paused or resolved aren't out of hours" {
 
 test "a merge keeps the clock that's due first, not the one with fewer minutes left" {
   events = [
-    opens_a(jan(friday, "15:10")),
-    event(jan(friday, "18:00"), "B", open("urgent", "billing")),
-    event(jan(friday, "18:10"), "B", merge("A")),
-    event(jan(friday, "18:20"), "A", reply(:agent)),
+    normal_a_opens(local(friday, "15:10")),
+    event(local(friday, "18:00"), "B", open("urgent", "billing")),
+    event(local(friday, "18:10"), "B", merge("A")),
+    event(local(friday, "18:20"), "A", reply(:agent)),
   ]
-  ticket = report_at(jan(friday, "20:00"), events).ticket("A")
+  ticket = ticket_in(hours_report(local(friday, "20:00"), events), "A")
   expect ticket.promises.map(it => (it.made_on, it.used, it.target, it.working_hours, it.state))
     == [
-      ("A", 110, 120, true, :superseded(jan(friday, "18:10"))),
-      ("A", 110, 1440, true, :superseded(jan(friday, "18:10"))),
-      ("B", 20, 30, false, :fulfilled(jan(friday, "18:20"))),
-      ("A", 100, 60, false, :running(jan(friday, "19:20"))),
-      ("B", 120, 240, false, :running(jan(friday, "22:00"))),
+      ("A", 110, 120, true, :superseded(local(friday, "18:10"))),
+      ("A", 110, 1440, true, :superseded(local(friday, "18:10"))),
+      ("B", 20, 30, false, :fulfilled(local(friday, "18:20"))),
+      ("A", 100, 60, false, :running(local(friday, "19:20"))),
+      ("B", 120, 240, false, :running(local(friday, "22:00"))),
     ]
   expect ticket.promises.filter_map(it => it.breach)
-    == [Breach { due: jan(friday, "19:20"), team: "support" }]
+    == [Breach { due: local(friday, "19:20"), team: "support" }]
   expect (ticket.age, ticket.paused, ticket.out_of_hours) == (290, 70, 70)
   expect ticket.charged == Map.of_pairs([("support", 220)])
 }
 
 test "a clock that a merge carries counts as it did before" {
   events = [
-    opens_a(jan(friday, "14:50")),
-    event(jan(friday, "16:30"), "B", open("urgent", "billing")),
-    event(jan(friday, "16:35"), "A", merge("B")),
+    normal_a_opens(local(friday, "14:50")),
+    event(local(friday, "16:30"), "B", open("urgent", "billing")),
+    event(local(friday, "16:35"), "A", merge("B")),
   ]
-  found = report_at(jan(friday, "18:00"), events)
+  found = hours_report(local(friday, "18:00"), events)
   expect text_report.render(found).contains("""
       Age: 90m = billing 90m + paused 0m
       - first reply: 5m of 30m, superseded in a merge
       ! first reply from A: 130m of 120m in working hours, running; BROKEN at 2027-01-08T16:50:00-05:00 with billing
       - fix: 90m of 240m, running
     """)
-  expect found.ticket("B").promises.last()?.state == :running(jan(friday, "20:30"))
+  expect ticket_in(found, "B").promises.last()?.state == :running(local(friday, "20:30"))
 }
 
 test "a survivor takes the update interval with fewer minutes, and round the clock in a tie" {
   (urgent_minutes, target, working_hours) =
     each((479, 479, false), (480, 480, false), (481, 480, true))
   (from, into) = each(("A", "B"), ("B", "A"))
-  rules = policy.parse(demo_policy.replace(": 60,", ": {urgent_minutes},"))
-  now = jan(friday, "18:00")
+  rules = policy.parse(hours_policy.replace(": 60,", ": {urgent_minutes},"))
+  now = local(friday, "18:00")
   events = [
-    opens_a(now),
+    normal_a_opens(now),
     event(now, "B", open("urgent", "billing")),
     event(now, from, merge(into)),
     event(now, into, reply(:agent)),
   ]
-  promises = report_under(rules, now, events).ticket(into).promises
+  promises = ticket_in(report_under(rules, now, events), into).promises
   expect promises.filter(it => it.promise is :update).map(it => (it.target, it.working_hours))
     == [(target, working_hours)]
 }
 
 test "a deadline after daylight saving starts is in the new local time" {
-  events = [opens_a(minute_at("2027-03-12T16:00:00-05:00"))]
-  output = text_report.render(report_at(minute_at("2027-03-14T12:00:00-04:00"), events))
+  events = [normal_a_opens(minute_at("2027-03-12T16:00:00-05:00"))]
+  output = text_report.render(hours_report(minute_at("2027-03-14T12:00:00-04:00"), events))
   expect output.contains("Next deadline: first reply by 2027-03-15T10:00:00-04:00, in 1320m\n")
   expect output.contains("Age: 2580m = support 60m + paused 2520m (2520m out of hours)\n")
 }
 
 test "a skipped hour doesn't count, and a repeated one counts twice" {
-  (before_week, _) = demo_policy.cut_text(`"week"`)
+  (before_week, _) = hours_policy.cut_text(`"week"`)
   rules = policy.parse(before_week + `"week": {"sun": ["01:00-03:00"]}}}`)
-  spring = [opens_a(minute_at("2027-03-14T00:00:00-05:00"))]
-  skipped = report_under(rules, minute_at("2027-03-14T12:00:00-04:00"), spring).ticket("A")
+  spring = [normal_a_opens(minute_at("2027-03-14T00:00:00-05:00"))]
+  skipped = ticket_in(report_under(rules, minute_at("2027-03-14T12:00:00-04:00"), spring), "A")
   expect skipped.promises[0].used == 60
-  autumn = [opens_a(minute_at("2027-11-07T00:00:00-04:00"))]
-  repeated = report_under(rules, minute_at("2027-11-07T12:00:00-05:00"), autumn).ticket("A")
+  autumn = [normal_a_opens(minute_at("2027-11-07T00:00:00-04:00"))]
+  repeated = ticket_in(report_under(rules, minute_at("2027-11-07T12:00:00-05:00"), autumn), "A")
   expect repeated.promises[0].used == 180
   expect repeated.promises[0].breach?.due == minute_at("2027-11-07T02:00:00-05:00")
 }
 
 test "the longest target is due in ten years, and a day later for the holiday" {
-  rules = policy.parse(demo_policy.replace("1440", "1216800"))
-  found = report_under(rules, jan(monday, "09:00"), [opens_a(jan(monday, "09:00"))])
-  expect found.ticket("A").promises[1].state == :running(minute_at("2036-12-30T09:00:00-05:00"))
+  rules = policy.parse(hours_policy.replace("1440", "1216800"))
+  found = report_under(rules, local(monday, "09:00"), [normal_a_opens(local(monday, "09:00"))])
+  expect ticket_in(found, "A").promises[1].state == :running(minute_at("2036-12-30T09:00:00-05:00"))
 }
 
 fn extended_on_saturday(extra: policy.Target) -> List<Event> {
-  [opens_a(jan(friday, "16:55")), event(jan(saturday, "10:00"), "A", extend(extra))]
+  [normal_a_opens(local(friday, "16:55")), event(local(saturday, "10:00"), "A", extend(extra))]
 }
 
 test "an extension gives a working-hours fix working minutes" {
-  found = report_at(jan(monday, "09:10"), extended_on_saturday(480))
+  found = hours_report(local(monday, "09:10"), extended_on_saturday(480))
   expect text_report.render(found).contains("- fix: 15m of 1920m in working hours, running\n")
-  expect found.ticket("A").promises.map(it => it.state)
-    == [:running(jan(monday, "10:55")), :running(jan(14, "16:55"))]
+  expect ticket_in(found, "A").promises.map(it => it.state)
+    == [:running(local(monday, "10:55")), :running(local(14, "16:55"))]
 }
 
 test "a working-hours fix may be extended to 520 working weeks, and no more" {
-  now = jan(monday, "09:10")
-  expect report_at(now, extended_on_saturday(1_215_360)).ticket("A").promises[1].target == 1_216_800
-  expect report_at(now, extended_on_saturday(1_215_361)) fails desks.RefusedEvent {
+  now = local(monday, "09:10")
+  expect ticket_in(hours_report(now, extended_on_saturday(1_215_360)), "A").promises[1].target
+    == 1_216_800
+  expect hours_report(now, extended_on_saturday(1_215_361)) fails desks.RefusedEvent {
     index: 1,
     refusal: :extended_too_far("A", 1_216_800),
   }
 }
 
 test "an extension's limit goes by how the fix counts, and not by the ticket's priority" {
-  now = jan(friday, "16:55")
-  both: List<Event> = [opens_a(now), event(now, "B", open("urgent", "billing"))]
+  now = local(friday, "16:55")
+  both: List<Event> = [normal_a_opens(now), event(now, "B", open("urgent", "billing"))]
   urgent_fix = both + [event(now, "B", merge("A")), event(now, "A", extend(2_000_000))]
-  expect report_at(now, urgent_fix).ticket("A").promises.last()?.target == 2_000_240
+  expect ticket_in(hours_report(now, urgent_fix), "A").promises.last()?.target == 2_000_240
   working_fix = both + [
     event(now, "B", extend(10_000)),
     event(now, "A", merge("B")),
     event(now, "B", extend(2_000_000)),
   ]
-  expect report_at(now, working_fix) fails desks.RefusedEvent {
+  expect hours_report(now, working_fix) fails desks.RefusedEvent {
     index: 4,
     refusal: :extended_too_far("B", 1_216_800),
   }
 }
 
 test "a fix that's used up at closing can be extended until the next opening" {
-  as_of = each(jan(13, "17:00"), jan(14, "09:00"))
+  as_of = each(local(13, "17:00"), local(14, "09:00"))
   events = [
-    opens_a(jan(monday, "09:00")),
+    normal_a_opens(local(monday, "09:00")),
     event(as_of, "A", transfer("billing")),
     event(as_of, "A", extend(30)),
   ]
-  expect report_at(jan(14, "10:00"), events).ticket("A").promises[1].breach
-    == Breach { due: jan(14, "09:30"), team: "billing" }
+  expect ticket_in(hours_report(local(14, "10:00"), events), "A").promises[1].breach
+    == Breach { due: local(14, "09:30"), team: "billing" }
 }
 
 test "an extension charges nobody, but the fix that a later merge keeps may count other minutes" {
   both: List<Event> = [
-    opens_a(jan(friday, "14:00")),
-    event(jan(friday, "16:00"), "B", open("urgent", "billing")),
+    normal_a_opens(local(friday, "14:00")),
+    event(local(friday, "16:00"), "B", open("urgent", "billing")),
   ]
-  extension = event(jan(friday, "16:05"), "B", extend(10_000))
-  merger = event(jan(friday, "16:10"), "A", merge("B"))
+  extension = event(local(friday, "16:05"), "B", extend(10_000))
+  merger = event(local(friday, "16:10"), "A", merge("B"))
   billed = [both, both + [extension], both + [merger], both + [extension, merger]].map(
-    events => report_at(jan(friday, "18:00"), events).teams["billing"].charged
+    events => hours_report(local(friday, "18:00"), events).teams["billing"].charged
   )
   expect billed == [120, 120, 120, 60]
 }
