@@ -26,6 +26,26 @@ fn failure(exit_code: u8, message: Str) -> CommandResult {
   CommandResult { exit_code, stderr: "escalate: {message}\n" }
 }
 
+// The output.
+
+test "--json prints one line of JSON" with scenarios {
+  with_tool(() => {
+    output = run_command("policy history --json --at 2027-01-04T11:35:00Z").stdout
+    expect output.lines().size == 1
+    expect json.parse(output).at("tickets").item(0).at("responsible").text() == "Kim"
+  })
+}
+
+test "a reader that goes away ends the tool with 141" with scenarios {
+  with_tool(() => {
+    process = start_command("policy history")
+    process.close_output()
+    expect process.wait_for_exit(1m) == 141
+  })
+}
+
+// The report's time.
+
 test "--at leaves out the events after it, and says so" with scenarios {
   with_tool(() => {
     early = run_command("policy history --at 2027-01-04T09:30:00Z")
@@ -51,150 +71,7 @@ test "without --at, the clocks run until now" with scenarios {
   })
 }
 
-test "--json prints one line of JSON" with scenarios {
-  with_tool(() => {
-    output = run_command("policy history --json --at 2027-01-04T11:35:00Z").stdout
-    expect output.lines().size == 1
-    expect json.parse(output).at("tickets").item(0).at("responsible").text() == "Kim"
-  })
-}
-
-test "each mistake gets a message and an exit code, and no report" with scenarios {
-  with_tool(() => {
-    opening = line("1970-01-01T00:00:00Z", "A", urgent_opening)
-    expect run_command("policy -", input: "{opening}\n{opening}")
-      == failure(1, "history line 3: ticket A was already opened")
-    expect run_command("policy -", input: "{opening}\{")
-      == failure(1, "history line 2: must be JSON, but ends too soon")
-    write_file("empty", "\{}")
-    expect run_command("empty history") == failure(1, `policy: "priorities": is needed`)
-    expect run_command("policy x") == failure(2, `"x": no such file or folder`)
-    expect run_command("policy history --at noon").exit_code == 2
-  })
-}
-
-test "a mistake in the hours is a mistake in the policy" with scenarios {
-  (before_hours, _) = hours_policy.cut_text(",\n  \"hours\"")
-  (before_week, _) = hours_policy.cut_text(`"week"`)
-  mistaken = each(
-    hours_policy.replace("America/New_York", "Mars/Olympus"),
-    hours_policy.replace(`"mon"`, `"monday"`),
-    hours_policy.replace("2027-01-18", "2027-02-30"),
-    hours_policy.replace("09:00-17:00", "17:00-09:00"),
-    hours_policy.replace("09:00-17:00", "09:00-09:00"),
-    hours_policy.replace(`"09:00-17:00"`, `"09:00-13:00", "12:00-17:00"`),
-    before_week + `"week": {}}}`,
-    hours_policy.replace("1440", "1216801"),
-    before_hours + "}",
-  )
-  with_tool(() => {
-    write_file("mistaken", mistaken)
-    refused = run_command("mistaken history")
-    expect refused.exit_code == 1 and refused.stdout == ""
-    expect refused.stderr.starts_with("escalate: policy: ") and not refused.stderr.contains("JSON")
-  })
-}
-
-test "closing a merged duplicate leaves the report as it was, and reopening it is refused"
-    with scenarios {
-  merged_at = "2027-01-04T09:10:00Z"
-  merged = line("2027-01-04T09:00:00Z", "A", `"event":"open","priority":"normal","team":"support"`)
-    + line("2027-01-04T09:05:00Z", "B", `"event":"open","priority":"urgent","team":"billing"`)
-    + line(merged_at, "B", `"event":"merge","into":"A"`)
-  command = "policy - --at 2027-01-04T09:20:00Z"
-  with_tool(() => {
-    closed = run_command(command, input: merged + line(merged_at, "B", `"event":"resolve"`))
-    expect closed == run_command(command, input: merged) and closed.exit_code == 0
-    expect closed.stdout.contains("A (normal): running, with support\n")
-    expect closed.stdout.contains("Next deadline: first reply by 2027-01-04T09:35:00Z, in 15m\n")
-    expect closed.stdout.contains("B (urgent): merged into A\n")
-    closed_first = line("2027-01-04T10:10:00+01:00", "B", `"event":"resolve"`)
-    expect run_command(command, input: closed_first + merged) == closed
-    expect run_command(command, input: merged + line(merged_at, "B", `"event":"reopen"`))
-      == failure(1, "history line 4: {escalation.Refusal.already_merged("B", "A").message()}")
-  })
-}
-
-test "a bad or overlong extension is refused with its line's number, and no report" with scenarios {
-  opening = line("2027-01-04T09:00:00Z", "A", urgent_opening)
-  command = "policy - --at 2027-01-04T09:20:00Z"
-  (members, reason) = each(
-    (`"event":"extend","minutes":0`, "minutes: must be 1 to 2147483647"),
-    (`"event":"extend","minutes":-5`, "minutes: must be 1 to 2147483647"),
-    (`"event":"extend","minutes":1.5`, "minutes: must be a whole number"),
-    (`"event":"extend"`, "minutes: is needed"),
-    (
-      `"event":"extend","minutes":2147483408`,
-      "ticket A can't be extended that far, since its fix's target can't be above 2147483647 minutes",
-    ),
-  )
-  with_tool(() => {
-    refused = line("2027-01-04T09:10:00Z", "A", members)
-    expect run_command(command, input: opening + refused) == failure(1, "history line 2: {reason}")
-    accepted = line("2027-01-04T09:10:00Z", "A", `"event":"extend","minutes":2147483407`)
-    longest = run_command(command, input: opening + accepted)
-    expect longest.exit_code == 0
-      and longest.stdout.contains("- fix: 20m of 2147483647m, running\n")
-  })
-}
-
-test "damaged input is reported on or refused, and never panics" (
-  is_policy: Bool,
-  position: u16,
-  new_byte: u8?,
-) {
-  var input = if is_policy { copy demo_policy } else { copy demo_history }
-  index = Int(position) % input.size
-  if new_byte is some(byte) { input[index] = byte } else { input.truncate(index) }
-  policy_json = if is_policy { input[..] } else { demo_policy }
-  history_lines = if is_policy { demo_history } else { input[..] }
-  report = build_report(policy_json, history_lines, Moment.from_ms(time.max_millis)) catch e {
-    expect e is :invalid_input(_)
-    return
-  }
-
-  expect escalation.render_text(report).starts_with("As of 9999-12-31T23:59:00Z")
-}
-
-test "a damaged policy with hours is reported on or refused, and never panics" (
-  position: u16,
-  new_byte: u8,
-) {
-  var input = copy hours_policy.bytes
-  input[Int(position) % input.size] = new_byte
-  report = build_report(input, demo_history, Moment.from_ms(time.max_millis)) catch e {
-    expect e is :invalid_input(_)
-    return
-  }
-
-  expect escalation.render_text(report).starts_with("As of 9999-12-31T18:59:00-05:00")
-}
-
-test "a reader that goes away ends the tool with 141" with scenarios {
-  with_tool(() => {
-    process = start_command("policy history")
-    process.close_output()
-    expect process.wait_for_exit(1m) == 141
-  })
-}
-
-test "a repeated extension is refused, and one with another time or length adds up" with scenarios {
-  extended = line("2027-01-04T09:00:00Z", "A", urgent_opening)
-    + line("2027-01-04T09:10:00Z", "A", extension_by_60)
-    + line("2027-01-04T09:10:00Z", "A", `"event":"reply","from":"agent"`)
-  command = "policy - --at 2027-01-04T10:00:00Z"
-  with_tool(() => {
-    repeat = line(each("2027-01-04T09:10:00Z", "2027-01-04T10:10:00+01:00"), "A", extension_by_60)
-    refused = run_command(command, input: extended + repeat)
-    expect refused.exit_code == 1 and refused.stdout == ""
-    expect refused.stderr.starts_with("escalate: history line 4: ")
-      and refused.stderr.contains("repeat")
-    later = line("2027-01-04T09:10:01Z", "A", extension_by_60)
-    expect run_command(command, input: extended + later).stdout.contains("- fix: 60m of 360m,")
-    shorter = line("2027-01-04T09:10:00Z", "A", `"event":"extend","minutes":30`)
-    expect run_command(command, input: extended + shorter).stdout.contains("- fix: 60m of 330m,")
-  })
-}
+// The first and last years.
 
 test "a time before the year 1 is refused, in a history or in --at" with scenarios {
   early = each(
@@ -232,5 +109,140 @@ test "a deadline may be after the year 9999, but --at may not" with scenarios {
     )
     expect last.stdout.contains("Next deadline: first reply by 10000-01-01T00:20:00Z, in 21m\n")
     expect run_command("policy history --at 9999-12-31T23:00:00-01:00").exit_code == 2
+  })
+}
+
+// Mistaken and damaged input.
+
+test "each mistake gets a message and an exit code, and no report" with scenarios {
+  with_tool(() => {
+    opening = line("1970-01-01T00:00:00Z", "A", urgent_opening)
+    expect run_command("policy -", input: "{opening}\n{opening}")
+      == failure(1, "history line 3: ticket A was already opened")
+    expect run_command("policy -", input: "{opening}\{")
+      == failure(1, "history line 2: must be JSON, but ends too soon")
+    write_file("empty", "\{}")
+    expect run_command("empty history") == failure(1, `policy: "priorities": is needed`)
+    expect run_command("policy x") == failure(2, `"x": no such file or folder`)
+    expect run_command("policy history --at noon").exit_code == 2
+  })
+}
+
+test "a mistake in the hours is a mistake in the policy" with scenarios {
+  (before_hours, _) = hours_policy.cut_text(",\n  \"hours\"")
+  (before_week, _) = hours_policy.cut_text(`"week"`)
+  mistaken = each(
+    hours_policy.replace("America/New_York", "Mars/Olympus"),
+    hours_policy.replace(`"mon"`, `"monday"`),
+    hours_policy.replace("2027-01-18", "2027-02-30"),
+    hours_policy.replace("09:00-17:00", "17:00-09:00"),
+    hours_policy.replace("09:00-17:00", "09:00-09:00"),
+    hours_policy.replace(`"09:00-17:00"`, `"09:00-13:00", "12:00-17:00"`),
+    before_week + `"week": {}}}`,
+    hours_policy.replace("1440", "1216801"),
+    before_hours + "}",
+  )
+  with_tool(() => {
+    write_file("mistaken", mistaken)
+    refused = run_command("mistaken history")
+    expect refused.exit_code == 1 and refused.stdout == ""
+    expect refused.stderr.starts_with("escalate: policy: ") and not refused.stderr.contains("JSON")
+  })
+}
+
+test "damaged input is reported on or refused, and never panics" (
+  is_policy: Bool,
+  position: u16,
+  new_byte: u8?,
+) {
+  var input = if is_policy { copy demo_policy } else { copy demo_history }
+  index = Int(position) % input.size
+  if new_byte is some(byte) { input[index] = byte } else { input.truncate(index) }
+  policy_json = if is_policy { input[..] } else { demo_policy }
+  history_lines = if is_policy { demo_history } else { input[..] }
+  report = build_report(policy_json, history_lines, Moment.from_ms(time.max_millis)) catch e {
+    expect e is :invalid_input(_)
+    return
+  }
+
+  expect escalation.render_text(report).starts_with("As of 9999-12-31T23:59:00Z")
+}
+
+test "a damaged policy with hours is reported on or refused, and never panics" (
+  position: u16,
+  new_byte: u8,
+) {
+  var input = copy hours_policy.bytes
+  input[Int(position) % input.size] = new_byte
+  report = build_report(input, demo_history, Moment.from_ms(time.max_millis)) catch e {
+    expect e is :invalid_input(_)
+    return
+  }
+
+  expect escalation.render_text(report).starts_with("As of 9999-12-31T18:59:00-05:00")
+}
+
+// Merges.
+
+test "closing a merged duplicate leaves the report as it was, and reopening it is refused"
+    with scenarios {
+  merged_at = "2027-01-04T09:10:00Z"
+  merged = line("2027-01-04T09:00:00Z", "A", `"event":"open","priority":"normal","team":"support"`)
+    + line("2027-01-04T09:05:00Z", "B", `"event":"open","priority":"urgent","team":"billing"`)
+    + line(merged_at, "B", `"event":"merge","into":"A"`)
+  command = "policy - --at 2027-01-04T09:20:00Z"
+  with_tool(() => {
+    closed = run_command(command, input: merged + line(merged_at, "B", `"event":"resolve"`))
+    expect closed == run_command(command, input: merged) and closed.exit_code == 0
+    expect closed.stdout.contains("A (normal): running, with support\n")
+    expect closed.stdout.contains("Next deadline: first reply by 2027-01-04T09:35:00Z, in 15m\n")
+    expect closed.stdout.contains("B (urgent): merged into A\n")
+    closed_first = line("2027-01-04T10:10:00+01:00", "B", `"event":"resolve"`)
+    expect run_command(command, input: closed_first + merged) == closed
+    expect run_command(command, input: merged + line(merged_at, "B", `"event":"reopen"`))
+      == failure(1, "history line 4: {escalation.Refusal.already_merged("B", "A").message()}")
+  })
+}
+
+// Extensions.
+
+test "a bad or overlong extension is refused with its line's number, and no report" with scenarios {
+  opening = line("2027-01-04T09:00:00Z", "A", urgent_opening)
+  command = "policy - --at 2027-01-04T09:20:00Z"
+  (members, reason) = each(
+    (`"event":"extend","minutes":0`, "minutes: must be 1 to 2147483647"),
+    (`"event":"extend","minutes":-5`, "minutes: must be 1 to 2147483647"),
+    (`"event":"extend","minutes":1.5`, "minutes: must be a whole number"),
+    (`"event":"extend"`, "minutes: is needed"),
+    (
+      `"event":"extend","minutes":2147483408`,
+      "ticket A can't be extended that far, since its fix's target can't be above 2147483647 minutes",
+    ),
+  )
+  with_tool(() => {
+    refused = line("2027-01-04T09:10:00Z", "A", members)
+    expect run_command(command, input: opening + refused) == failure(1, "history line 2: {reason}")
+    accepted = line("2027-01-04T09:10:00Z", "A", `"event":"extend","minutes":2147483407`)
+    longest = run_command(command, input: opening + accepted)
+    expect longest.exit_code == 0
+      and longest.stdout.contains("- fix: 20m of 2147483647m, running\n")
+  })
+}
+
+test "a repeated extension is refused, and one with another time or length adds up" with scenarios {
+  extended = line("2027-01-04T09:00:00Z", "A", urgent_opening)
+    + line("2027-01-04T09:10:00Z", "A", extension_by_60)
+    + line("2027-01-04T09:10:00Z", "A", `"event":"reply","from":"agent"`)
+  command = "policy - --at 2027-01-04T10:00:00Z"
+  with_tool(() => {
+    repeat = line(each("2027-01-04T09:10:00Z", "2027-01-04T10:10:00+01:00"), "A", extension_by_60)
+    refused = run_command(command, input: extended + repeat)
+    expect refused.exit_code == 1 and refused.stdout == ""
+    expect refused.stderr.starts_with("escalate: history line 4: ")
+      and refused.stderr.contains("repeat")
+    later = line("2027-01-04T09:10:01Z", "A", extension_by_60)
+    expect run_command(command, input: extended + later).stdout.contains("- fix: 60m of 360m,")
+    shorter = line("2027-01-04T09:10:00Z", "A", `"event":"extend","minutes":30`)
+    expect run_command(command, input: extended + shorter).stdout.contains("- fix: 60m of 330m,")
   })
 }

@@ -1,15 +1,17 @@
 // The desk lead's worked examples of working hours, in New York in 2027.
-import ./clocks { Breach }
-import ./desks
-import ./history { Event }
-import ./json_report
-import ./minutes { Minute }
-import ./policy
-import ./reports { Report }
-import ./samples { event, extend, merge, minute_at, open, reply, report_under, ticket_in, transfer }
-import ./text_report
+import ../clocks { Breach }
+import ../desks
+import ../history { Event }
+import ../json_report
+import ../minutes { Minute }
+import ../policy
+import ../reports { Report }
+import ../samples {
+  event, extend, merge, minute_at, open, reply, report_under, ticket_in, transfer,
+}
+import ../text_report
 
-const hours_policy: Str = embed "../demo/working_hours.json"
+const hours_policy: Str = embed "../../demo/working_hours.json"
 
 // Takes a day of January, and a time of day in New York.
 fn local(day: Int, clock: Str) -> Minute { minute_at("2027-01-{day.zero_pad(2)}T{clock}:00-05:00") }
