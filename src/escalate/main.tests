@@ -36,6 +36,22 @@ test "--json prints one line of JSON" with scenarios {
   })
 }
 
+test "an empty history has a report with no tickets, and every team" with scenarios {
+  command = "policy - --at 2027-01-04T10:00:00Z"
+  expected = """
+    As of 2027-01-04T10:00:00Z: 0 tickets, 0 broken promises
+
+    Team     Minutes  Broken promises
+    support        0                0
+    billing        0                0
+
+    """
+  with_tool(() => {
+    expect run_command(command, input: "") == CommandResult { exit_code: 0, stdout: expected }
+    expect run_command("{command} --json", input: "").stdout.contains(`"tickets":[],`)
+  })
+}
+
 test "a reader that goes away ends the tool with 141" with scenarios {
   with_tool(() => {
     process = start_command("policy history")
@@ -61,6 +77,22 @@ test "an event at the report's very time isn't said to be left out" with scenari
   with_tool(() => {
     exact = run_command("policy history --at 2027-01-04T11:20:00Z")
     expect exact.stdout.contains("T-2 (normal): merged into T-1\n") and exact.stderr == ""
+  })
+}
+
+test "a line after the report's time has to be well formed, but its team isn't checked"
+    with scenarios {
+  opening = line("2027-01-04T09:00:00Z", "A", urgent_opening)
+  to_legal = opening + line("2027-01-04T09:30:00Z", "A", `"event":"transfer","team":"legal"`)
+  to_nobody = opening + line("2027-01-04T09:30:00Z", "A", `"event":"transfer"`)
+  with_tool(() => {
+    early = run_command("policy - --at 2027-01-04T09:20:00Z", input: to_legal)
+    expect early.exit_code == 0 and early.stdout.contains("A (urgent): running, with support\n")
+    expect early.stderr == "escalate: left out 1 event after the report's time\n"
+    expect run_command("policy - --at 2027-01-04T09:30:00Z", input: to_legal)
+      == failure(1, "history line 2: the policy has no team legal")
+    expect run_command("policy - --at 2027-01-04T09:20:00Z", input: to_nobody)
+      == failure(1, "history line 2: team: is needed")
   })
 }
 
@@ -229,6 +261,22 @@ test "a bad or overlong extension is refused with its line's number, and no repo
   })
 }
 
+test "an extension of a broken fix changes nothing, but can still be too long" with scenarios {
+  opening = line("2027-01-04T09:00:00Z", "A", urgent_opening)
+  too_long = line("2027-01-04T13:30:00Z", "A", `"event":"extend","minutes":2147483408`)
+  longest = line("2027-01-04T13:30:00Z", "A", `"event":"extend","minutes":2147483407`)
+  command = "policy - --at 2027-01-04T14:00:00Z"
+  reason = escalation.Refusal.extended_too_far("A", 2_147_483_647).message()
+  with_tool(() => {
+    expect run_command(command, input: opening + too_long) == failure(1, "history line 2: {reason}")
+    accepted = run_command(command, input: opening + longest)
+    expect accepted.exit_code == 0
+    expect accepted.stdout.contains(
+      "! fix: 300m of 240m, running; BROKEN at 2027-01-04T13:00:00Z with support\n"
+    )
+  })
+}
+
 test "a repeated extension is refused, and one with another time or length adds up" with scenarios {
   extended = line("2027-01-04T09:00:00Z", "A", urgent_opening)
     + line("2027-01-04T09:10:00Z", "A", extension_by_60)
@@ -244,5 +292,19 @@ test "a repeated extension is refused, and one with another time or length adds 
     expect run_command(command, input: extended + later).stdout.contains("- fix: 60m of 360m,")
     shorter = line("2027-01-04T09:10:00Z", "A", `"event":"extend","minutes":30`)
     expect run_command(command, input: extended + shorter).stdout.contains("- fix: 60m of 330m,")
+  })
+}
+
+test "an extension is a repeat in the same microsecond, and not in the next" with scenarios {
+  extended = line("2027-01-04T09:00:00Z", "A", urgent_opening)
+    + line("2027-01-04T09:10:00Z", "A", extension_by_60)
+  same = line("2027-01-04T09:10:00.0000009Z", "A", extension_by_60)
+  next = line("2027-01-04T09:10:00.000001Z", "A", extension_by_60)
+  command = "policy - --at 2027-01-04T09:20:00Z"
+  reason = escalation.Refusal.repeated_extension("A", none).message()
+  with_tool(() => {
+    expect run_command(command, input: extended + same) == failure(1, "history line 3: {reason}")
+    expect run_command(command, input: extended + next).stdout
+      .contains("- fix: 20m of 360m, running\n")
   })
 }

@@ -6,6 +6,22 @@ import ../samples { event, merge, open, reply, ticket_in }
 import ../text_report
 import ./demo { demo_report, duplicate_pair, feb_4, jan_4 }
 
+test "a survivor keeps its own clock in a tie, and takes the higher rung with no escalation" {
+  events = [
+    event(jan_4("09:00"), "A", open("normal", "support")),
+    event(jan_4("10:30"), "B", open("urgent", "billing")),
+    event(jan_4("10:35"), "A", merge("B")),
+  ]
+  found = demo_report(jan_4("10:40"), events)
+  output = text_report.render(found)
+  (survivor, duplicate) = output.cut_text("A (normal): merged into B\n")
+  expect survivor.contains("- first reply: 10m of 30m, running\n")
+  expect survivor.contains("Responsible: Kim (rung 1)\n") and not survivor.contains("Escalated to")
+  expect duplicate is some(lines)
+    and lines.contains("- first reply: 95m of 120m, superseded in a merge\n")
+    and lines.contains("Escalated to Lee at 2027-01-04T10:30:00Z, for the first reply\n")
+}
+
 // A customer comes back about a problem that was resolved, late, a month ago.
 fn comeback() -> List<Event> {
   [

@@ -1,15 +1,18 @@
 // The desk lead's worked examples of working hours, in New York in 2027.
+import ../calendars { Calendar }
 import ../clocks { Breach }
 import ../desks
 import ../history { Event }
+import ../hours { Hours, Week }
 import ../json_report
 import ../minutes { Minute }
-import ../policy
+import ../policy { Policy }
 import ../reports { Report }
 import ../samples {
   event, extend, merge, minute_at, open, reply, report_under, ticket_in, transfer,
 }
 import ../text_report
+import ./demo { demo_policy, jan_4, urgent_a_opens }
 
 const hours_policy: Str = embed "../../demo/working_hours.json"
 
@@ -63,6 +66,16 @@ test "a ticket that's opened before a holiday waits for the next opening" {
     == [:running(local(19, "11:00")), :running(local(22, "09:00"))]
   expect (ticket.age, ticket.paused, ticket.out_of_hours) == (4290, 4260, 4260)
   expect ticket.charged == Map.of_pairs([("support", 30)])
+}
+
+test "hours that no priority counts only set the text's time zone" {
+  calendar =
+    Calendar.new(Hours { time_zone: "America/New_York", week: Week { mon: ["09:00-17:00"] } })
+  rules = Policy { ..demo_policy(), hours: calendar }
+  output = text_report.render(report_under(rules, jan_4("09:10"), [urgent_a_opens()]))
+  expect output.contains("Next deadline: first reply by 2027-01-04T04:30:00-05:00, in 20m\n")
+  expect output.contains("Age: 10m = support 10m + paused 0m\n")
+  expect not output.contains("in working hours")
 }
 
 fn used_up_at_closing() -> List<Event> {
