@@ -12,6 +12,7 @@ import ./src/hours
 import ./src/json_report
 import ./src/minutes
 import ./src/policy
+import ./src/refusals
 import ./src/reports
 import ./src/text_report
 import ./src/tickets
@@ -57,7 +58,7 @@ pub fn parse_history(source: [u8]) -> History fails BadLine { history.parse(sour
 
 // The tickets as those events leave them.
 pub type Desk = desks.Desk
-pub type Refusal = desks.Refusal
+pub type Refusal = refusals.Refusal
 pub type RefusedEvent = desks.RefusedEvent
 
 // Replays the events that happened up to and including `until`, in order of time. Those at the same

@@ -1,11 +1,12 @@
 // What a desk's lead wants to know, as plain data.
 import ./calendars { Calendar }
 import ./clocks { Breach, BrokenPromise, Promise, PromiseClock }
-import ./desks { Desk, Refusal }
+import ./desks { Desk }
 import ./harms
 import ./hours { ZoneName }
 import ./minutes { Minute }
 import ./policy { Policy }
+import ./refusals { Refusal }
 import ./rulebook { Standing }
 import ./tickets { Escalation, Status, Ticket }
 
