@@ -122,7 +122,7 @@ The desk can't know today's date, so it accepts an event that's mistakenly dated
 ## What's proved, and what's tested
 [src/rulebook.stet](src/rulebook.stet) says what a history means, apart from the code, and the desk is proved to agree with it. [src/harms.stet](src/harms.stet) says what must never happen, from the events alone, in case the rulebook is wrong too. Neither is built into the program. Both take the open minutes from the policy's calendar. That the calendar matches the `hours` as written is only tested.
 
-**Proved for every policy and history,** of `Desk.apply`, `desks.replay` and `reports.report`. The library's `replay` and `report` just call the last two.
+**Proved for every policy and history,** of `Desk.apply`, `replays.replay` and `reports.report`. The library's `replay` and `report` just call the last two.
 - A replay applies each event up to its time once, in order of time. At one moment openings go first, the `resolve` of a ticket that's merged away at that moment goes last, and the rest go as written.
 - An event is refused exactly when it names an unknown ticket, team or priority, opens a ticket twice, merges one into itself, isn't allowed on a merged ticket, extends a fix beyond the limit, repeats an accepted extension, or reaches a live desk out of order. A refused event changes no ticket.
 - A report is refused exactly when its time is before the desk's last event, and the refusal holds that event's time. Asking for a report never changes the desk.

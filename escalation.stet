@@ -13,6 +13,7 @@ import ./src/json_report
 import ./src/minutes
 import ./src/policy
 import ./src/refusals
+import ./src/replays
 import ./src/reports
 import ./src/text_report
 import ./src/tickets
@@ -59,13 +60,13 @@ pub fn parse_history(source: [u8]) -> History fails BadLine { history.parse(sour
 // The tickets as those events leave them.
 pub type Desk = desks.Desk
 pub type Refusal = refusals.Refusal
-pub type RefusedEvent = desks.RefusedEvent
+pub type RefusedEvent = replays.RefusedEvent
 
 // Replays the events that happened up to and including `until`, in order of time. Those at the same
 // moment keep their order, except that openings go first, and a `resolve` goes last if its ticket
 // is merged away at that moment. So reverse a list that's newest first.
 pub fn replay(take rules: Policy, events: [Event], until: Moment) -> Desk fails RefusedEvent {
-  desks.replay(rules, events, until)
+  replays.replay(rules, events, until)
 }
 
 // What the desk's lead wants to know.

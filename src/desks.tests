@@ -85,27 +85,6 @@ test "replies and merges follow a chain of merges to its survivor" {
   expect desk.tickets["C"].deadline(:update, none) == 68
 }
 
-test "a history may be listed ticket by ticket" {
-  events = [
-    event(0, "A", open("high", "support")),
-    event(10, "A", merge("B")),
-    event(10, "B", open("low", "billing")),
-    event(20, "B", :resolve),
-    event(20, "B", :reopen),
-    event(21, "B", :pause),
-  ]
-  survivor = replay(sample_policy(), events, moment(20)).tickets["B"]
-  expect survivor.status == :running and survivor.deadline(:first_reply, none) == 30
-}
-
-test "a replay says which event it refused" {
-  events = [event(9, "A", open("high", "support")), event(8, "A", :pause)]
-  expect replay(sample_policy(), events, moment(9)) fails RefusedEvent {
-    index: 1,
-    refusal: :not_opened("A"),
-  }
-}
-
 // Says whether a message gives a time exactly. Other years are in minutes.tests.
 fn gives_time(message: Str, at: Moment) -> Bool {
   stamp = time.Timestamp.of(at)

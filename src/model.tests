@@ -7,6 +7,7 @@ import ./desks { Desk }
 import ./history { Assignment, Event }
 import ./hours { Hours, SpanText, Week }
 import ./policy { Percent, Policy, Targets, Team }
+import ./replays
 import ./reports { ClockState, Deadline, EscalationReport, PromiseReport, Responsible }
 import ./reports { TeamReport, TicketReport }
 import ./samples { event, extend, merge, moment, open, reply, transfer }
@@ -578,10 +579,10 @@ fn check_replay(rules: Policy, events: [Event], until: Moment) {
   var model = Model { rules, now: first_minute - 1 }
   if model.replay(events, until) is some(refused) {
     var found: Int? = none
-    _ = desks.replay(rules, events, until) catch e { found = e.index }
+    _ = replays.replay(rules, events, until) catch e { found = e.index }
     expect found == refused
   } else {
-    expect_same_report(desks.replay(rules, events, until), model, until)
+    expect_same_report(replays.replay(rules, events, until), model, until)
   }
 }
 
@@ -610,7 +611,7 @@ test "a shuffled history is replayed as the model does in working hours" (
 
 // Returns none if the history is refused.
 fn report_of(rules: Policy, events: [Event], until: Moment) -> reports.Report? {
-  reports.report(desks.replay(rules, events, until) catch _ { return none }, until)
+  reports.report(replays.replay(rules, events, until) catch _ { return none }, until)
 }
 
 // The model only makes the events here too.

@@ -2,10 +2,10 @@
 // several modules.
 import format
 import time
-import ./desks
 import ./history { Action, Event, Extension, Merge, Opening, Reply, Transfer }
 import ./minutes { Minute }
 import ./policy { Policy, Target, Targets, Team }
+import ./replays
 import ./reports { Report, TicketReport }
 import ./tickets { Author }
 
@@ -41,7 +41,7 @@ pub fn extend(minutes: Target) -> Action { :extend(Extension { minutes }) }
 
 // Replays the events until a minute, and reports as of then.
 pub fn report_under(rules: Policy, minute: Minute, events: [Event]) -> Report {
-  reports.report(desks.replay(rules, events, moment(minute)), moment(minute))
+  reports.report(replays.replay(rules, events, moment(minute)), moment(minute))
 }
 
 pub fn sample_report(minute: Minute, events: [Event]) -> Report {

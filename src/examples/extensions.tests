@@ -1,7 +1,7 @@
 // Worked examples of extensions.
-import ../desks
 import ../history { Event }
 import ../json_report
+import ../replays
 import ../reports { Responsible }
 import ../samples { event, extend, merge, open, reply, ticket_in, transfer }
 import ../text_report
@@ -97,7 +97,7 @@ test "a merge compares the extended deadline, and the fix that it brings can be 
   expect demo_report(
     jan_4("09:25"),
     merged + [event(jan_4("09:20"), "B", extend(30))],
-  ) fails desks.RefusedEvent { index: 4, refusal: :already_merged("B", "A") }
+  ) fails replays.RefusedEvent { index: 4, refusal: :already_merged("B", "A") }
 }
 
 test "an extension in the fix's last minute saves it, and one a minute later changes nothing" {

@@ -1,6 +1,7 @@
 // Worked examples of a desk that's passed its events one at a time.
 import ../desks
 import ../history { Event }
+import ../replays
 import ../reports
 import ../samples { event, extend, minute_at, moment, open, reply }
 import ./demo { demo_policy, jan_4, urgent_a_opens }
@@ -35,7 +36,7 @@ test "after a mistyped date, a live desk refuses an earlier report, and gives th
 }
 
 test "a replay leaves a mistyped date out, and gives a desk that can go on" {
-  var desk = desks.replay(demo_policy(), mistyped(), moment(jan_4("09:20")))
+  var desk = replays.replay(demo_policy(), mistyped(), moment(jan_4("09:20")))
   expect reports.report(desk, moment(jan_4("09:20"))).tickets.map(ticket => ticket.id) == ["A", "B"]
   desk.apply(event(jan_4("09:30"), "B", reply(:agent)))
 }

@@ -1,7 +1,7 @@
 // Worked examples of events at the same time, such as a duplicate that's closed as it's merged.
 import ../clocks { Breach }
-import ../desks
 import ../history { Event }
+import ../replays
 import ../reports { Deadline }
 import ../samples { event, merge, moment, open, reply, ticket_in }
 import ../text_report
@@ -68,7 +68,7 @@ test "a survivor's resolution at the time of a merge is replayed as written" {
 }
 
 test "a live desk takes a duplicate's resolution as it's passed" {
-  var desk = desks.replay(demo_policy(), duplicate_pair(), moment(jan_4("09:05")))
+  var desk = replays.replay(demo_policy(), duplicate_pair(), moment(jan_4("09:05")))
   desk.apply(event(jan_4("09:10"), "B", :resolve))
   desk.apply(event(jan_4("09:10"), "B", merge("A")))
   expect ticket_in(reports.report(desk, moment(jan_4("14:00"))), "B").status == :resolved

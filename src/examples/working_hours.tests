@@ -1,12 +1,12 @@
 // The desk lead's worked examples of working hours, in New York in 2027.
 import ../calendars { Calendar }
 import ../clocks { Breach }
-import ../desks
 import ../history { Event }
 import ../hours { Hours, Week }
 import ../json_report
 import ../minutes { Minute }
 import ../policy { Policy }
+import ../replays
 import ../reports { Report }
 import ../samples {
   event, extend, merge, minute_at, open, reply, report_under, ticket_in, transfer,
@@ -229,7 +229,7 @@ test "a working-hours fix may be extended to 520 working weeks, and no more" {
   now = local(monday, "09:10")
   expect ticket_in(hours_report(now, extended_on_saturday(1_215_360)), "A").promises[1].target
     == 1_216_800
-  expect hours_report(now, extended_on_saturday(1_215_361)) fails desks.RefusedEvent {
+  expect hours_report(now, extended_on_saturday(1_215_361)) fails replays.RefusedEvent {
     index: 1,
     refusal: :extended_too_far("A", 1_216_800),
   }
@@ -245,7 +245,7 @@ test "an extension's limit goes by how the fix counts, and not by the ticket's p
     event(now, "A", merge("B")),
     event(now, "B", extend(2_000_000)),
   ]
-  expect hours_report(now, working_fix) fails desks.RefusedEvent {
+  expect hours_report(now, working_fix) fails replays.RefusedEvent {
     index: 4,
     refusal: :extended_too_far("B", 1_216_800),
   }
