@@ -118,15 +118,18 @@ fn replay_order(events: [Event], until: Moment) -> List<Int> {
   turns = turns_in_ties(events)
   var order = List.filled_by(events.size, index => index)
   order.retain(index => events[index].at <= until)
-  order.sort_by(index => (events[index].at, turns[index]))
+  order.sort_by(index => (events[index].at, Int(turns[index])))
   order
 }
 
-// Returns each event's turn among those at its moment. A help desk may write that it closed a
+// Events at the same moment are replayed in this order. A help desk may write that it closed a
 // duplicate before it writes the merge, and that mustn't pass for a fix.
-fn turns_in_ties(events: [Event]) -> List<u8> {
+type Turn = opening | as_written | closing_a_duplicate
+
+// Returns each event's turn among those at its moment.
+fn turns_in_ties(events: [Event]) -> List<Turn> {
   claim result.size == events.size
-  claim every index, event in events { result[index] == rulebook.turn(events, event) }
+  claim every index, event in events { Int(result[index]) == rulebook.turn(events, event) }
 
   var mergers = Set<(Text, Moment)>()
   for done, event in events {
@@ -138,8 +141,8 @@ fn turns_in_ties(events: [Event]) -> List<u8> {
   }
 
   events.map(event => match event.action.value {
-    :open(_) => 0
-    :resolve if mergers.has((event.ticket, event.at)) => 2
-    else => 1
+    :open(_) => :opening
+    :resolve if mergers.has((event.ticket, event.at)) => :closing_a_duplicate
+    else => :as_written
   })
 }
