@@ -130,15 +130,10 @@ pub fn Desk.apply(edit self, event: Event) fails Refusal {
     }
   }
 
-  id = event.ticket
-  overtaken_by = if @latest is some(latest) and event.at < latest { @latest } else { none }
-
   // A repeat is called one whatever else is wrong, or its sender might give it a new time.
-  if event.action.value is :extend(_) and @extensions.has(event) {
-    fail :repeated_extension(id, overtaken_by)
-  }
-
-  if overtaken_by is some(latest) { fail :out_of_order(latest) }
+  @check_not_repeated(event)
+  @check_in_order(event)
+  id = event.ticket
   now = minutes.containing(event.at)
   match event.action.value {
     :open(opening) => open_ticket(edit @tickets, @policy, id, opening, now)
@@ -185,6 +180,21 @@ pub fn Desk.apply(edit self, event: Event) fails Refusal {
   proof answers_agree_after(before, event, @tickets)
   @latest = event.at
   @history = proof_only(@history + [event])
+}
+
+// Returns the time of the desk's last event, if that's after `moment`.
+internal fn Desk.last_event_after(self, moment: Moment) -> Moment? {
+  if @latest is some(latest) and moment < latest { latest } else { none }
+}
+
+fn Desk.check_in_order(self, event: Event) fails Refusal {
+  if @last_event_after(event.at) is some(latest) { fail :out_of_order(latest) }
+}
+
+fn Desk.check_not_repeated(self, event: Event) fails Refusal {
+  if event.action.value is :extend(_) and @extensions.has(event) {
+    fail :repeated_extension(event.ticket, @last_event_after(event.at))
+  }
 }
 
 // These take the tickets and not the desk, whose claims don't hold halfway through an event.

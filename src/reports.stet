@@ -126,7 +126,7 @@ pub fn report(desk: Desk, as_of: Moment) -> Report fails Refusal {
       and every name, team in result.teams { is_total(name, team, result.tickets) }
   }
 
-  if desk.latest is some(latest) and as_of < latest { fail :report_too_early(latest) }
+  if desk.last_event_after(as_of) is some(latest) { fail :report_too_early(latest) }
   now = minutes.containing(as_of)
   var reports = desk.tickets.map((_, ticket) => report_ticket(ticket, desk.policy, now))
   prove every entry: BrokenPromise {
