@@ -65,14 +65,6 @@ pub fn Desk.new(take policy: Policy) -> Desk {
   Desk { policy }
 }
 
-// The time between events changes nothing on the record, except to add what falls due in it.
-pub proof fn waiting_keeps_the_record(desk: Desk, entry: BrokenPromise, from: Minute, to: Minute) {
-  require rulebook.ends_by(desk.history, from) and from <= to
-
-  claim from <= entry.breach.due < to
-    or desk.times_broken(entry, to) == desk.times_broken(entry, from)
-}
-
 // Replays one event. Events have to come in the order that they happened.
 pub fn Desk.apply(edit self, event: Event) fails Refusal {
   spec before = old self

@@ -1,5 +1,13 @@
-// Lemmas that the claims in desks.stet are proved with.
+// A law of the time between events, and the lemmas that the claims in desks.stet are proved with.
 part of desks
+
+// The time between events changes nothing on the record, except to add what falls due in it.
+pub proof fn waiting_keeps_the_record(desk: Desk, entry: BrokenPromise, from: Minute, to: Minute) {
+  require rulebook.ends_by(desk.history, from) and from <= to
+
+  claim from <= entry.breach.due < to
+    or desk.times_broken(entry, to) == desk.times_broken(entry, from)
+}
 
 // Tickets that agree with the rulebook at an event's minute go on agreeing afterward.
 proof fn agrees_after(desk: Desk, event: Event, by_id: Tickets) {
