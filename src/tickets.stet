@@ -146,25 +146,14 @@ pub fn Ticket.responsible(self, team: Team) -> Text {
   if rung > 0 { team.escalates_to[rung - 1] } else { @assignee else team.owner }
 }
 
-pub spec fn Ticket.broken_count(self) -> Int {
-  @finished.count(done => done.clock.used > done.clock.target)
-    + broken(@clocks[0])
-    + broken(@clocks[1])
-    + broken(@clocks[2])
-}
-
-spec fn broken(clock: PromiseClock?) -> Int {
-  if clock is some(it) and it.used > it.target { 1 } else { 0 }
-}
-
 // Counts how often a broken promise is on the ticket's record.
 pub spec fn Ticket.times_recorded(self, entry: BrokenPromise) -> Int {
   opaque
 
   @finished.count(done => done.clock.shows(done.promise, entry))
-    + @outstanding(:first_reply, entry)
-    + @outstanding(:update, entry)
-    + @outstanding(:fix, entry)
+    + @times_on_clock(:first_reply, entry)
+    + @times_on_clock(:update, entry)
+    + @times_on_clock(:fix, entry)
 }
 
 // Counts how often it will be at the minute `at`, if nothing happens to the ticket until then.
@@ -176,7 +165,8 @@ pub spec fn Ticket.times_broken(self, entry: BrokenPromise, at: Int, calendar: C
   @times_recorded(entry) + if @breaks(entry, at, calendar) { 1 } else { 0 }
 }
 
-spec fn Ticket.outstanding(self, promise: Promise, entry: BrokenPromise) -> Int {
+// Counts how often it's on the outstanding clock of one promise, which is once at most.
+spec fn Ticket.times_on_clock(self, promise: Promise, entry: BrokenPromise) -> Int {
   if @clock(promise) is some(clock) and clock.shows(promise, entry) { 1 } else { 0 }
 }
 
@@ -233,7 +223,7 @@ pub fn Ticket.advance(edit self, to: Minute, ladder: [Percent], calendar: Calend
   claim @standing(calendar) == before.standing(calendar).waited(to, calendar)
   claim @now == to and @status == before.status and identical(@finished, before.finished)
 
-  claim @broken_count() >= before.broken_count()
+  // Waiting loses no broken promise, and adds just those that fall due.
   claim every entry: BrokenPromise {
     @times_recorded(entry) == before.times_broken(entry, to, calendar)
   }
@@ -285,7 +275,8 @@ pub fn Ticket.advance(edit self, to: Minute, ladder: [Percent], calendar: Calend
     // The record is followed one clock at a time, which keeps the search short.
     invariant every entry: BrokenPromise, each: Promise {
       is_new = Int(each) < done and each == entry.promise and before.breaks(entry, to, calendar)
-      @outstanding(each, entry) == before.outstanding(each, entry) + if is_new { 1 } else { 0 }
+      @times_on_clock(each, entry)
+        == before.times_on_clock(each, entry) + if is_new { 1 } else { 0 }
     }
 
     if not @status.runs(promise) { continue }
@@ -347,8 +338,6 @@ pub fn Ticket.apply(edit self, change: Change) {
     }
   }
 
-  claim @broken_count() == (old self).broken_count()
-
   // A broken promise keeps its time and its team, even once it's answered.
   claim every entry: BrokenPromise { @times_recorded(entry) == (old self).times_recorded(entry) }
 
@@ -390,7 +379,6 @@ pub fn Ticket.absorb(edit self, edit other: Ticket, calendar: Calendar?) {
   // A merge doesn't stop a ticket, or hide a promise that's already broken.
   claim if ours.status is :running or theirs.status is :running { @status is :running }
   claim if theirs.is_open() { @is_open() }
-  claim @broken_count() + other.broken_count() == ours.broken_count() + theirs.broken_count()
   claim every entry: BrokenPromise {
     @times_recorded(entry) + other.times_recorded(entry)
       == ours.times_recorded(entry) + theirs.times_recorded(entry)
@@ -432,8 +420,6 @@ fn Ticket.carry(edit self, promise: Promise, edit other: Ticket, calendar: Calen
       or (@clock(rest) == (old self).clock(rest) and other.clock(rest) == (old other).clock(rest))
   }
 
-  claim @broken_count() + other.broken_count()
-    == (old self).broken_count() + (old other).broken_count()
   claim every entry: BrokenPromise {
     @times_recorded(entry) + other.times_recorded(entry)
       == (old self).times_recorded(entry) + (old other).times_recorded(entry)
@@ -485,7 +471,6 @@ fn Ticket.extend(edit self, extra: Target) {
 
 fn Ticket.end_resolved_clocks(edit self) {
   claim @clock(:first_reply) is none and @clock(:update) is none and @clock(:fix) is none
-  claim @broken_count() == (old self).broken_count()
   claim every entry: BrokenPromise { @times_recorded(entry) == (old self).times_recorded(entry) }
   claim every at: Int { @was_answered(at) == (old self).was_answered(at) }
 
