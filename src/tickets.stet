@@ -47,6 +47,14 @@ pub data Finished { promise: Promise, clock: PromiseClock, ending: Ending, at: M
 // A clock reached a rung of the ladder while `team` held the ticket.
 pub data Escalation { at: Minute, promise: Promise, rung: Size, team: Text }
 
+// How long a customer may be left without an update, and which minutes count toward that.
+pub data UpdateInterval { minutes: Target, working_hours: Bool }
+
+// Only the minutes are compared, however they're counted. In a tie, round the clock wins.
+fn shorter(a: UpdateInterval, b: UpdateInterval) -> UpdateInterval {
+  if a.minutes < b.minutes or (a.minutes == b.minutes and not a.working_hours) { a } else { b }
+}
+
 pub type Ticket {
   pub readonly id: Text,
   pub readonly priority: Text,
@@ -56,8 +64,7 @@ pub type Ticket {
   pub readonly merged_into: Text? = none,
   pub readonly now: Minute,  // How far the ticket has been replayed.
   pub readonly ledger: Ledger,
-  pub readonly update_target: Target,
-  pub readonly updates_in_working_hours: Bool,
+  pub readonly update_interval: UpdateInterval,
   pub readonly clocks: [PromiseClock?; 3],  // The outstanding promises, in Promise's order.
   pub readonly finished: List<Finished> = [],
   pub readonly escalations: List<Escalation> = [],
@@ -93,8 +100,10 @@ pub fn Ticket.new(id: Str, priority: Str, targets: Targets, team: Str, now: Minu
     team,
     now,
     ledger: Ledger.new(now),
-    update_target: targets.update_minutes,
-    updates_in_working_hours: targets.working_hours,
+    update_interval: UpdateInterval {
+      minutes: targets.update_minutes,
+      working_hours: targets.working_hours,
+    },
     clocks: [first_reply, none, fix],
   }
 }
@@ -195,8 +204,8 @@ pub spec fn Ticket.standing(self, calendar: Calendar?) -> Standing {
     opened_at: @ledger.opened_at,
     aged_until: @ledger.until,
     out_of_hours: @ledger.out_of_hours,
-    update_target: @update_target,
-    updates_in_working_hours: @updates_in_working_hours,
+    update_target: @update_interval.minutes,
+    updates_in_working_hours: @update_interval.working_hours,
     first_reply: @owed(:first_reply, calendar),
     update: @owed(:update, calendar),
     fix: @owed(:fix, calendar),
@@ -334,7 +343,8 @@ pub fn Ticket.apply(edit self, change: Change) {
   // An agent's reply does keep both response promises.
   claim if change is :reply(:agent) {
     @clock(:first_reply) is none and every calendar: Calendar? {
-      @due(:update, calendar) == beyond(calendar, @updates_in_working_hours, @now, @update_target)
+      @due(:update, calendar)
+        == beyond(calendar, @update_interval.working_hours, @now, @update_interval.minutes)
     }
   }
 
@@ -397,7 +407,7 @@ pub fn Ticket.absorb(edit self, edit other: Ticket, calendar: Calendar?) {
 
   if not @is_open() { @end_resolved_clocks() }  // Nor has it any to keep.
   @set_status(if @status is :running { :running } else { other.status })
-  @take_shorter_interval(other)
+  @update_interval = shorter(@update_interval, other.update_interval)
   @carry(:first_reply, edit other, calendar)
   @carry(:update, edit other, calendar)
   @carry(:fix, edit other, calendar)
@@ -442,16 +452,6 @@ fn Ticket.carry(edit self, promise: Promise, edit other: Ticket, calendar: Calen
   if edit @clocks[Int(promise)] is some(kept) { kept.raise_to(rung) }
 }
 
-// Only the minutes are compared, however they're counted. In a tie, round the clock wins.
-fn Ticket.take_shorter_interval(edit self, other: Ticket) {
-  if other.update_target < @update_target {
-    @update_target = other.update_target
-    @updates_in_working_hours = other.updates_in_working_hours
-  } else if other.update_target == @update_target and not other.updates_in_working_hours {
-    @updates_in_working_hours = false
-  }
-}
-
 fn Ticket.set_status(edit self, status: Status) {
   // The time that a reopened ticket lay resolved is part of its age, and no team's fault.
   if status is :running | :paused { @ledger.pause(@now) }
@@ -462,7 +462,7 @@ fn Ticket.answer(edit self) {
   @finish(:first_reply, :answered, @now)
   @finish(:update, :answered, @now)
   @clocks[Int(Promise.update)] =
-    PromiseClock.new(@id, @now, @update_target, @updates_in_working_hours)
+    PromiseClock.new(@id, @now, @update_interval.minutes, @update_interval.working_hours)
 }
 
 fn Ticket.extend(edit self, extra: Target) {
