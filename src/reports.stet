@@ -23,7 +23,7 @@ pub data TicketReport {
   id: Text,
   priority: Text,
   status: Status,
-  merged_into: Text?,
+  merged_into: Text?,  // A resolved ticket may have been merged away too.
   team: Text,
   responsible: Responsible?,  // Nobody is, once the ticket is resolved or merged.
   next_deadline: Deadline?,   // Of the clocks that are running. It's in the past if it was missed.

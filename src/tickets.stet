@@ -18,8 +18,9 @@ pub type Change =
   | resolve
   | reopen
 
-// A resolved ticket keeps its clocks as they stood, in case it's reopened.
-// A merged one has given them up.
+// A resolved ticket keeps its clocks as they stood, in case it's reopened. A ticket is `merged` if
+// it was merged away while it was open, and so gave its clocks up. One that's merged away once it's
+// resolved stays `resolved`, so to tell whether a ticket was merged away, look at `merged_into`.
 pub type Status = running | paused | resolved | merged
 
 // Says whether time counts against a promise. A pause doesn't hold the first reply, or it could
@@ -61,14 +62,19 @@ pub type Ticket {
   pub readonly team: Text,
   pub readonly assignee: Text? = none,
   pub readonly status: Status = :running,
-  pub readonly merged_into: Text? = none,
-  pub readonly now: Minute,  // How far the ticket has been replayed.
+  pub readonly merged_into: Text? = none,  // Any ticket that was merged away has this.
+  pub readonly now: Minute,                // How far the ticket has been replayed.
   pub readonly ledger: Ledger,
   pub readonly update_interval: UpdateInterval,
   pub readonly clocks: [PromiseClock?; 3],  // The outstanding promises, in Promise's order.
   pub readonly finished: List<Finished> = [],
   pub readonly escalations: List<Escalation> = [],
 }
+  claim match @status {
+    :running | :paused => @merged_into is none
+    :resolved => true  // It may have been merged away since.
+    :merged => @merged_into is not none
+  }
   // A ticket stops aging when it's resolved or merged.
   claim if @is_open() { @ledger.until == @now } else { @ledger.until <= @now }
   claim every promise: Promise {
@@ -305,8 +311,10 @@ pub fn Ticket.advance(edit self, to: Minute, ladder: [Percent], calendar: Calend
   @now = to
 }
 
-// Makes a change at the ticket's current minute.
+// Makes a change at the ticket's current minute. Nothing changes a ticket that was merged away.
 pub fn Ticket.apply(edit self, change: Change) {
+  proved require @merged_into is none
+
   claim every calendar: Calendar? {
     @standing(calendar) == (old self).standing(calendar).changed(change, calendar)
   }
@@ -402,16 +410,23 @@ pub fn Ticket.absorb(edit self, edit other: Ticket, calendar: Calendar?) {
   // No minute moves from one ticket to the other, and the merged one's age ends where it stood.
   claim identical(other.ledger, theirs.ledger) and identical(@ledger.charged, ours.ledger.charged)
 
-  other.merged_into = @id
-  if not other.is_open() { return }  // A resolved ticket has no deadlines to bring.
+  // A resolved ticket has no deadlines, either to bring or to keep.
+  if other.is_open() {
+    if not @is_open() { @end_resolved_clocks() }
+    @set_status(if @status is :running { :running } else { other.status })
+    @update_interval = shorter(@update_interval, other.update_interval)
+    @carry(:first_reply, edit other, calendar)
+    @carry(:update, edit other, calendar)
+    @carry(:fix, edit other, calendar)
+  }
 
-  if not @is_open() { @end_resolved_clocks() }  // Nor has it any to keep.
-  @set_status(if @status is :running { :running } else { other.status })
-  @update_interval = shorter(@update_interval, other.update_interval)
-  @carry(:first_reply, edit other, calendar)
-  @carry(:update, edit other, calendar)
-  @carry(:fix, edit other, calendar)
-  other.status = :merged
+  other.merge_away(@id)
+}
+
+// Only this marks a ticket as merged, in either field. A resolved ticket keeps its status.
+fn Ticket.merge_away(edit self, into: Str) {
+  @merged_into = into
+  if @is_open() { @status = :merged }
 }
 
 // Keeps whichever ticket's clock is due first, and its own in a tie. The other clock stays on the
@@ -453,6 +468,8 @@ fn Ticket.carry(edit self, promise: Promise, edit other: Ticket, calendar: Calen
 }
 
 fn Ticket.set_status(edit self, status: Status) {
+  proved require @merged_into is none and status is not :merged
+
   // The time that a reopened ticket lay resolved is part of its age, and no team's fault.
   if status is :running | :paused { @ledger.pause(@now) }
   @status = status
