@@ -54,6 +54,9 @@ pub type Extension = history.Extension
 // The start of the year 1, in UTC.
 pub const earliest_time: Moment = history.earliest_time
 
+// A time from `earliest_time` on. A field of this type refuses an earlier one as a history does.
+pub type InputTime = history.InputTime
+
 // Reads a history that has one JSON event on each line. A time before `earliest_time` is refused.
 pub fn parse_history(source: [u8]) -> History fails BadLine { history.parse(source) }
 

@@ -35,9 +35,11 @@ pub data BadLine { number: Int, reason: Text }
 
 const byte_order_mark: [u8; 3] = [0xEF, 0xBB, 0xBF]
 
-// This is 0001-01-01T00:00:00Z. An earlier time could be printed in a year before 0, which RFC 3339
-// doesn't have.
 pub const earliest_time = Moment.from_seconds(-62_135_596_800)
+
+// A time that a user may write. An earlier one could be printed in a year before 0, which RFC 3339
+// doesn't have.
+pub type InputTime = Moment where it >= earliest_time, "can't be before 0001-01-01T00:00:00Z"
 
 // Reads a history, skipping its blank lines.
 pub fn parse(source: [u8]) -> History {
@@ -53,15 +55,23 @@ pub fn parse(source: [u8]) -> History {
 
     // Unknown fields are refused, or a reply marked `"automatic": true` could count as an answer.
     event = json.decode_strict<Event>(line) catch e { fail BadLine { number, reason: describe(e) } }
-    if event.at < earliest_time {
-      fail BadLine { number, reason: "at: can't be before 0001-01-01T00:00:00Z" }
-    }
-
+    if InputTime.of(event.at) is none { fail BadLine { number, reason: describe_time(line) } }
     events.push(event)
     line_numbers.push(number)
   }
 
   History { events, line_numbers }
+}
+
+data LineTime { at: InputTime }
+
+LineTime is Json
+
+// Says why a line's time isn't an InputTime. Only a reader can give the message of a `where`, so
+// this reads the time again. An Event can't hold an InputTime, since a caller may build any time.
+fn describe_time(line: [u8]) -> Text {
+  _ = json.decode<LineTime>(line) catch e { return describe(e) }
+  panic("this line's time was refused")
 }
 
 // The JSON reader is given one line at a time, so its own line number would mislead.

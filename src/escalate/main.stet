@@ -7,9 +7,8 @@ import io
 import system
 import time
 
-type ReportTime = Moment
-  where it >= escalation.earliest_time, "can't be before 0001-01-01T00:00:00Z",
-    it.ms() <= time.max_millis, "can't be after the year 9999"
+type ReportTime = escalation.InputTime
+  where it.ms() <= time.max_millis, "can't be after the year 9999"
 
 // Replays a help desk's history, and reports its deadlines, escalations and broken promises.
 data Options {
