@@ -59,7 +59,8 @@ pub fn Calendar.new(take hours: Hours) -> Calendar {
   Calendar { hours, rota, stretches }
 }
 
-pub fn Calendar.minutes_per_week(self) -> Int { @rota.minutes_per_week() }
+// Returns how many working minutes a week has, apart from holidays and changes of the clocks.
+pub fn Calendar.minutes_per_week(self) -> Int { @rota.working_minutes_per_week() }
 
 fn earliest(a: Int?, b: Int?) -> Int? { min(a else return b, b else return a) }
 

@@ -10,7 +10,9 @@ import ./rulebook {
 import ./tickets { Status }
 
 // Returns a history with its automatic replies and its transfers struck out.
-pub spec fn struck_out(history: [Event]) -> [Event] { history.filter(event => not is_idle(event)) }
+pub spec fn without_idle_events(history: [Event]) -> [Event] {
+  history.filter(event => not is_idle(event))
+}
 
 spec fn is_idle(event: Event) -> Bool {
   match event.action.value {
@@ -28,32 +30,34 @@ pub proof fn idle_events_buy_nothing(policy: Policy, history: [Event], id: Text,
   require makes_sense(policy, history) and ends_by(history, at)
 
   claim timing(standing(policy, history, id, at))
-    == timing(standing(policy, struck_out(history), id, at))
+    == timing(standing(policy, without_idle_events(history), id, at))
 
   if history.last() is some(last) {
     before = history[..history.size - 1]
     now = minute_of(last.at)
     if is_idle(last) {
-      prove struck_out(history) == struck_out(before)
+      prove without_idle_events(history) == without_idle_events(before)
       idle_events_buy_nothing(policy, before, id, at)
       waits_later(policy, before, id, now, at)
     } else {
-      prove struck_out(history) == struck_out(before) + [last]
+      prove without_idle_events(history) == without_idle_events(before) + [last]
       idle_events_buy_nothing(policy, before, id, now)
       idle_events_buy_nothing(policy, before, last.ticket, now)
-      same_survivor(before, last.ticket)
-      if last.action.value is :merge(merge) { same_survivor(before, merge.into) }
+      same_survivor_without_idle_events(before, last.ticket)
+      if last.action.value is :merge(merge) {
+        same_survivor_without_idle_events(before, merge.into)
+      }
     }
   }
 }
 
-proof fn same_survivor(history: [Event], id: Text) {
-  claim survivor(struck_out(history), id) == survivor(history, id)
+proof fn same_survivor_without_idle_events(history: [Event], id: Text) {
+  claim survivor(without_idle_events(history), id) == survivor(history, id)
 
   if history.last() is some(last) {
     before = history[..history.size - 1]
-    same_survivor(before, id)
-    if last.action.value is :merge(merge) { same_survivor(before, merge.into) }
+    same_survivor_without_idle_events(before, id)
+    if last.action.value is :merge(merge) { same_survivor_without_idle_events(before, merge.into) }
   }
 }
 
@@ -65,7 +69,7 @@ proof fn waits_later(policy: Policy, history: [Event], id: Text, from: Int, to: 
 }
 
 // Returns a history with its extensions struck out.
-pub spec fn unextended(history: [Event]) -> [Event] {
+pub spec fn without_extensions(history: [Event]) -> [Event] {
   history.filter(event => event.action.value is not :extend(_))
 }
 
@@ -80,32 +84,32 @@ pub proof fn extensions_buy_only_fixes(policy: Policy, history: [Event], id: Tex
   require makes_sense(policy, history) and ends_by(history, at)
 
   claim besides_fix(standing(policy, history, id, at))
-    == besides_fix(standing(policy, unextended(history), id, at))
+    == besides_fix(standing(policy, without_extensions(history), id, at))
 
   if history.last() is some(last) {
     before = history[..history.size - 1]
     now = minute_of(last.at)
     if last.action.value is :extend(_) {
-      prove unextended(history) == unextended(before)
+      prove without_extensions(history) == without_extensions(before)
       extensions_buy_only_fixes(policy, before, id, at)
       waits_later(policy, before, id, now, at)
     } else {
-      prove unextended(history) == unextended(before) + [last]
+      prove without_extensions(history) == without_extensions(before) + [last]
       extensions_buy_only_fixes(policy, before, id, now)
       extensions_buy_only_fixes(policy, before, last.ticket, now)
-      same_survivor_unextended(before, last.ticket)
-      if last.action.value is :merge(merge) { same_survivor_unextended(before, merge.into) }
+      same_survivor_without_extensions(before, last.ticket)
+      if last.action.value is :merge(merge) { same_survivor_without_extensions(before, merge.into) }
     }
   }
 }
 
-proof fn same_survivor_unextended(history: [Event], id: Text) {
-  claim survivor(unextended(history), id) == survivor(history, id)
+proof fn same_survivor_without_extensions(history: [Event], id: Text) {
+  claim survivor(without_extensions(history), id) == survivor(history, id)
 
   if history.last() is some(last) {
     before = history[..history.size - 1]
-    same_survivor_unextended(before, id)
-    if last.action.value is :merge(merge) { same_survivor_unextended(before, merge.into) }
+    same_survivor_without_extensions(before, id)
+    if last.action.value is :merge(merge) { same_survivor_without_extensions(before, merge.into) }
   }
 }
 

@@ -2,11 +2,11 @@
 import json { Json }
 import ./calendars { Calendar }
 
-const max_target = 2_147_483_647
-
 // Targets and rungs fit in 32 bits, so that their product can't overflow.
-pub type Target = Int where 1 <= it <= max_target
-pub type Percent = Int where 1 <= it <= 2_147_483_647
+const max_target_or_rung = 2_147_483_647
+
+pub type Target = Int where 1 <= it <= max_target_or_rung
+pub type Percent = Int where 1 <= it <= max_target_or_rung
 
 pub type Name = Text where it.size > 0, "can't be empty"
 
@@ -54,7 +54,7 @@ pub fn Policy.longest_target(self, working_hours: Bool) -> Int {
   if working_hours and @hours is some(calendar) {
     longest_working_target(calendar)
   } else {
-    max_target
+    max_target_or_rung
   }
 }
 

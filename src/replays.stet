@@ -37,16 +37,18 @@ pub fn replay(take policy: Policy, events: [Event], until: Moment) -> Desk fails
   // Each deadline is where it would be if there had been no automatic replies and no transfers.
   claim if succeeds {
     every id: Text {
-      harms.timing(result.standing(id, at))
-        == harms.timing(rulebook.standing(result.policy, harms.struck_out(in_order), id, at))
+      harms.timing(result.standing(id, at)) == harms.timing(
+        rulebook.standing(result.policy, harms.without_idle_events(in_order), id, at)
+      )
     }
   }
 
   // Each status, team, age, first reply and update is as it would be with no extensions.
   claim if succeeds {
     every id: Text {
-      harms.besides_fix(result.standing(id, at))
-        == harms.besides_fix(rulebook.standing(result.policy, harms.unextended(in_order), id, at))
+      harms.besides_fix(result.standing(id, at)) == harms.besides_fix(
+        rulebook.standing(result.policy, harms.without_extensions(in_order), id, at)
+      )
     }
   }
 
@@ -79,15 +81,17 @@ pub fn replay(take policy: Policy, events: [Event], until: Moment) -> Desk fails
   proof closings_follow_merges(desk.policy, events, positions, until)
   prove rulebook.ends_by(desk.history, at)
   prove every id: Text {
-    harms.timing(desk.standing(id, at))
-      == harms.timing(rulebook.standing(desk.policy, harms.struck_out(desk.history), id, at))
+    harms.timing(desk.standing(id, at)) == harms.timing(
+      rulebook.standing(desk.policy, harms.without_idle_events(desk.history), id, at)
+    )
   } by {
     harms.idle_events_buy_nothing(desk.policy, desk.history, id, at)
   }
 
   prove every id: Text {
-    harms.besides_fix(desk.standing(id, at))
-      == harms.besides_fix(rulebook.standing(desk.policy, harms.unextended(desk.history), id, at))
+    harms.besides_fix(desk.standing(id, at)) == harms.besides_fix(
+      rulebook.standing(desk.policy, harms.without_extensions(desk.history), id, at)
+    )
   } by {
     harms.extensions_buy_only_fixes(desk.policy, desk.history, id, at)
   }

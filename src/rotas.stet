@@ -4,53 +4,53 @@ part proofs/rotas
 
 import ./minutes { minutes_per_day }
 
-const minutes_per_week = 7 * minutes_per_day
+const week_length = 7 * minutes_per_day
 
 pub type Rota { working: List<Int> }
   where working.size > 0,
-    every minute in working { 0 <= minute < minutes_per_week },
+    every minute in working { 0 <= minute < week_length },
     every i in 1..working.size { working[i - 1] < working[i] }
 
 pub Rota is Equal
 
 pub fn Rota.new(take working: List<Int>) -> Rota { Rota { working } }
 
-pub fn Rota.minutes_per_week(self) -> Int { @working.size }
+pub fn Rota.working_minutes_per_week(self) -> Int { @working.size }
 
 pub spec fn Rota.works(self, minute: Int) -> Bool {
   opaque
 
-  @working.has(minute.floor_mod(minutes_per_week))
+  @working.has(minute.floor_mod(week_length))
 }
 
 // Counts the working minutes before `minute`.
 pub spec fn Rota.tally(self, minute: Int) -> Int {
   opaque
 
-  of_week = minute.floor_mod(minutes_per_week)
-  minute.floor_div(minutes_per_week) * @working.size + @working.count(each => each < of_week)
+  of_week = minute.floor_mod(week_length)
+  minute.floor_div(week_length) * @working.size + @working.count(each => each < of_week)
 }
 
 // Returns the working minute that has `number` others before it.
 pub spec fn Rota.numbered(self, number: Int) -> Int {
   opaque
 
-  number.floor_div(@working.size) * minutes_per_week + @working[number.floor_mod(@working.size)]
+  number.floor_div(@working.size) * week_length + @working[number.floor_mod(@working.size)]
 }
 
 pub fn Rota.count_before(self, minute: Int) -> Int {
   claim result == @tally(minute)
 
-  of_week = minute.floor_mod(minutes_per_week)
+  of_week = minute.floor_mod(week_length)
   this_week = @working.partition_point(each => each < of_week)
   proof counts_up_to(@working, of_week, this_week)
-  minute.floor_div(minutes_per_week) * @working.size + this_week
+  minute.floor_div(week_length) * @working.size + this_week
 }
 
 pub fn Rota.find(self, number: Int) -> Int {
   claim result == @numbered(number)
 
-  number.floor_div(@working.size) * minutes_per_week + @working[number.floor_mod(@working.size)]
+  number.floor_div(@working.size) * week_length + @working[number.floor_mod(@working.size)]
 }
 
 test "working minutes are counted and found across weeks, in both directions" {

@@ -4,7 +4,7 @@ part of rotas
 pub proof fn counts_working_minutes(rota: Rota, minute: Int) {
   claim rota.tally(minute + 1) == rota.tally(minute) + if rota.works(minute) { 1 } else { 0 }
 
-  counts_once(rota.working, minute.floor_mod(minutes_per_week))
+  counts_once(rota.working, minute.floor_mod(week_length))
 }
 
 pub proof fn finds_working_minutes(rota: Rota, number: Int) {
