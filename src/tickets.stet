@@ -425,8 +425,8 @@ pub fn Ticket.absorb(edit self, edit other: Ticket, calendar: Calendar?) {
 
 // Only this marks a ticket as merged, in either field. A resolved ticket keeps its status.
 fn Ticket.merge_away(edit self, into: Str) {
-  @merged_into = into
   if @is_open() { @status = :merged }
+  @merged_into = into
 }
 
 // Keeps whichever ticket's clock is due first, and its own in a tie. The other clock stays on the
