@@ -1,4 +1,6 @@
 // What a desk's lead wants to know, as plain data.
+part proofs/reports, specs/reports
+
 import ./calendars { Calendar }
 import ./clocks { Breach, BrokenPromise, Promise, PromiseClock }
 import ./desks { Desk }
@@ -67,179 +69,49 @@ pub fn report(desk: Desk, as_of: Moment) -> Report fails Refusal {
     succeeds
   }
 
-  // Each ticket's minutes add up to the time from its opening until now, or until it ended.
   claim if succeeds {
-    every ticket in result.tickets {
-      adds_up(ticket)
-        and harms.is_age(desk.history, ticket.id, ticket.status, ticket.age, result.as_of)
-    }
-  }
-
-  // It lists each ticket once, where the desk's history says that it stands.
-  claim if succeeds {
-    result.as_of == rulebook.minute_of(as_of)
-      and result.tickets.size == desk.tickets.size
-      and every id, _ in desk.tickets { result.tickets.any(ticket => ticket.id == id) }
-  }
-
-  claim if succeeds {
-    every ticket in result.tickets {
-      rulebook.standing(desk.policy, desk.history, ticket.id, result.as_of) is some(standing)
-        and tells(ticket, standing)
-    }
-  }
-
-  claim if succeeds {
-    every ticket in result.tickets {
-      every team: Text {
-        (ticket.charged.get(team) else 0)
-          == rulebook.minutes_held(desk.policy, desk.history, ticket.id, team, result.as_of)
-      }
-    }
-  }
-
-  // It lists each broken promise with its time and its team, and no others.
-  claim if succeeds {
-    every entry: BrokenPromise {
-      result.tickets.sum(ticket => times_listed(ticket.promises, entry))
-        == desk.times_broken(entry, result.as_of)
-    }
-  }
-
-  // A running promise is broken exactly when the deadline that's reported for it has passed.
-  claim if succeeds {
-    every ticket in result.tickets { breaks_when_due(ticket.promises, result.as_of) }
-  }
-
-  // It never calls a first reply or an update fulfilled, unless an agent replied in that minute.
-  claim if succeeds {
-    every ticket in result.tickets {
-      every at: Int {
-        if lists_answer(ticket.promises, at) { harms.agent_replied(desk.history, ticket.id, at) }
-      }
-    }
-  }
-
-  // A team's totals are those of the tickets that are listed.
-  claim if succeeds {
-    (every name, _ in desk.policy.teams { result.teams.has(name) })
-      and every name, team in result.teams { is_total(name, team, result.tickets) }
+    identical(result, report_at(desk, minutes.containing(as_of)))
   }
 
   if desk.last_event_after(as_of) is some(latest) { fail :report_too_early(latest) }
-  now = minutes.containing(as_of)
+  report_at(desk, minutes.containing(as_of))
+}
+
+// The terms of these claims are in specs/reports.stet.
+fn report_at(desk: Desk, now: Minute) -> Report {
+  proved require rulebook.ends_by(desk.history, now)
+
+  claim result.as_of == now
+  claim lists_each_once(result.tickets, desk)
+  claim lists_the_record(result.tickets, desk, now)
+  claim every ticket in result.tickets { stands_by_the_rulebook(ticket, desk, now) }
+  claim every ticket in result.tickets { charges_by_the_rulebook(ticket, desk, now) }
+  claim every ticket in result.tickets { adds_up(ticket) }
+  claim every ticket in result.tickets { has_its_true_age(ticket, desk, now) }
+  claim every ticket in result.tickets { breaks_when_due(ticket.promises, now) }
+  claim every ticket in result.tickets { lists_only_agents_answers(ticket, desk) }
+  claim every name, _ in desk.policy.teams { result.teams.has(name) }
+  claim every name, team in result.teams { is_total(name, team, result.tickets) }
+
   var reports = desk.tickets.map((_, ticket) => report_ticket(ticket, desk.policy, now))
-  prove every entry: BrokenPromise {
-    reports.sum(ticket => times_listed(ticket.promises, entry)) == desk.times_broken(entry, now)
-  }
-
-  prove now == rulebook.minute_of(as_of) and rulebook.ends_by(desk.history, now)
-  prove every ticket in reports {
-    desk.standing(ticket.id, now) is some(standing) and tells(ticket, standing)
-  }
-
-  prove every ticket in reports {
-    harms.is_age(desk.history, ticket.id, ticket.status, ticket.age, now)
-  } by {
-    harms.ages_by_its_events(desk.policy, desk.history, ticket.id, now)
-  }
-
-  prove every ticket in reports {
-    every team: Text {
-      (ticket.charged.get(team) else 0) == desk.charged(ticket.id, team, now)
-    }
-  }
-
-  prove every ticket in reports {
-    every at: Int {
-      if lists_answer(ticket.promises, at) { desk.was_answered(ticket.id, at) }
-    }
-  }
-
-  prove every ticket in reports { breaks_when_due(ticket.promises, now) }
-  prove every id, _ in desk.tickets { reports.any(ticket => ticket.id == id) }
-
+  prove lists_each_once(reports, desk), lists_the_record(reports, desk, now)
+  proof reports_agree_with_history(reports, desk, now)
   teams = total_by_team(reports, desk.policy)
   reports.sort_by_int(ticket => ticket.next_deadline?.due else Int.max_value())
   Report { as_of: now, time_zone: desk.policy.hours?.hours.time_zone, tickets: reports, teams }
 }
 
-spec fn adds_up(ticket: TicketReport) -> Bool {
-  ticket.charged.values().sum() + ticket.paused == ticket.age
-}
-
-// A running ticket's next deadline is its earliest, and a paused one's is its first reply, if any.
-spec fn tells(ticket: TicketReport, standing: Standing) -> Bool {
-  opaque
-
-  soonest: Int? = match standing.status {
-    :running => rulebook.earlier(
-      standing.due(:first_reply),
-      rulebook.earlier(standing.due(:update), standing.due(:fix)),
-    )
-    :paused => standing.due(:first_reply)
-    :resolved | :merged => none
-  }
-
-  ticket.status == standing.status
-    and ticket.team == standing.team
-    and ticket.age == standing.age()
-    and ticket.out_of_hours == standing.out_of_hours
-    and match ticket.next_deadline {
-      some(next) => next.due == soonest
-        and next.due == standing.due(next.promise)
-        and (standing.status is :running or next.promise is :first_reply)
-      none => soonest is none
-    }
-}
-
-spec fn times_listed(promises: [PromiseReport], entry: BrokenPromise) -> Int {
-  opaque
-
-  promises.count(listed => {
-    listed.promise == entry.promise
-      and listed.made_on == entry.made_on
-      and listed.started_at == entry.started_at
-      and listed.breach == entry.breach
-  })
-}
-
-spec fn lists_answer(promises: [PromiseReport], at: Int) -> Bool {
-  opaque
-
-  promises.any(
-    listed => listed.promise is not :fix and listed.state is :fulfilled(when) and when == at
-  )
-}
-
-spec fn breaks_when_due(promises: [PromiseReport], now: Int) -> Bool {
-  opaque
-
-  every listed in promises {
-    if listed.state is :running(due) {
-      listed.breach?.due == if due < now { some(due) } else { none }
-    }
-  }
-}
-
-spec fn is_total(name: Text, team: TeamReport, tickets: [TicketReport]) -> Bool {
-  team.charged == tickets.sum(ticket => ticket.charged.get(name) else 0)
-    and team.broken_promises == tickets.sum(ticket => blamed_on(name, ticket.promises))
-}
-
-spec fn blamed_on(team: Text, promises: [PromiseReport]) -> Int {
-  promises.count(listed => listed.breach?.team == team)
-}
-
 fn report_ticket(take ticket: Ticket, policy: Policy, now: Minute) -> TicketReport {
   spec was = old ticket
 
-  claim adds_up(result) and breaks_when_due(result.promises, now)
+  claim result.id == was.id
+  claim adds_up(result)
+  claim breaks_when_due(result.promises, now)
   claim every team: Text {
     (result.charged.get(team) else 0) == was.charged_by(team, now, policy.hours)
   }
 
-  claim result.id == was.id and tells(result, was.standing(policy.hours).waited(now, policy.hours))
+  claim tells(result, was.standing(policy.hours).waited(now, policy.hours))
   claim result.age == (if was.is_open() { now } else { was.ledger.until }) - was.ledger.opened_at
   claim every entry: BrokenPromise {
     times_listed(result.promises, entry) == was.times_broken(entry, now, policy.hours)
