@@ -69,8 +69,9 @@ pub fn report(desk: Desk, as_of: Moment) -> Report fails Refusal {
     succeeds
   }
 
+  // Otherwise it gives the report for that time's minute, so `report_at`'s claims hold of it.
   claim if succeeds {
-    identical(result, report_at(desk, minutes.containing(as_of)))
+    identical(result, report_at(desk, rulebook.minute_of(as_of)))
   }
 
   if desk.last_event_after(as_of) is some(latest) { fail :report_too_early(latest) }
