@@ -55,7 +55,10 @@ pub fn parse(source: [u8]) -> History {
 
     // Unknown fields are refused, or a reply marked `"automatic": true` could count as an answer.
     event = json.decode_strict<Event>(line) catch e { fail BadLine { number, reason: describe(e) } }
-    if InputTime.of(event.at) is none { fail BadLine { number, reason: describe_time(line) } }
+    if InputTime.of(event.at) is none {
+      fail BadLine { number, reason: "at: {too_early_reason()}" }
+    }
+
     events.push(event)
     line_numbers.push(number)
   }
@@ -63,15 +66,11 @@ pub fn parse(source: [u8]) -> History {
   History { events, line_numbers }
 }
 
-data LineTime { at: InputTime }
-
-LineTime is Json
-
-// Says why a line's time isn't an InputTime. Only a reader can give the message of a `where`, so
-// this reads the time again. An Event can't hold an InputTime, since a caller may build any time.
-fn describe_time(line: [u8]) -> Text {
-  _ = json.decode<LineTime>(line) catch e { return describe(e) }
-  panic("this line's time was refused")
+// Returns InputTime's message. Only a reader can give that, so this has one read too early a time.
+// An Event doesn't hold an InputTime itself, since a caller may build any time.
+fn too_early_reason() -> Text {
+  _ = json.decode<InputTime>(json.encode(earliest_time - 1s)) catch e { return describe(e) }
+  panic("a time before the earliest is refused")
 }
 
 // The JSON reader is given one line at a time, so its own line number would mislead.

@@ -39,6 +39,14 @@ test "a time without an offset is refused" {
   expect parse(line(`"event":"pause"`).replace("Z", "")) fails BadLine { number: 1, .. }
 }
 
+test "a time before the year 1 is refused in the same words, however its field is spelled" {
+  early = line(`"event":"pause"`).replace("2027", each("0000", "-000001"))
+  expect parse(early.replace(`"at"`, each(`"at"`, `"\u0061t"`))) fails BadLine {
+    number: 1,
+    reason: "at: can't be before 0001-01-01T00:00:00Z",
+  }
+}
+
 test "any action reads back as it was written" (action: Action) {
   event = Event { at: Moment.epoch(), ticket: "T-1", action: format.Flat(action) }
   expect parse(json.encode(event)).events == [event]
